@@ -1,0 +1,72 @@
+// Finds the size at which a player's reading flips from the coarse layer to the fine one.
+import ./run { Answer, Reading, sizes }
+
+pub const smallest = sizes[0]
+pub const largest = sizes[sizes.size - 1]
+
+// A width in pixels that lies within the tested range.
+pub type FlipSize = Int where smallest <= it <= largest
+
+pub type Verdict =
+  | flips_at(FlipSize)
+  // Every answer named the same layer.
+  | only(Reading)
+  // Both layers were named, but size doesn't sort them.
+  | unclear
+
+// Pure guessing passes this bar in about one run of a hundred.
+const least_agreement_percent = 70
+
+pub fn judge(answers: [Answer]) -> Verdict {
+  // A size is reported only if both answers were given within the tested range.
+  claim if result is :flips_at(_) {
+    answers.any(it => it.reading == :fine and sizes.has(it.size))
+      and answers.any(it => it.reading == :coarse and sizes.has(it.size))
+  }
+
+  // She's never told of a flip that she didn't show: she really did see the coarse animal at a
+  // smaller size, and the fine one at a larger size.
+  claim if result is :flips_at(size) {
+    answers.any(it => it.reading == :coarse and it.size < size)
+      and answers.any(it => it.reading == :fine and it.size > size)
+  }
+
+  claim if result is :only(reading) { answers.all(it => it.reading == reading) }
+  proved require every answer in answers { sizes.has(answer.size) }
+
+  coarse_count = answers.count(it => it.reading == :coarse)
+  if answers.is_empty() { return :unclear }
+  if coarse_count == 0 { return :only(:fine) }
+  if coarse_count == answers.size { return :only(:coarse) }
+
+  size = crossing(F64(coarse_count) / F64(answers.size))
+  if sorts_answers(size, answers) { :flips_at(size) } else { :unclear }
+}
+
+// This is the Spearman-Kärber estimate. Every size is shown equally often, so a player who gives
+// the coarse answer a third of the time flips a third of the way up the sizes. The sizes rise by
+// ratios, so a point between two of them is found by ratio too.
+fn crossing(coarse_share: F64) -> FlipSize {
+  position = coarse_share * F64(sizes.size) - 0.5
+  step = position.floor().to_int_clamped(0, sizes.size - 2)
+  below = F64(sizes[step])
+  above = F64(sizes[step + 1])
+  size = below * (above / below).pow(position - F64(step))
+  size.round().to_int_clamped(smallest, largest)
+}
+
+// Whether the answers below `size` are mostly coarse, and those above it mostly fine.
+fn sorts_answers(size: Int, answers: [Answer]) -> Bool {
+  below = answers.count(it => it.size < size)
+  above = answers.count(it => it.size > size)
+  coarse_below = answers.count(it => it.size < size and it.reading == :coarse)
+  fine_above = answers.count(it => it.size > size and it.reading == :fine)
+
+  2 * coarse_below > below
+    and 2 * fine_above > above
+    and 100 * (coarse_below + fine_above) >= least_agreement_percent * (below + above)
+}
+
+pub fn count_at(answers: [Answer], size: Int, reading: Reading) -> Int {
+  answers.count(it => it.size == size and it.reading == reading)
+}
