@@ -1,0 +1,71 @@
+// A drawing is a list of marks, which can be moved and scaled before it's turned into pixels.
+
+// A picture's frame runs from -100 to 100 each way, with y pointing down.
+pub const frame_size = 200.0
+
+pub data Point { x: F64 = 0.0, y: F64 = 0.0 }
+pub Point is vector
+
+pub fn Point.length(self) -> F64 { (@x * @x + @y * @y).sqrt() }
+
+pub fn Point.toward(self, other: Point, share: F64) -> Point { self + (other - self) * share }
+
+// An `area` is filled. A `line` keeps its width, and a `cut` swells and tapers as an engraver's
+// does.
+pub type Shape = area | line(width: F64) | cut(width: F64)
+
+// A `tone` runs from 0 for ink to 1 for paper, and `softness` is how far the edge is blurred.
+pub data Mark {
+  shape: Shape,
+  points: List<Point>,
+  tone: F64 = 0.0,
+  opacity: F64 = 1.0,
+  softness: F64 = 0.0,
+}
+
+// Two level points that a drawing is lined up by. In a creature, they're the pupils.
+pub data Anchors { left_x: F64, y: F64, gap: F64 }
+  where left_x.abs() <= 1000.0 and y.abs() <= 1000.0 and 1.0 <= gap <= 1000.0
+
+pub fn Anchors.left(self) -> Point { Point { x: @left_x, y: @y } }
+pub fn Anchors.right(self) -> Point { Point { x: @left_x + @gap, y: @y } }
+
+pub data Drawing { marks: List<Mark>, anchors: Anchors, background: F64 }
+
+// Slides and scales the drawing until its anchors lie on `target`.
+pub fn Drawing.aligned(self, target: Anchors) -> Drawing {
+  claim identical(result.anchors, target) and result.marks.size == @marks.size
+  claim every i, mark in @marks {
+    identical(result.marks[i].points, mark.points.map(point => carry(point, @anchors, target)))
+  }
+
+  Drawing { ..self, marks: @marks.map(mark => mark.carried(@anchors, target)), anchors: target }
+}
+
+fn Mark.carried(self, from: Anchors, to: Anchors) -> Mark {
+  scale = to.gap / from.gap
+  shape: Shape = match @shape {
+    :area => :area
+    :line(width) => :line(width * scale)
+    :cut(width) => :cut(width * scale)
+  }
+
+  points = @points.map(point => carry(point, from, to))
+  Mark { shape, points, tone: @tone, opacity: @opacity, softness: @softness * scale }
+}
+
+fn carry(point: Point, from: Anchors, to: Anchors) -> Point {
+  scale = to.gap / from.gap
+  Point { x: to.left_x + (point.x - from.left_x) * scale, y: to.y + (point.y - from.y) * scale }
+}
+
+spec fn coincide(a: Point, b: Point) -> Bool {
+  (a.x - b.x).abs() <= 1e-6 and (a.y - b.y).abs() <= 1e-6
+}
+
+// Whatever is drawn at the anchors ends up on the target, so two aligned creatures share their
+// eyes.
+pub proof fn anchors_land_on_target(from: Anchors, to: Anchors) {
+  claim coincide(carry(from.left(), from, to), to.left())
+  claim coincide(carry(from.right(), from, to), to.right())
+}
