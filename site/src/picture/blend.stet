@@ -1,0 +1,99 @@
+// Blends the fine lines of one drawing with the blur of another.
+import math { pi }
+import ./drawing { Anchors, Drawing }
+import ./plane { Plane }
+import ./raster
+
+// The tone that the two layers are added to.
+pub const middle_tone = 0.56
+
+// Each layer stops this many times short of the cutoff. The gap keeps their details from mixing.
+const band_gap = 1.6
+
+// Layers get the best contrast, unless too many pixels would then be darker than ink or lighter
+// than paper. Those are clipped, and much of that would upset the balance.
+const best_contrast = 0.15
+const most_clipped_share = 0.01
+
+// A layer with less contrast than this has nothing in it but rounding errors.
+const blank_contrast = 1e-6
+
+// The `cutoff` divides coarse from fine, in cycles across the picture, which is `side` pixels wide.
+pub data Recipe { anchors: Anchors, cutoff: F64, side: Int }
+
+// The two layers of a blend. Their tones are differences from the middle tone.
+pub type Layers { pub readonly fine: Plane, pub readonly coarse: Plane }
+  claim is_balanced(@fine.contrast(), @coarse.contrast())
+
+// Both layers can be seen, and neither has even a thousandth more contrast than the other.
+fn is_balanced(a: F64, b: F64) -> Bool { a > 0.0 and b > 0.0 and a <= 1.001 * b and b <= 1.001 * a }
+
+// Returns none if either drawing leaves its layer blank, since there's then nothing to balance.
+pub fn separate(fine_drawing: Drawing, coarse_drawing: Drawing, recipe: Recipe) -> Layers? {
+  // A drawing becomes pixels only after it has been aligned to the anchors that both share.
+  claim before raster.render(drawing, _) { identical(drawing.anchors, recipe.anchors) }
+
+  sharp = raster.render(fine_drawing.aligned(recipe.anchors), recipe.side)
+  soft = raster.render(coarse_drawing.aligned(recipe.anchors), recipe.side)
+  balance(high_pass(sharp, recipe.cutoff * band_gap), low_pass(soft, recipe.cutoff / band_gap))
+}
+
+// Keeps what's broader than `cycles` across the picture. Stripes of just that width are halved.
+fn low_pass(picture: Plane, cycles: F64) -> Plane {
+  picture.blurred((2.0.ln() / 2.0).sqrt() / pi * F64(picture.width) / cycles)
+}
+
+fn high_pass(picture: Plane, cycles: F64) -> Plane {
+  var detail = picture
+  detail.add(low_pass(picture, cycles), weight: -1.0)
+  detail
+}
+
+fn balance(fine_band: Plane, coarse_band: Plane) -> Layers? {
+  unit_fine = try with_contrast(fine_band, 1.0)
+  unit_coarse = try with_contrast(coarse_band, 1.0)
+  contrast = contrast_that_fits(unit_fine, unit_coarse)
+  fine = try with_contrast(unit_fine, contrast)
+  coarse = try with_contrast(unit_coarse, contrast)
+  if not is_balanced(fine.contrast(), coarse.contrast()) { panic("the layers are out of balance") }
+  Layers { fine, coarse }
+}
+
+// The same picture about a mean of zero, or none if it's blank.
+fn with_contrast(picture: Plane, contrast: F64) -> Plane? {
+  mean = picture.mean()
+  present = picture.contrast()
+  if present < blank_contrast { return none }
+  gain = contrast / present
+  tones = picture.tones.map(tone => (tone - mean) * gain)
+  Plane { width: picture.width, height: picture.height, tones }
+}
+
+fn contrast_that_fits(unit_fine: Plane, unit_coarse: Plane) -> F64 {
+  var sum = unit_fine
+  sum.add(unit_coarse)
+  allowed = most_clipped_share * F64(sum.tones.size)
+  var contrast = best_contrast
+  while F64(sum.tones.count(tone => is_clipped(middle_tone + contrast * tone))) > allowed {
+    contrast *= 0.92
+  }
+
+  contrast
+}
+
+fn is_clipped(tone: F64) -> Bool { tone < 0.0 or tone > 1.0 }
+
+pub fn Layers.blend(self) -> Plane {
+  var picture = on_middle_tone(@fine)
+  picture.add(@coarse)
+  for edit tone in picture.tones { tone = tone.clamp(0.0, 1.0) }
+
+  picture
+}
+
+// A layer as it would look by itself.
+pub fn on_middle_tone(layer: Plane) -> Plane {
+  var picture = Plane.filled(layer.width, layer.height, middle_tone)
+  picture.add(layer)
+  picture
+}

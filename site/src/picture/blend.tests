@@ -1,0 +1,61 @@
+import ./drawing { Mark, Point }
+
+const anchors = Anchors { left_x: -50.0, y: 0.0, gap: 100.0 }
+const recipe = Recipe { anchors, cutoff: 16.0, side: 100 }
+
+// A dot on each anchor.
+fn two_dots(at: Anchors, width: F64, tone: F64 = 0.0) -> Drawing {
+  marks = [at.left(), at.right()].map(point => Mark { shape: :line(width), points: [point], tone })
+  Drawing { marks, anchors: at, background: 1.0 }
+}
+
+fn layers_of(fine: Drawing, coarse: Drawing) -> Layers {
+  separate(fine, coarse, recipe) else panic("a layer is blank")
+}
+
+test "a faint drawing and a bold one come out with the same contrast" {
+  layers = layers_of(two_dots(anchors, 4.0, tone: 0.98), two_dots(anchors, 60.0))
+  expect layers.fine.contrast().is_near(layers.coarse.contrast(), 1e-9)
+  expect layers.fine.contrast() > 0.05
+  expect layers.blend().mean().is_near(middle_tone, 0.01)
+}
+
+test "both layers are aligned, wherever they were drawn" {
+  high = two_dots(Anchors { left_x: 10.0, y: -70.0, gap: 20.0 }, 1.0)
+  wide = two_dots(Anchors { left_x: -90.0, y: 40.0, gap: 170.0 }, 8.0)
+  layers = layers_of(high, wide)
+  for layer in [layers.fine, layers.coarse] {
+    darkest = layer.tones.min() else panic("no pixels")
+    expect layer.at(25, 50).is_near(darkest, 1e-6) and layer.at(75, 50).is_near(darkest, 1e-6)
+  }
+}
+
+test "the fine layer has a disc's edge, and the coarse layer has its mass" {
+  layers = layers_of(two_dots(anchors, 60.0), two_dots(anchors, 60.0))
+  expect layers.fine.at(25, 50).abs() < 0.001 and layers.fine.at(25, 35) < -0.1
+  expect layers.coarse.at(25, 50) < -0.1
+  expect layers.fine.shrunk(10).contrast() < 0.1 * layers.coarse.shrunk(10).contrast()
+}
+
+test "a blank drawing can't be blended" {
+  blank = Drawing { marks: [], anchors, background: 1.0 }
+  expect separate(blank, two_dots(anchors, 9.0), recipe) is none
+  expect separate(two_dots(anchors, 9.0), blank, recipe) is none
+}
+
+fn scribble(points: [(i8, i8)], width: u8) -> Drawing {
+  path = points.map(((x, y)) => Point { x: F64(x), y: F64(y) })
+  Drawing { marks: [Mark { shape: :line(F64(width)), points: path }], anchors, background: 1.0 }
+}
+
+test "any two scribbles are balanced, and hardly clipped" (
+  a: List<(i8, i8)>,
+  a_width: u8,
+  b: List<(i8, i8)>,
+  b_width: u8,
+) {
+  small = Recipe { ..recipe, side: 40 }
+  layers = separate(scribble(a, a_width), scribble(b, b_width), small) else return
+  expect layers.fine.contrast().is_near(layers.coarse.contrast(), 1e-9)
+  expect layers.blend().tones.count(tone => tone <= 0.0 or tone >= 1.0) <= 16
+}
