@@ -8,7 +8,7 @@ import ./raster
 pub const middle_tone = 0.56
 
 // Each layer stops this many times short of the cutoff. The gap keeps their details from mixing.
-const band_gap = 1.6
+const band_gap = 1.4
 
 // Layers get the best contrast, unless too many pixels would then be darker than ink or lighter
 // than paper. Those are clipped, and much of that would upset the balance.
@@ -43,9 +43,11 @@ fn low_pass(picture: Plane, cycles: F64) -> Plane {
   picture.blurred((2.0.ln() / 2.0).sqrt() / pi * F64(picture.width) / cycles)
 }
 
+// One pass leaves a ghost of the bold shapes, which would still show from far away. Two don't.
 fn high_pass(picture: Plane, cycles: F64) -> Plane {
   var detail = picture
-  detail.add(low_pass(picture, cycles), weight: -1.0)
+  for _ in 0..2 { detail.add(low_pass(detail, cycles), weight: -1.0) }
+
   detail
 }
 

@@ -1,0 +1,30 @@
+// Each animal's portrait, and the blends that are made of them.
+import ../picture/blend { Layers, Recipe }
+import ../picture/drawing { Drawing }
+import ../picture/plane { Plane }
+import ../picture/raster
+import ../rules/animals { Animal }
+import ./eagle
+import ./lion
+import ./plate { eye_line }
+
+// The cutoff of every blend of creatures, in cycles across the picture.
+pub const cutoff = 14.0
+
+fn drawing_of(animal: Animal) -> Drawing {
+  match animal {
+    :eagle => eagle.drawing()
+    else => lion.drawing()
+  }
+}
+
+pub fn portrait(animal: Animal, side: Int) -> Plane {
+  raster.render(drawing_of(animal).aligned(eye_line), side)
+}
+
+// The layers of the blend that has this animal in its lines, and its partner in its blur.
+pub fn layers(fine: Animal, side: Int) -> Layers {
+  recipe = Recipe { anchors: eye_line, cutoff, side }
+  blend.separate(drawing_of(fine), drawing_of(fine.partner()), recipe)
+    else panic("a creature is blank")
+}
