@@ -6,7 +6,11 @@ import ../picture/raster
 import ../rules/animals { Animal }
 import ./eagle
 import ./lion
+import ./owl
+import ./panda
 import ./plate { eye_line }
+import ./ram
+import ./wolf
 
 // The cutoff of every blend of creatures, in cycles across the picture.
 pub const cutoff = 14.0
@@ -14,7 +18,11 @@ pub const cutoff = 14.0
 fn drawing_of(animal: Animal) -> Drawing {
   match animal {
     :eagle => eagle.drawing()
-    else => lion.drawing()
+    :lion => lion.drawing()
+    :owl => owl.drawing()
+    :panda => panda.drawing()
+    :wolf => wolf.drawing()
+    :ram => ram.drawing()
   }
 }
 

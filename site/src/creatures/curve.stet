@@ -23,10 +23,11 @@ pub fn symmetric(right_half: Str) -> List<Point> {
   loop_through(right + left)
 }
 
-pub fn circle(center: Point, radius: F64) -> List<Point> {
-  List.filled_by(33, i => {
-    angle = tau * F64(i) / 32.0
-    center + Point { x: angle.cos(), y: angle.sin() } * radius
+// Winds inward for nearly two turns, from the angle `start`.
+pub fn spiral(center: Point, radius: F64, start: F64) -> List<Point> {
+  List.filled_by(30, i => {
+    angle = start + tau * F64(i) / 16.0
+    center + Point { x: angle.cos(), y: angle.sin() } * (radius * (1.0 - F64(i) / 32.0))
   })
 }
 

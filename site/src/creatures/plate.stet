@@ -121,6 +121,29 @@ pub fn Plate.fur(
   }
 }
 
+// Fills the whole stretch between a coat's two curves.
+pub fn Plate.band(edit self, coat: Coat, tone: F64, edge: F64) {
+  points = coat.roots + coat.tips.reversed()
+  @add_pair(Mark { shape: :area, points, tone })
+  @add_pair(Mark { shape: :line(edge), points })
+}
+
+// A row of round tufts of wool, each with a spiral in it.
+pub fn Plate.curls(edit self, path: Str, count: Int, radius: F64, tone: F64) {
+  row = curve.open(path)
+  for i in 0..count {
+    for side in [1.0, -1.0] {
+      center = curve.along(row, (F64(i) + 0.5) / F64(count)) + Point { y: @wobble(1.5) }
+      spiral = curve.spiral(center, radius, start: @wobble(3.0))
+      @add_on(side, [
+        Mark { shape: :line(2.0 * radius + 1.4), points: [center], tone: 0.1 },
+        Mark { shape: :line(2.0 * radius), points: [center], tone },
+        Mark { shape: :cut(0.8), points: spiral, tone: 0.1 },
+      ])
+    }
+  }
+}
+
 // Evenly spaced lines right across a coat, such as the ridges of a horn.
 pub fn Plate.ribs(edit self, coat: Coat, count: Int, width: F64, bend: F64 = 0.0) {
   for i in 0..count {
