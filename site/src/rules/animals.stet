@@ -1,13 +1,13 @@
 // The six animals, and the three pairs in which they're blended.
 import json { Json }
 
-pub table Animal | title: Str {
-  eagle          | "Eagle"
-  lion           | "Lion"
-  owl            | "Owl"
-  panda          | "Panda"
-  wolf           | "Wolf"
-  ram            | "Ram"
+pub table Animal | title: Str | noun: Str {
+  eagle          | "Eagle"    | "an eagle"
+  lion           | "Lion"     | "a lion"
+  owl            | "Owl"      | "an owl"
+  panda          | "Panda"    | "a panda"
+  wolf           | "Wolf"     | "a wolf"
+  ram            | "Ram"      | "a ram"
 }
 
 pub Animal is Json

@@ -1,0 +1,27 @@
+// Helpers that read a canvas as a person would, from its pixels alone.
+import test_tabs { BrowserTab, open_tab, wait }
+import ./rules/animals { Animal, Pair }
+
+// Opens the page, and waits for its pictures to be made.
+pub fn open_page() -> BrowserTab {
+  tab = open_tab("/")
+  wait(200ms)
+  tab
+}
+
+// The mean red of a short upright run of pixels, at a place given in shares of the canvas's side.
+pub fn brightness(tab: BrowserTab, canvas: Str, x: F64, y: F64) -> Int {
+  side = tab.bounding_box(canvas).width
+  [0.0, 1.0, 2.0, 3.0, 4.0].sum(down => tab.color_at(canvas, x * side, y * side + down).r) / 5
+}
+
+// Which of a pair is in a blend's blur. Of each pair, one has a pale background and one a dark one.
+pub fn animal_in_blur(tab: BrowserTab, canvas: Str, pair: Pair) -> Animal {
+  pale: Animal = match pair {
+    :griffin => :lion
+    :owlbear => :owl
+    :woolf => :wolf
+  }
+
+  if brightness(tab, canvas, 0.03, 0.03) > 160 { pale } else { pale.partner() }
+}

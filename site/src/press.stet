@@ -1,0 +1,31 @@
+// The heavy work of making pictures, which app.stet has built as Wasm.
+import ./creatures/creatures
+import ./picture/blend
+import ./picture/ink
+import ./picture/plane { Plane }
+import ./rules/animals { Animal }
+
+const blend_side = 720
+const thumbnail_side = 300
+
+// One animal by itself, and the blend that has it in its lines, whole and in its two layers.
+pub data Prints {
+  portrait: Frozen<Plane>,
+  blend: Frozen<Plane>,
+  fine_layer: Frozen<Plane>,
+  coarse_layer: Frozen<Plane>,
+}
+
+export fn prints_of(animal: Animal) -> Prints {
+  layers = creatures.layers(animal, blend_side)
+  Prints {
+    portrait: Frozen.of(creatures.portrait(animal, thumbnail_side)),
+    blend: Frozen.of(layers.blend()),
+    fine_layer: Frozen.of(blend.on_middle_tone(layers.fine.shrunk(thumbnail_side))),
+    coarse_layer: Frozen.of(blend.on_middle_tone(layers.coarse.shrunk(thumbnail_side))),
+  }
+}
+
+// A canvas's bytes for the picture, shrunk to `side` pixels. The browser could shrink it, but may
+// skip pixels to be quick.
+export fn pixels_of(picture: Plane, side: Int) -> List<u8> { ink.print(picture.shrunk(side)) }
