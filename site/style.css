@@ -32,6 +32,8 @@
 }
 .masthead h1 { padding-bottom: 0.6rem; font-size: 1.3rem; font-style: italic; font-weight: 500; }
 
+.masthead [role="tablist"] { border: 0; box-shadow: none; }
+
 h2 { margin: 0; font-family: var(--font-heading); font-size: 1.9rem; font-weight: 500; letter-spacing: -0.01em; }
 .lead { font-size: 1.125rem; max-width: 36rem; }
 .fine { color: var(--fine); }

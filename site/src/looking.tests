@@ -1,5 +1,5 @@
 // Helpers that read a canvas as a person would, from its pixels alone.
-import test_tabs { BrowserTab, open_tab, wait }
+import test_tabs { BrowserTab, css, open_tab, wait }
 import ./rules/animals { Animal, Pair }
 
 // Opens the page, and waits for its pictures to be made.
@@ -24,4 +24,37 @@ pub fn animal_in_blur(tab: BrowserTab, canvas: Str, pair: Pair) -> Animal {
   }
 
   if brightness(tab, canvas, 0.03, 0.03) > 160 { pale } else { pale.partner() }
+}
+
+pub fn start_glimpses() -> BrowserTab {
+  tab = open_page()
+  tab.click("Find where you flip")
+  tab.click("Start the glimpses")
+  tab
+}
+
+pub data Seen { coarse: Animal, size: Int }
+
+// Watches a glimpse from its cross to its question, and says what was really on the screen.
+pub fn watch_glimpse(tab: BrowserTab) -> Seen {
+  wait(900ms)
+  canvas = css(".stage canvas")
+  label = tab.name_of(css(".answers button:first-child"))
+  pair = Pair.all.first_where(it => it.first.title == label) else panic("no such pair")
+  size = tab.bounding_box(canvas).width.to_int() else panic("no width")
+  coarse = animal_in_blur(tab, canvas, pair)
+  wait(300ms)
+  Seen { coarse, size }
+}
+
+// Plays a whole run as someone who sees the blur in any picture that's narrower than `limit`.
+pub fn play(tab: BrowserTab, limit: Int) -> List<Seen> {
+  var glimpses = List<Seen>()
+  for _ in 0..36 {
+    seen = watch_glimpse(tab)
+    tab.click(if seen.size < limit { seen.coarse.title } else { seen.coarse.partner().title })
+    glimpses.push(seen)
+  }
+
+  glimpses
 }

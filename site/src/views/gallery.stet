@@ -12,7 +12,7 @@ var fine = Animal.eagle
 live coarse = @fine.partner()
 live prints = menagerie.prints.get(@fine)
 
-pub view Gallery() {
+pub view Gallery(on.measure) {
   live label = "A blend with {@fine.noun} in its lines and {@coarse.noun} in its blur"
 
   <section class="hero">
@@ -23,10 +23,18 @@ pub view Gallery() {
     </h2>
     <div class="plate"><Walk picture={@prints?.blend} label={@label}/></div>
     <div class="beside">
-      <p class="lead">
-        "The fine lines of this picture draw {@fine.noun}. Its blur paints {@coarse.noun}. "
-        "Step back, and the lines melt away."
-      </p>
+      <div class="stack">
+        <p class="lead">
+          "The fine lines of this picture draw {@fine.noun}. Its blur paints {@coarse.noun}. "
+          "Somewhere between near and far, your eye lets go of one and finds the other."
+        </p>
+        <div>
+          <button class="primary" on.click={on.measure()}>
+            "Find where you flip"
+            <Icon name={icons.arrow_right}/>
+          </button>
+        </div>
+      </div>
       <figure>
         <div class="copies">
           for width in copy_widths {

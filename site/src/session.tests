@@ -1,0 +1,84 @@
+import test_tabs { css, wait }
+import ./looking { Seen, play, start_glimpses, watch_glimpse }
+
+with test_tabs
+
+const flash = css(".stage canvas")
+const left_answer = css(".answers button:first-child")
+
+test "a glimpse comes after the cross, and lasts for 400 ms" {
+  tab = start_glimpses()
+  wait(650ms)
+  expect not tab.is_visible(flash)
+  wait(100ms)
+  expect tab.is_visible(flash) and not tab.is_visible("Which did you see?")
+  wait(300ms)
+  expect tab.is_visible(flash)
+  wait(100ms)
+  expect not tab.is_visible(flash) and tab.is_visible("Which did you see?")
+}
+
+test "what's really painted has each animal in its blur once at each size" {
+  set_time_limit(180s)
+  glimpses = play(start_glimpses(), 100)
+  for coarse in Animal.all {
+    for size in [40, 60, 90, 140, 210, 320] {
+      expect glimpses.count(it => it == Seen { coarse, size }) == 1
+    }
+  }
+}
+
+test "an answer that's early, doubled or held down counts for nothing" {
+  tab = start_glimpses()
+  tab.press("left")
+  wait(900ms)
+  tab.press("right")
+  wait(300ms)
+  expect tab.is_visible("Glimpse 1 of 36")
+  tab.double_click(left_answer)
+  expect tab.is_visible("Glimpse 2 of 36")
+  wait(1200ms)
+  tab.key_down("left")
+  wait(1200ms)
+  tab.key_repeat("left")
+  expect tab.is_visible("Glimpse 3 of 36")
+}
+
+test "after a blink, the same glimpse is shown again" {
+  tab = start_glimpses()
+  first = watch_glimpse(tab)
+  tab.click("I blinked")
+  expect watch_glimpse(tab) == first and tab.is_visible("Glimpse 1 of 36")
+}
+
+test "a glimpse that's interrupted waits, and takes no answer until it has been shown" {
+  tab = start_glimpses()
+  _ = watch_glimpse(tab)
+  tab.press("right")
+  if each(true, false) {
+    tab.hide()
+    wait(5s)
+    tab.show()
+  } else {
+    tab.click("Look")
+    wait(5s)
+    tab.click("Find where you flip")
+  }
+
+  tab.press("left")
+  tab.click("Carry on")
+  _ = watch_glimpse(tab)
+  expect tab.is_visible("Glimpse 2 of 36")
+  tab.press("left")
+  expect tab.is_visible("Glimpse 3 of 36")
+}
+
+test "giving up throws the run away" {
+  tab = start_glimpses()
+  _ = watch_glimpse(tab)
+  tab.press("right")
+  tab.click("Give up")
+  wait(2s)
+  tab.click("Start the glimpses")
+  expect tab.is_visible("Glimpse 1 of 36")
+}
