@@ -8,6 +8,7 @@
   --secondary: light-dark(#ebe3cf, #302d27);
   --muted: light-dark(#ebe3cf, #26241f);
   --border: light-dark(#dcd2ba, #3b372f);
+  --input: light-dark(#7d7461, #857d6d);
   --font-heading: "Iowan Old Style", "Palatino Linotype", Palatino, Georgia, serif;
   --font-size: 16px;
   --radius: 6px;
@@ -30,7 +31,7 @@
   padding-top: 1rem;
   border-bottom: 1px solid var(--border);
 }
-.masthead h1 { padding-bottom: 0.6rem; font-size: 1.3rem; font-style: italic; font-weight: 500; }
+.masthead h1 { margin: 0; padding-bottom: 0.5rem; font-size: 1.3rem; font-style: italic; font-weight: 500; }
 
 .masthead [role="tablist"] { border: 0; box-shadow: none; }
 
@@ -39,6 +40,7 @@ h2 { margin: 0; font-family: var(--font-heading); font-size: 1.9rem; font-weight
 .fine { color: var(--fine); }
 .coarse { color: var(--coarse); }
 
+p { margin: 0; }
 figure { display: grid; gap: 0.5rem; margin: 0; }
 figcaption { font-size: 0.875rem; color: var(--muted-foreground); }
 

@@ -4,6 +4,7 @@ import widgets/tabs
 import ./session
 import ./views/gallery { Gallery }
 import ./views/glimpses { Briefing, Glimpse }
+import ./views/results { Results }
 
 const config = site.Config { base: "./", wasm: ["site/src/press"] }
 
@@ -54,6 +55,8 @@ view Page() {
 view Measuring() {
   if session.playing is some(run) and run.current() is some(trial) {
     <Glimpse trial={trial} answered={run.readings.size}/>
+  } else if session.finished is some(run) and session.verdict is some(verdict) {
+    <Results answers={run.answers()} verdict={verdict}/>
   } else {
     <Briefing/>
   }

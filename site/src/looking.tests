@@ -1,10 +1,27 @@
 // Helpers that read a canvas as a person would, from its pixels alone.
-import test_tabs { BrowserTab, css, open_tab, wait }
+import json
+import test_tabs { BrowserTab, css, open_blank_tab, open_tab, wait }
 import ./rules/animals { Animal, Pair }
+import ./rules/run { Run, sizes }
 
 // Opens the page, and waits for its pictures to be made.
 pub fn open_page() -> BrowserTab {
   tab = open_tab("/")
+  wait(200ms)
+  tab
+}
+
+// Opens the page after a run in which this many of the six answers at each size were coarse.
+pub fn open_after_run(coarse_counts: [Int]) -> BrowserTab {
+  var run = Run(1)
+  while run.current() is some(trial) {
+    step = sizes.find(trial.size) else panic("no such size")
+    run.name(if Int(trial.fine) < coarse_counts[step] { trial.coarse() } else { trial.fine })
+  }
+
+  tab = open_blank_tab()
+  tab.store(:local, "eagle-lion-run", json.fill(`{"run": ?}`, run))
+  tab.visit("/")
   wait(200ms)
   tab
 }

@@ -3,6 +3,7 @@ import json { Json }
 import storage
 import tab
 import ./rules/animals { Animal }
+import ./rules/flip
 import ./rules/run { Run }
 
 const fixation_time = 700ms
@@ -18,6 +19,7 @@ pub var phase = Phase.paused
 
 live saved = storage.slot("eagle-lion-run", Saved {})
 pub live finished = @saved.value.run
+pub live verdict = if @finished is some(run) { flip.verdict_of(run) } else { none }
 
 pub fn start() {
   @playing = Run(Random.below(1_000_000_000))

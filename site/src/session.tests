@@ -18,14 +18,21 @@ test "a glimpse comes after the cross, and lasts for 400 ms" {
   expect not tab.is_visible(flash) and tab.is_visible("Which did you see?")
 }
 
-test "what's really painted has each animal in its blur once at each size" {
+test "a whole run paints each blend once at each size, and finds where the player flips" {
   set_time_limit(180s)
-  glimpses = play(start_glimpses(), 100)
+  tab = start_glimpses()
+  glimpses = play(tab, 100)
   for coarse in Animal.all {
     for size in [40, 60, 90, 140, 210, 320] {
       expect glimpses.count(it => it == Seen { coarse, size }) == 1
     }
   }
+
+  // This is halfway from 90 to 140, by ratio.
+  expect tab.is_visible("You flip at about 112 pixels.")
+  tab.reload()
+  tab.click("Find your flip")
+  expect tab.is_visible("You flip at about 112 pixels.")
 }
 
 test "an answer that's early, doubled or held down counts for nothing" {
@@ -52,6 +59,7 @@ test "after a blink, the same glimpse is shown again" {
 }
 
 test "a glimpse that's interrupted waits, and takes no answer until it has been shown" {
+  set_time_limit(60s)
   tab = start_glimpses()
   _ = watch_glimpse(tab)
   tab.press("right")

@@ -1,5 +1,5 @@
 // Finds the size at which a player's reading flips from the coarse layer to the fine one.
-import ./run { Answer, Reading, sizes }
+import ./run { Answer, Reading, Run, sizes }
 
 pub const smallest = sizes[0]
 pub const largest = sizes[sizes.size - 1]
@@ -14,10 +14,22 @@ pub type Verdict =
   // Both layers were named, but size doesn't sort them.
   | unclear
 
+pub fn Verdict.size(self) -> FlipSize? {
+  if self is :flips_at(size) { size } else { none }
+}
+
+// Only a whole run is judged, because part of one may lean toward some animals or sizes.
+pub fn verdict_of(run: Run) -> Verdict? {
+  claim (result is none) == (run.readings.size < run.trials.size)
+  claim if result is some(:flips_at(_)) { run.readings.has(:fine) and run.readings.has(:coarse) }
+
+  if run.is_over() { judge(run.answers()) } else { none }
+}
+
 // Pure guessing passes this bar in about one run of a hundred.
 const least_agreement_percent = 70
 
-pub fn judge(answers: [Answer]) -> Verdict {
+fn judge(answers: [Answer]) -> Verdict {
   // A size is reported only if both answers were given within the tested range.
   claim if result is :flips_at(_) {
     answers.any(it => it.reading == :fine and sizes.has(it.size))

@@ -1,5 +1,4 @@
 import random
-import ./run { Run }
 
 // A whole run's answers, given how many of the six at each size were coarse.
 fn answers_with(coarse_counts: [Int]) -> List<Answer> {
@@ -50,7 +49,15 @@ test "answers that run backward, or that ignore size, aren't a flip" {
 test "always pressing the same button gives no size" (seed: Int) {
   var run = Run(seed)
   while run.current() is some(trial) { run.name(trial.fine.pair().first) }
-  expect judge(run.answers()) == :unclear
+  expect verdict_of(run) == :unclear
+}
+
+test "a run with one glimpse to go has no verdict" {
+  var run = Run(3)
+  for i in 0..35 { run.name(run.trials[i].fine) }
+  expect verdict_of(run) is none
+  run.name(run.trials[35].fine)
+  expect verdict_of(run) == :only(:fine)
 }
 
 test "guessing seldom gives a size" {

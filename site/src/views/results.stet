@@ -1,0 +1,48 @@
+// What a finished run says about the player's eye.
+import ../menagerie
+import ../rules/flip { Verdict }
+import ../rules/run { Answer }
+import ./chart { Chart }
+import ./glimpses { StartButton }
+import ./picture { Picture }
+
+fn headline(verdict: Verdict) -> Text {
+  match verdict {
+    :flips_at(size) => "You flip at about {size} pixels."
+    :only(:fine) => "You saw the lines every time."
+    :only(:coarse) => "You saw the blur every time."
+    :unclear => "No clear flip this time."
+  }
+}
+
+table explanation(verdict: Verdict) -> Str {
+  :flips_at(_)   => "Smaller than that, you mostly saw the animal in the blur. Larger, the fine lines took over."
+  :only(:fine)   => "You never flipped, so there’s no size to report. Sit farther back, and go with your first impression."
+  :only(:coarse) => "You never flipped, so there’s no size to report. Come a little closer, and try again."
+  :unclear       => "You gave both answers, but no size has mostly blur below it and mostly lines above. Keep your distance steady, and go with your first impression."
+}
+
+pub view Results(answers: [Answer], verdict: Verdict) {
+  <section class="results" tabindex="-1" autofocus aria-label="Your result">
+    <div class="stack">
+      <h2>{headline(verdict)}</h2>
+      <p class="lead">{explanation(verdict)}</p>
+      if verdict.size() is some(size) {
+        <figure class="edge">
+          <Picture
+            picture={menagerie.prints.get(:eagle)?.blend}
+            width={size}
+            aria-label="A griffin at your flip"
+          />
+          <figcaption>
+            "A griffin at just that size. Lean in for the eagle, and back for the lion."
+          </figcaption>
+        </figure>
+      }
+      <div class="row">
+        <StartButton>"Go again"</StartButton>
+      </div>
+    </div>
+    <div class="card"><Chart answers={answers} flip_size={verdict.size()}/></div>
+  </section>
+}

@@ -1,0 +1,55 @@
+import test_tabs { css, role, wait }
+import ../looking { open_after_run }
+
+with test_tabs
+
+test "the chart has every answer, and the flip is drawn and shown at its size" {
+  tab = open_after_run([6, 5, 4, 1, 0, 0])
+  tab.click("Find your flip")
+
+  // Sixteen coarse answers put the flip a sixth of the way from 90 to 140.
+  expect tab.is_visible("You flip at about 97 pixels.")
+  expect tab.bounding_box(role(:img, "A griffin at your flip")).width == 97.0
+  expect tab.is_visible(role(:img, "At 60 pixels: blur 5, lines 1"))
+  for i, coarse in [6, 5, 4, 1, 0, 0] {
+    expect tab.count(css("svg g:nth-of-type({i + 1}) circle.coarse")) == coarse
+    expect tab.count(css("svg g:nth-of-type({i + 1}) circle.fine")) == 6 - coarse
+  }
+
+  labels = tab.bounding_boxes(css("svg g text")).map(it => it.x + it.width / 2.0)
+  line = tab.bounding_box(css("text.flip"))
+  expect (line.x + line.width / 2.0).is_near(labels[2] + (labels[3] - labels[2]) / 6.0, 2.0)
+}
+
+test "no size is reported unless the player flipped" {
+  set_time_limit(60s)
+  (counts, words) = each(
+    ([0, 0, 0, 0, 0, 0], "You saw the lines every time."),
+    ([6, 6, 6, 6, 6, 6], "You saw the blur every time."),
+    ([3, 3, 3, 3, 3, 3], "No clear flip this time."),
+  )
+
+  tab = open_after_run(counts)
+  tab.click("Find your flip")
+  expect tab.texts(css("h2")) == [words]
+  expect tab.count(css(".flip")) == 0 and tab.count(css(".edge")) == 0
+}
+
+test "giving up on a second run keeps the first one's result" {
+  tab = open_after_run([6, 6, 0, 0, 0, 0])
+  tab.click("Find your flip")
+  tab.click("Go again")
+  wait(1200ms)
+  tab.press("left")
+  tab.click("Give up")
+  expect tab.is_visible("You flip at about 73 pixels.")
+}
+
+test "a saved run that's been tampered with isn't reported" {
+  tab = open_after_run([6, 6, 0, 0, 0, 0])
+  saved = tab.stored(:local, "eagle-lion-run") else panic("nothing is saved")
+  tab.store(:local, "eagle-lion-run", saved.replace("eagle", "lion"))
+  tab.reload()
+  tab.click("Find your flip")
+  expect tab.is_visible("Where does your eye flip?")
+}
