@@ -4,6 +4,7 @@ import ../picture/drawing { Drawing }
 import ../picture/plane { Plane }
 import ../picture/raster
 import ../rules/animals { Animal }
+import ../rules/tuning
 import ./eagle
 import ./lion
 import ./owl
@@ -11,9 +12,6 @@ import ./panda
 import ./plate { eye_line }
 import ./ram
 import ./wolf
-
-// The cutoff of every blend of creatures, in cycles across the picture.
-pub const cutoff = 14.0
 
 fn drawing_of(animal: Animal) -> Drawing {
   match animal {
@@ -32,7 +30,7 @@ pub fn portrait(animal: Animal, side: Int) -> Plane {
 
 // The layers of the blend that has this animal in its lines, and its partner in its blur.
 pub fn layers(fine: Animal, side: Int) -> Layers {
-  recipe = Recipe { anchors: eye_line, cutoff, side }
+  recipe = Recipe { anchors: eye_line, cutoff: tuning.tested_cutoff, side }
   blend.separate(drawing_of(fine), drawing_of(fine.partner()), recipe)
     else panic("a creature is blank")
 }
