@@ -5,8 +5,8 @@
 :root {
   --background: light-dark(#f7f1e3, #191816);
   --card: light-dark(#fffcf4, #23211d);
-  --secondary: light-dark(#ebe3cf, #302d27);
-  --muted: light-dark(#ebe3cf, #26241f);
+  --secondary: light-dark(#efe7d4, #302d27);
+  --muted: light-dark(#efe7d4, #26241f);
   --border: light-dark(#dcd2ba, #3b372f);
   --input: light-dark(#7d7461, #857d6d);
   --font-heading: "Iowan Old Style", "Palatino Linotype", Palatino, Georgia, serif;

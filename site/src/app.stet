@@ -1,16 +1,20 @@
 import site
-import widgets/shortcuts
+import widgets/shortcuts { Command }
 import widgets/tabs
+import ./rules/animals { Animal }
 import ./session
+import ./studio/desk
 import ./views/gallery { Gallery }
 import ./views/glimpses { Briefing, Glimpse }
 import ./views/results { Results }
+import ./views/studio { Studio }
 
 const config = site.Config { base: "./", wasm: ["site/src/press"] }
 
 table Room | title: Str {
   look     | "Look"
   measure  | "Find your flip"
+  draw     | "Draw your own"
 }
 
 var room = Room.look
@@ -21,10 +25,34 @@ fn enter(next: Room) {
   @room = next
 }
 
+type Shortcut = answer(Animal) | undo | redo
+
+live commands: List<Command<Shortcut>> = match @room {
+  :look => []
+  :measure => answer_keys()
+  :draw => [
+    Command { id: :undo, label: "Undo", keys: "mod+z" },
+    Command { id: :redo, label: "Redo", keys: "mod+shift+z" },
+  ]
+}
+
+fn answer_keys() -> List<Command<Shortcut>> {
+  trial = session.playing?.current() else return []
+  pair = trial.fine.pair()
+  [
+    Command { id: :answer(pair.first), label: pair.first.title, keys: "left" },
+    Command { id: :answer(pair.second), label: pair.second.title, keys: "right" },
+  ]
+}
+
 fn press(event: KeyEvent) {
-  // A held key would answer every glimpse the moment that it was over.
-  if event.repeat or session.phase == :paused { return }
-  if @keys.press(event, glimpses.commands()) is some(animal) { session.answer(animal) }
+  shortcut = @keys.press(event, @commands) else return
+  match shortcut {
+    // A held key would answer every glimpse the moment that it was over.
+    :answer(animal) => if not event.repeat { session.answer(animal) }
+    :undo => desk.step_back()
+    :redo => desk.step_forward()
+  }
 }
 
 view Page() {
@@ -46,6 +74,7 @@ view Page() {
         match @room {
           :look => <Gallery on.measure={enter(:measure)}/>
           :measure => <Measuring/>
+          :draw => <Studio/>
         }
       </tabs.Panel>
     </main>

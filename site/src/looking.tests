@@ -50,6 +50,17 @@ pub fn start_glimpses() -> BrowserTab {
   tab
 }
 
+// Drags across a pad, through places that are given in shares of its side.
+pub fn draw_on(tab: BrowserTab, pad: Str, places: [(F64, F64)]) {
+  side = tab.bounding_box(pad).width
+  for i, (x, y) in places {
+    tab.point_at(pad, x * side, y * side)
+    if i == 0 { tab.pointer_down() }
+  }
+
+  tab.pointer_up()
+}
+
 pub data Seen { coarse: Animal, size: Int }
 
 // Watches a glimpse from its cross to its question, and says what was really on the screen.

@@ -1,6 +1,5 @@
 // The test: a briefing, and then one glimpse after another.
 import icons { Icon }
-import widgets/shortcuts { Command }
 import ../menagerie
 import ../rules/animals { Animal, Pair }
 import ../rules/run { Trial }
@@ -37,16 +36,6 @@ pub view Briefing() {
 
 pub view StartButton(children: view(), ...button) {
   <button disabled={not @is_ready} on.click={session.start()} ...>children()</button>
-}
-
-// The arrow keys press the two buttons, if there's a question on the screen.
-pub fn commands() -> List<Command<Animal>> {
-  trial = session.playing?.current() else return []
-  pair = trial.fine.pair()
-  [
-    Command { id: pair.first, label: pair.first.title, keys: "left" },
-    Command { id: pair.second, label: pair.second.title, keys: "right" },
-  ]
 }
 
 pub view Glimpse(trial: Trial, answered: Int) {

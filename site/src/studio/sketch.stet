@@ -1,0 +1,72 @@
+// A picture that the player has drawn, and how it's lined up with another.
+import json { Json }
+import ../picture/drawing { Anchors, Drawing, Mark, Point, frame_size }
+import ../picture/raster
+
+pub table Tool | title: Str | width: F64 | tone: F64 {
+  pen          | "Pen"      | 2.5        | 0.0
+  brush        | "Brush"    | 12.0       | 0.0
+  eraser       | "Eraser"   | 18.0       | 1.0
+}
+
+// A stroke may wander this far off the pad.
+const reach = 500.0
+
+type Coordinate = F64 where -reach <= it <= reach
+
+pub data Spot { x: Coordinate, y: Coordinate }
+pub data Stroke { tool: Tool, spots: List<Spot> }
+pub data Sketch { strokes: List<Stroke> = [] }
+
+// `near` gives a blend its fine lines, and `far` gives it its blur.
+pub data Sketches { near: Sketch = Sketch {}, far: Sketch = Sketch {} }
+
+pub Sketches is Json
+
+// A tenth of a unit is finer than anyone can see, and keeps a saved sketch small.
+pub fn Spot.near(point: Point) -> Spot {
+  Spot { x: point.x.round_to(1).clamp(-reach, reach), y: point.y.round_to(1).clamp(-reach, reach) }
+}
+
+// A sketch has no eyes to go by. So its anchors are the left and right of the smallest square that
+// holds its ink, and aligning two sketches gives them the same center and the same size.
+pub const common_anchors = Anchors { left_x: -80.0, y: 0.0, gap: 160.0 }
+
+// Returns none if no ink shows, as when it has all been erased.
+pub fn Sketch.drawing(self) -> Drawing? {
+  marks = @strokes.map(stroke => stroke.mark()) + [surround()]
+  as_drawn = Drawing { marks, anchors: common_anchors, background: 1.0 }
+  Drawing { ..as_drawn, anchors: try anchors_of_ink(as_drawn) }
+}
+
+fn Stroke.mark(self) -> Mark {
+  points = @spots.map(spot => Point { x: spot.x, y: spot.y })
+  Mark { shape: :line(@tool.width), points, tone: @tool.tone }
+}
+
+// Covers whatever strayed off the pad, which would otherwise come into view when it's aligned.
+fn surround() -> Mark {
+  Mark { shape: :area, points: square(2.0 * reach) + square(frame_size / 2.0), tone: 1.0 }
+}
+
+fn square(half: F64) -> List<Point> {
+  corners = [(-1.0, -1.0), (1.0, -1.0), (1.0, 1.0), (-1.0, 1.0), (-1.0, -1.0)]
+  corners.map(((x, y)) => Point { x, y } * half)
+}
+
+// This goes by the pixels, one to a unit, because the strokes don't say what the eraser has left.
+fn anchors_of_ink(drawing: Drawing) -> Anchors? {
+  picture = raster.render(drawing, frame_size.to_int_clamped(1, 1000))
+  var columns = List<F64>(), rows = List<F64>()
+  for i, tone in picture.tones {
+    if tone < 0.5 {
+      columns.push(F64(i % picture.width) - frame_size / 2.0)
+      rows.push(F64(i / picture.width) - frame_size / 2.0)
+    }
+  }
+
+  (left, right) = (try columns.min(), (try columns.max()) + 1.0)
+  (top, bottom) = (try rows.min(), (try rows.max()) + 1.0)
+  gap = max(right - left, bottom - top)
+  Anchors { left_x: (left + right - gap) / 2.0, y: (top + bottom) / 2.0, gap }
+}

@@ -1,0 +1,83 @@
+// A square to draw on, with a mouse, a pen or a finger.
+import browser
+import ../picture/drawing { Point, frame_size }
+import ../studio/sketch { Sketch, Spot, Stroke, Tool }
+
+const canvas_side = 800
+const ink_color = "#0e0e16"
+const paper_color = "#fffcf4"
+
+// A stroke that's still being drawn, and the pointer that's drawing it.
+data Draft { pointer: Int, stroke: Stroke }
+
+pub view Pad(sketch: Sketch, tool: Tool, on.stroke: Stroke, ...canvas) {
+  var surface: HTMLCanvasElement? = none
+  var draft: Draft? = none
+
+  // A second finger, or a palm, is ignored while the first is down.
+  fn begin(event: PointerEvent) {
+    finish(event)
+    if event.button != 0 or @draft is not none { return }
+    @draft = Draft { pointer: event.id, stroke: Stroke { tool, spots: [spot_under(event)] } }
+  }
+
+  fn extend(event: PointerEvent) {
+    if edit @draft is some(it) and it.pointer == event.id {
+      it.stroke.spots.push(spot_under(event))
+    }
+  }
+
+  fn finish(event: PointerEvent) {
+    if @draft is some(it) and it.pointer == event.id {
+      on.stroke(it.stroke)
+      @draft = none
+    }
+  }
+
+  task repaint {
+    restart on sketch, @draft, @surface
+
+    pen = @surface?.get_context("2d") else return
+    wipe(pen)
+    for stroke in sketch.strokes { draw(pen, stroke) }
+    if @draft is some(it) { draw(pen, it.stroke) }
+  }
+
+  <canvas
+    role="img"
+    width={canvas_side}
+    height={canvas_side}
+    on.mount={@surface = element}
+    on.pointerdown={begin(event)}
+    on.pointermove={extend(event)}
+    on.pointerup={finish(event)}
+    on.pointercancel={finish(event)}
+    ...
+  ></canvas>
+}
+
+fn spot_under(event: PointerEvent) -> Spot {
+  Spot.near(Point { x: event.x / event.width - 0.5, y: event.y / event.height - 0.5 } * frame_size)
+}
+
+// Also sets the pen to work in the frame's units.
+fn wipe(pen: CanvasRenderingContext2D) {
+  scale = F64(canvas_side) / frame_size
+  pen.set_transform(scale, 0, 0, scale, canvas_side / 2, canvas_side / 2)
+  pen.fill_style = paper_color
+  pen.fill_rect(-frame_size / 2.0, -frame_size / 2.0, frame_size, frame_size)
+  pen.line_cap = :round
+  pen.line_join = :round
+}
+
+fn draw(pen: CanvasRenderingContext2D, stroke: Stroke) {
+  first = stroke.spots.first() else return
+  pen.stroke_style = if stroke.tool == :eraser { paper_color } else { ink_color }
+  pen.line_width = stroke.tool.width
+  pen.begin_path()
+
+  // A line of no length may not be drawn at all, and a tap should leave a dot.
+  pen.move_to(first.x + 0.01, first.y)
+  for spot in stroke.spots { pen.line_to(spot.x, spot.y) }
+  pen.stroke()
+}

@@ -1,0 +1,66 @@
+import test_tabs { BrowserTab, role }
+import ../looking { brightness, draw_on, open_page }
+
+with test_tabs
+
+const near = role(:img, "The near picture")
+const far = role(:img, "The far picture")
+
+fn open_studio() -> BrowserTab {
+  tab = open_page()
+  tab.click("Draw your own")
+  tab.click("Brush")
+  tab
+}
+
+fn is_inked(tab: BrowserTab, pad: Str, x: F64, y: F64) -> Bool { brightness(tab, pad, x, y) < 50 }
+
+test "ink goes where the pointer went, on that pad alone, and outlasts a reload" {
+  tab = open_studio()
+  draw_on(tab, near, [(0.1, 0.2), (0.7, 0.2), (0.7, 0.9)])
+  tab.reload()
+  tab.click("Draw your own")
+  expect is_inked(tab, near, 0.4, 0.2) and is_inked(tab, near, 0.7, 0.8)
+  expect not is_inked(tab, near, 0.2, 0.4) and not is_inked(tab, far, 0.4, 0.2)
+}
+
+test "erasing, swapping and clearing can each be undone" {
+  tab = open_studio()
+  draw_on(tab, near, [(0.1, 0.5), (0.9, 0.5)])
+  tab.click("Eraser")
+  draw_on(tab, near, [(0.5, 0.5)])
+  tab.click("Swap")
+  expect is_inked(tab, far, 0.2, 0.5) and not is_inked(tab, far, 0.5, 0.5)
+  tab.click("Clear the far picture")
+  expect not is_inked(tab, far, 0.2, 0.5)
+  tab.click("Undo")
+  tab.click("Undo")
+  tab.press("ctrl+z")
+  expect is_inked(tab, near, 0.5, 0.5)
+  tab.click("Redo")
+  expect is_inked(tab, near, 0.2, 0.5) and not is_inked(tab, near, 0.5, 0.5)
+}
+
+test "a second finger draws nothing, and an interrupted stroke is kept" {
+  tab = open_studio()
+  side = tab.bounding_box(near).width
+  tab.finger_down(near, 0.1 * side, 0.2 * side)
+  tab.finger_down(near, 0.1 * side, 0.8 * side, finger: 2)
+  tab.finger_move(near, 0.9 * side, 0.8 * side, finger: 2)
+  tab.finger_up(finger: 2)
+  tab.finger_move(near, 0.9 * side, 0.2 * side)
+  tab.cancel_touch()
+  expect is_inked(tab, near, 0.5, 0.2) and not is_inked(tab, near, 0.5, 0.8)
+  tab.click("Undo")
+  expect not is_inked(tab, near, 0.5, 0.2) and tab.is_disabled("Undo")
+}
+
+test "two tabs add to the same sketches, and neither can undo the other's stroke" {
+  set_time_limit(60s)
+  tab = open_studio()
+  other = open_studio()
+  draw_on(tab, near, [(0.5, 0.5)])
+  draw_on(other, far, [(0.5, 0.5)])
+  expect is_inked(tab, far, 0.5, 0.5) and is_inked(other, near, 0.5, 0.5)
+  expect tab.is_disabled("Undo") and other.is_enabled("Undo")
+}
