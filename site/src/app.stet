@@ -74,7 +74,7 @@ view Page() {
         match @room {
           :look => <Gallery on.measure={enter(:measure)}/>
           :measure => <Measuring/>
-          :draw => <Studio/>
+          :draw => <Studio on.measure={enter(:measure)}/>
         }
       </tabs.Panel>
     </main>
@@ -85,7 +85,7 @@ view Measuring() {
   if session.playing is some(run) and run.current() is some(trial) {
     <Glimpse trial={trial} answered={run.readings.size}/>
   } else if session.finished is some(run) and session.verdict is some(verdict) {
-    <Results answers={run.answers()} verdict={verdict}/>
+    <Results answers={run.answers()} verdict={verdict} on.draw={enter(:draw)}/>
   } else {
     <Briefing/>
   }

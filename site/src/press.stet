@@ -1,11 +1,13 @@
 // The heavy work of making pictures, which app.stet has built as Wasm.
 import ./creatures/creatures
-import ./picture/blend
+import ./picture/blend { Recipe }
 import ./picture/ink
 import ./picture/plane { Plane }
 import ./rules/animals { Animal }
+import ./studio/sketch { Sketches }
 
 const blend_side = 720
+const own_blend_side = 900
 const thumbnail_side = 300
 
 // One animal by itself, and the blend that has it in its lines, whole and in its two layers.
@@ -24,6 +26,13 @@ export fn prints_of(animal: Animal) -> Prints {
     fine_layer: Frozen.of(blend.on_middle_tone(layers.fine.shrunk(thumbnail_side))),
     coarse_layer: Frozen.of(blend.on_middle_tone(layers.coarse.shrunk(thumbnail_side))),
   }
+}
+
+// Returns none if either sketch is blank.
+export fn blend_of(sketches: Sketches, cutoff: F64) -> Frozen<Plane>? {
+  recipe = Recipe { anchors: sketch.common_anchors, cutoff, side: own_blend_side }
+  layers = try blend.separate(try sketches.near.drawing(), try sketches.far.drawing(), recipe)
+  Frozen.of(layers.blend())
 }
 
 // A canvas's bytes for the picture, shrunk to `side` pixels. The browser could shrink it, but may

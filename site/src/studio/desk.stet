@@ -1,6 +1,7 @@
 // The player's two sketches, which are kept in the browser, and the steps that she can undo.
 import storage
 import extra/undo
+import ./example
 import ./sketch { Sketch, Sketches, Stroke }
 
 pub type Side = near | far
@@ -27,6 +28,8 @@ pub fn clear(side: Side) { put(side, Sketch {}) }
 pub fn swap() {
   change_to(Sketches { near: @sketches.far, far: @sketches.near })
 }
+
+pub fn load_example() { change_to(example.sketches()) }
 
 fn put(side: Side, sketch: Sketch) {
   change_to(match side {

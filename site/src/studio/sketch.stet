@@ -12,7 +12,7 @@ pub table Tool | title: Str | width: F64 | tone: F64 {
 // A stroke may wander this far off the pad.
 const reach = 500.0
 
-type Coordinate = F64 where -reach <= it <= reach
+pub type Coordinate = F64 where -reach <= it <= reach
 
 pub data Spot { x: Coordinate, y: Coordinate }
 pub data Stroke { tool: Tool, spots: List<Spot> }

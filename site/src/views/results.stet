@@ -22,7 +22,7 @@ table explanation(verdict: Verdict) -> Str {
   :unclear       => "You gave both answers, but no size has mostly blur below it and mostly lines above. Keep your distance steady, and go with your first impression."
 }
 
-pub view Results(answers: [Answer], verdict: Verdict) {
+pub view Results(answers: [Answer], verdict: Verdict, on.draw) {
   <section class="results" tabindex="-1" autofocus aria-label="Your result">
     <div class="stack">
       <h2>{headline(verdict)}</h2>
@@ -40,7 +40,10 @@ pub view Results(answers: [Answer], verdict: Verdict) {
         </figure>
       }
       <div class="row">
-        <StartButton>"Go again"</StartButton>
+        <button class.primary={verdict is :flips_at(_)} on.click={on.draw()}>
+          "Make one of your own"
+        </button>
+        <StartButton class.primary={verdict is not :flips_at(_)}>"Go again"</StartButton>
       </div>
     </div>
     <div class="card"><Chart answers={answers} flip_size={verdict.size()}/></div>

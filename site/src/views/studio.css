@@ -2,8 +2,19 @@
 hgroup { display: grid; gap: 0.25rem; }
 hgroup p { color: var(--muted-foreground); }
 .bench { display: grid; grid-template-columns: repeat(3, minmax(0, 1fr)); gap: 1.25rem 1.5rem; align-items: start; }
-.sheet { display: grid; gap: 0.5rem; }
+.sheet { display: grid; grid-template-columns: minmax(0, 1fr); gap: 0.5rem; }
 .sheet header { display: flex; align-items: center; justify-content: space-between; height: 2rem; }
 h3 { margin: 0; font: 1.25rem var(--font-heading); }
+.waiting {
+  display: grid;
+  place-content: center;
+  justify-items: center;
+  gap: 1rem;
+  aspect-ratio: 1;
+  padding: 2rem;
+  background: var(--wall);
+  text-align: center;
+}
+.waiting button { background: var(--card); }
 
 @media (width < 56rem) { .bench { grid-template-columns: repeat(auto-fit, minmax(15rem, 1fr)); } }

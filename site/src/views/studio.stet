@@ -1,12 +1,15 @@
 // The screen where the player draws two pictures of her own.
 import icons { Icon }
+import ../studio/darkroom
 import ../studio/desk { Side }
 import ../studio/sketch { Tool }
 import ./pad { Pad }
+import ./tuner { Tuner }
+import ./walk { Walk }
 
 var tool = Tool.pen
 
-pub view Studio() {
+pub view Studio(on.measure) {
   <section class="studio">
     <hgroup>
       <h2>"Hide one picture in another"</h2>
@@ -18,7 +21,9 @@ pub view Studio() {
     <div class="bench">
       <Sheet side={:near} title="Seen up close" hint="Lots of thin lines work best here."/>
       <Sheet side={:far} title="Seen from afar" hint="Big, bold shapes work best here."/>
+      <Outcome/>
     </div>
+    <Tuner on.measure={on.measure()}/>
   </section>
 }
 
@@ -75,5 +80,19 @@ view Sheet(side: Side, title: Str, hint: Str) {
       on.stroke={desk.add_stroke(side, value)}
     />
     <small class="muted">{hint}</small>
+  </div>
+}
+
+view Outcome() {
+  <div class="sheet">
+    <header><h3>"Your blend"</h3></header>
+    if darkroom.blend is not none {
+      <Walk picture={darkroom.blend} label="Your blend"/>
+    } else {
+      <div class="waiting">
+        <p>"Draw on both pads, and your blend appears here."</p>
+        <button on.click={desk.load_example()}>"Try an example"</button>
+      </div>
+    }
   </div>
 }

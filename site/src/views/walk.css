@@ -1,4 +1,4 @@
-.walk { display: grid; gap: 1rem; width: 100%; max-width: 480px; }
+.walk { display: grid; grid-template-columns: minmax(0, 1fr); gap: 1rem; width: 100%; max-width: 480px; }
 .wall { display: grid; place-items: center; aspect-ratio: 1; min-height: 0; background: var(--wall); }
 .controls { display: flex; align-items: center; gap: 0.75rem; }
 .controls button { flex: none; min-width: 8.25rem; }

@@ -1,0 +1,98 @@
+import test_tabs { BrowserTab, css, role, wait }
+import ../looking { brightness, draw_on, open_after_run, open_page }
+
+with test_tabs
+
+const near = role(:img, "The near picture")
+const far = role(:img, "The far picture")
+const blend = role(:img, "Your blend")
+
+// A small level line in the near picture's top left, and a small upright bar in the far one's
+// bottom right. Once they're aligned, they make a cross.
+fn draw_a_cross(tab: BrowserTab) {
+  tab.click("Draw your own")
+  draw_on(tab, near, [(0.1, 0.1), (0.5, 0.1)])
+  tab.click("Brush")
+  draw_on(tab, far, [(0.8, 0.5), (0.8, 0.9)])
+  wait(300ms)
+}
+
+test "two sketches are centered and brought to one size, one as lines and one as blur" {
+  tab = open_page()
+  draw_a_cross(tab)
+  background = brightness(tab, blend, 0.25, 0.25)
+
+  // The bar is dark all through. The line has a dark edge and a pale one, which cancel from afar.
+  for y in [0.2, 0.8] { expect brightness(tab, blend, 0.5, y) < background - 30 }
+  side = tab.bounding_box(blend).width
+  for x in [0.15, 0.85] {
+    reds = List.filled_by(20, i => tab.color_at(blend, x * side, side / 2.0 + F64(i - 10)).r)
+    expect reds.any(it => it < background - 40) and reds.any(it => it > background + 40)
+    expect (reds.sum() / 20 - background).abs() < 10
+  }
+}
+
+test "there's no blend until both pads have ink, nor once one has been erased" {
+  tab = open_page()
+  tab.click("Draw your own")
+  draw_on(tab, near, [(0.5, 0.5)])
+  wait(300ms)
+  expect not tab.is_visible(blend)
+    and tab.is_visible("Draw on both pads, and your blend appears here.")
+  draw_on(tab, far, [(0.5, 0.5)])
+  wait(300ms)
+  expect tab.is_visible(blend)
+  tab.click("Eraser")
+  draw_on(tab, near, [(0.5, 0.5)])
+  wait(300ms)
+  expect not tab.is_visible(blend)
+}
+
+test "the example makes a blend, and Undo brings back what it replaced" {
+  tab = open_page()
+  tab.click("Draw your own")
+  tab.click("Brush")
+  draw_on(tab, near, [(0.05, 0.05)])
+  tab.click("Try an example")
+  wait(300ms)
+  expect tab.is_visible(blend) and brightness(tab, near, 0.05, 0.05) > 200
+  tab.click("Undo")
+  expect brightness(tab, near, 0.05, 0.05) < 50
+}
+
+test "a blend that's to flip farther off is blurred more" {
+  tab = open_page()
+  draw_a_cross(tab)
+  tab.type("Flipping distance", "2")
+  wait(300ms)
+  expect brightness(tab, blend, 0.2, 0.25) - brightness(tab, blend, 0.59, 0.25) < 4
+  tab.type("Flipping distance", "7")
+  wait(300ms)
+  expect brightness(tab, blend, 0.2, 0.25) - brightness(tab, blend, 0.59, 0.25) > 8
+}
+
+test "the tuning goes by her flip, and says when a distance can't be had" {
+  tab = open_after_run([6, 6, 6, 6, 0, 0])
+  tab.click("Find your flip")
+  tab.click("Make one of your own")
+  expect tab.has_text(css(".basis"), "your own flip, at 171 pixels")
+  expect tab.is_visible("It should flip at about 3.0 m.")
+
+  // 171 pixels make 3.84 cycles a degree, so the cutoff runs out at 2.08 degrees and at 9.37.
+  tab.type("Flipping distance", "8")
+  expect tab.is_visible(
+    "A picture this small can’t flip farther off than 5.0 m, so it’s tuned for that."
+  )
+  tab.type("Picture width", "40")
+  tab.type("Flipping distance", "1")
+  expect tab.is_visible("A picture this wide can’t flip nearer than 2.4 m, so it’s tuned for that.")
+}
+
+test "with no flip, the tuning is called a guess and no size is given" {
+  tab = open_after_run([0, 0, 0, 0, 0, 0])
+  tab.click("Draw your own")
+  expect tab.texts(css(".basis"))
+    == ["That’s a guess, since your own flip hasn’t been found. Find it now"]
+  tab.click("Find it now")
+  expect tab.is_visible("Go again")
+}
