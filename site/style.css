@@ -14,6 +14,10 @@
   --radius: 6px;
   --wall: light-dark(#e9e1cd, #26241f);
 
+  /* A blend is shown against its own middle tone, so that its surroundings don't dazzle. */
+  --stage: #959088;
+  --ink: #0e0e16;
+
   /* Everywhere on the page, rust stands for the fine layer and blue for the coarse one. */
   --fine: light-dark(#a8431f, #f09468);
   --coarse: light-dark(#27607a, #7fbcd6);

@@ -19,6 +19,7 @@ pub live tuned = tuning.tune(@measured_size else tuning.guessed_flip_size, @widt
 
 // While a new blend is being made, this is still the one before.
 pub var blend: Frozen<Plane>? = none
+pub var is_up_to_date = false
 
 pub fn set_width(centimeters: Int) { @width = Centimeters.of(centimeters) else return }
 pub fn set_distance(meters: F64) { @distance = Meters.of(meters) else return }
@@ -26,9 +27,11 @@ pub fn set_distance(meters: F64) { @distance = Meters.of(meters) else return }
 task develop {
   restart on desk.sketches, @tuned.cutoff
 
+  @is_up_to_date = false
   await sleep(settling_time)
   sketches = desk.sketches
   cutoff = @tuned.cutoff
   @blend =
     await worker.run(() => press.blend_of(sketches, cutoff)) else press.blend_of(sketches, cutoff)
+  @is_up_to_date = true
 }

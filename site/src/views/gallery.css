@@ -12,7 +12,7 @@
 .method { display: grid; gap: 0.75rem; margin-top: 3rem; padding-top: 2rem; border-top: 1px solid var(--border); }
 .method p { max-width: 42rem; }
 .sum { display: grid; grid-template-columns: 1fr auto 1fr auto 1fr auto 1fr; gap: 0.75rem; margin-top: 0.75rem; }
-.sum figure { min-width: 0; justify-items: center; }
+.sum figure { grid-template-columns: minmax(0, 1fr); min-width: 0; justify-items: center; }
 .sum > span { align-self: center; padding-bottom: 1.75rem; font-size: 1.5rem; color: var(--muted-foreground); }
 
 @media (width < 56rem) {

@@ -4,6 +4,7 @@ import ../menagerie
 import ../picture/plane { Plane }
 import ../rules/animals { Animal, Pair }
 import ./picture { Picture }
+import ./poster { ShowButton }
 import ./walk { Walk }
 
 const copy_widths = [180, 110, 68, 42]
@@ -28,11 +29,12 @@ pub view Gallery(on.measure) {
           "The fine lines of this picture draw {@fine.noun}. Its blur paints {@coarse.noun}. "
           "Somewhere between near and far, your eye lets go of one and finds the other."
         </p>
-        <div>
+        <div class="row">
           <button class="primary" on.click={on.measure()}>
             "Find where you flip"
             <Icon name={icons.arrow_right}/>
           </button>
+          <ShowButton picture={@prints?.blend} advice="Start close, and walk backward."/>
         </div>
       </div>
       <figure>

@@ -10,15 +10,14 @@
 .progress span { flex: none; }
 .progress progress { flex: 1; min-width: 0; }
 
-/* The stage has the blends' own middle tone, so that a glimpse doesn't dazzle. */
 .stage {
   display: grid;
   grid-template: minmax(0, 1fr) / minmax(0, 1fr);
   place-items: center;
   width: 100%;
   height: clamp(336px, 100dvh - 20rem, 440px);
-  background: rgb(149 144 136);
-  color: #0e0e16;
+  background: var(--stage);
+  color: var(--ink);
   font: 1.5rem var(--font-heading);
 }
 .stage > :global(*) { grid-area: 1 / 1; }

@@ -1,4 +1,4 @@
-// Shows a gray picture on a canvas.
+// Shows a gray picture on a canvas, or saves it as a file.
 import browser
 import ../picture/plane { Plane }
 import ../press
@@ -28,10 +28,19 @@ pub view Picture(picture: Frozen<Plane>?, width: Int, ...canvas) {
   ></canvas>
 }
 
-pub fn paint(canvas: HTMLCanvasElement, picture: Plane, side: Int) {
+fn paint(canvas: HTMLCanvasElement, picture: Plane, side: Int) {
   canvas.width = side
   canvas.height = side
-  pen = canvas.get_context("2d") else return
-  bytes = press.pixels_of(picture, side)
-  pen.put_image_data(ImageData(Uint8ClampedArray(bytes), side, side), 0, 0)
+  canvas.get_context("2d")?.put_image_data(image_of(picture, side), 0, 0)
+}
+
+fn image_of(picture: Plane, side: Int) -> ImageData {
+  ImageData(Uint8ClampedArray(press.pixels_of(picture, side)), side, side)
+}
+
+pub fn download_png(picture: Plane, name: Str) {
+  canvas = OffscreenCanvas(picture.width, picture.height)
+  canvas.get_context("2d")?.put_image_data(image_of(picture, picture.width), 0, 0)
+  png = await canvas.convert_to_blob(type: "image/png")
+  Files.download(File([png], name, type: "image/png"))
 }

@@ -1,4 +1,4 @@
-.studio { display: grid; gap: 1rem; }
+.studio { display: grid; grid-template-columns: minmax(0, 1fr); gap: 1rem; }
 hgroup { display: grid; gap: 0.25rem; }
 hgroup p { color: var(--muted-foreground); }
 .bench { display: grid; grid-template-columns: repeat(3, minmax(0, 1fr)); gap: 1.25rem 1.5rem; align-items: start; }
@@ -18,3 +18,11 @@ h3 { margin: 0; font: 1.25rem var(--font-heading); }
 .waiting button { background: var(--card); }
 
 @media (width < 56rem) { .bench { grid-template-columns: repeat(auto-fit, minmax(15rem, 1fr)); } }
+
+/* Where there's room, the last step's buttons move up beside the heading. */
+@media (width >= 56rem) {
+  .studio { grid-template-columns: minmax(0, 1fr) auto; gap: 0.75rem; }
+  .studio > :global(*) { grid-column: 1 / -1; }
+  .studio > hgroup { grid-area: 1 / 1; }
+  .studio > .handover { grid-area: 1 / 2; align-self: center; }
+}

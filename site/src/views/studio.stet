@@ -4,7 +4,7 @@ import ../studio/darkroom
 import ../studio/desk { Side }
 import ../studio/sketch { Tool }
 import ./pad { Pad }
-import ./tuner { Tuner }
+import ./tuner { Handover, Tuner }
 import ./walk { Walk }
 
 var tool = Tool.pen
@@ -13,9 +13,7 @@ pub view Studio(on.measure) {
   <section class="studio">
     <hgroup>
       <h2>"Hide one picture in another"</h2>
-      <p>
-        "Draw anywhere on each pad. The two are centered and brought to one size before they’re blended."
-      </p>
+      <p>"Draw anywhere on each pad. The two are centered and brought to one size for you."</p>
     </hgroup>
     <Toolbar/>
     <div class="bench">
@@ -24,6 +22,7 @@ pub view Studio(on.measure) {
       <Outcome/>
     </div>
     <Tuner on.measure={on.measure()}/>
+    <div class="handover"><Handover/></div>
   </section>
 }
 

@@ -1,9 +1,12 @@
-// Sets the distance at which the player's own blend should flip.
+// Sets the distance at which the player's own blend should flip, and hands the blend over.
+import icons { Icon }
 import ../studio/darkroom
+import ./picture
+import ./poster { ShowButton }
+
+live meters = darkroom.tuned.meters.to_fixed(1)
 
 pub view Tuner(on.measure) {
-  live meters = "{darkroom.tuned.meters.to_fixed(1)} m"
-
   <div class="card tuner">
     <label>
       <span>"Flip when my friend is " <b>"{darkroom.distance.to_fixed(1)} m"</b> " away"</span>
@@ -29,24 +32,51 @@ pub view Tuner(on.measure) {
       />
       <small>"On the screen or the paper that they’ll see."</small>
     </label>
-    <div class="forecast">
-      <p role="status" class.warning={darkroom.tuned.is_limited}>
-        if not darkroom.tuned.is_limited {
-          "It should flip at about {@meters}."
-        } else if darkroom.tuned.meters > darkroom.distance {
-          "A picture this wide can’t flip nearer than {@meters}, so it’s tuned for that."
-        } else {
-          "A picture this small can’t flip farther off than {@meters}, so it’s tuned for that."
-        }
-      </p>
-      <p class="basis">
-        if darkroom.measured_size is some(size) {
-          "That’s going by your own flip, at {size} pixels. Your friend’s eyes may differ."
-        } else {
-          "That’s a guess, since your own flip hasn’t been found. "
-          <button class="link" on.click={on.measure()}>"Find it now"</button>
-        }
-      </p>
-    </div>
+    <Forecast on.measure={on.measure()}/>
+  </div>
+}
+
+view Forecast(on.measure) {
+  <div>
+    <p role="status" class.warning={darkroom.tuned.is_limited}>
+      if not darkroom.tuned.is_limited {
+        "It should flip at about {@meters} m."
+      } else if darkroom.tuned.meters > darkroom.distance {
+        "A picture this wide can’t flip nearer than {@meters} m, so it’s tuned for that."
+      } else {
+        "A picture this small can’t flip farther off than {@meters} m, so it’s tuned for that."
+      }
+    </p>
+    <p class="basis">
+      if darkroom.measured_size is some(size) {
+        "That’s going by your own flip, at {size} pixels. Your friend’s eyes may differ."
+      } else {
+        "That’s a guess, since your own flip hasn’t been found. "
+        <button class="link" on.click={on.measure()}>"Find it now"</button>
+      }
+    </p>
+  </div>
+}
+
+pub view Handover() {
+  action download() {
+    skip if running
+
+    await until darkroom.is_up_to_date
+    blend = darkroom.blend else return
+    name = "blend-{darkroom.width}cm-flips-at-{@meters}m.png"
+    await picture.download_png(blend.value, name)
+  }
+
+  <div class="row">
+    <ShowButton
+      class="primary"
+      picture={darkroom.blend}
+      advice="Start close, and walk backward. If this is {darkroom.width} cm wide, it should flip at about {@meters} m."
+    />
+    <button disabled={darkroom.blend is none} on.click={download()}>
+      <Icon name={icons.download}/>
+      "Download"
+    </button>
   </div>
 }

@@ -1,0 +1,20 @@
+dialog.poster {
+  display: grid;
+  grid-template-columns: minmax(0, 1fr);
+  align-content: center;
+  justify-items: center;
+  gap: 0;
+  width: 100vw;
+  max-width: none;
+  height: 100dvh;
+  max-height: none;
+  margin: 0;
+  padding: 0;
+  border: 0;
+  border-radius: 0;
+  background: var(--stage);
+  color: var(--ink);
+}
+.poster :global(canvas) { max-width: min(100%, 100dvh - 4.5rem); }
+.advice { display: flex; align-items: center; gap: 1.5rem; min-height: 4.5rem; margin: 0; padding-inline: 1rem; }
+.advice button { flex: none; }

@@ -1,0 +1,54 @@
+import test_tabs { BrowserTab, role, wait }
+import ../looking { animal_in_blur, brightness, open_page }
+
+with test_tabs
+
+const poster = role(:img, "The blend, at full size")
+
+fn open_example() -> BrowserTab {
+  tab = open_page()
+  tab.click("Draw your own")
+  expect tab.is_disabled("Show a friend") and tab.is_disabled("Download")
+  tab.click("Try an example")
+  wait(300ms)
+  tab
+}
+
+test "the creature that's chosen fills the window, until Escape" {
+  tab = open_page()
+  tab.click("Swap near and far")
+  tab.click("Show a friend")
+  expect animal_in_blur(tab, poster, :griffin) == :eagle
+  expect tab.bounding_box(poster).height == 800.0 - 72.0
+  tab.press("escape")
+  expect not tab.is_visible(poster)
+}
+
+test "her own blend is shown with the distance that it's really tuned for" {
+  tab = open_example()
+  tab.type("Flipping distance", "0.5")
+  tab.click("Show a friend")
+  wait(300ms)
+  expect tab.is_visible(
+    "Start close, and walk backward. If this is 18 cm wide, it should flip at about 1.7 m."
+  )
+
+  // The skull's cheekbone is darker than the corner.
+  expect brightness(tab, poster, 0.2, 0.52) < brightness(tab, poster, 0.03, 0.03) - 15
+}
+
+test "a download is a PNG of the blend as it's now tuned, however soon it's asked for" {
+  tab = open_example()
+  tab.click("Download")
+  wait(1s)
+  tab.type("Flipping distance", "6")
+  tab.click("Download")
+  wait(1s)
+  tab.click("Download")
+  wait(1s)
+  [first, hasty, patient] = tab.downloads() else panic("there weren't three downloads")
+  expect first.name == "blend-18cm-flips-at-3.0m.png"
+    and hasty.name == "blend-18cm-flips-at-6.0m.png"
+  expect first.body[1..4] == "PNG".bytes and first.body.be32(16) == 900
+  expect hasty.body == patient.body and hasty.body != first.body
+}
