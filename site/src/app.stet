@@ -23,6 +23,7 @@ var keys = shortcuts.Listener()
 fn enter(next: Room) {
   if next != @room { session.pause() }
   @room = next
+  Window.scroll_to("masthead")
 }
 
 type Shortcut = answer(Animal) | undo | redo
@@ -57,7 +58,7 @@ fn press(event: KeyEvent) {
 
 view Page() {
   <div class="page" on.keydown={press(event)}>
-    <header class="masthead">
+    <header id="masthead" class="masthead">
       <h1>"Eagle Near, Lion Far"</h1>
       <tabs.Tabs
         id="rooms"

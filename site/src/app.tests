@@ -1,5 +1,5 @@
 import test_tabs { css, role, wait }
-import ./looking { animal_in_blur, brightness, open_page }
+import ./looking { animal_in_blur, brightness, open_after_run, open_page }
 
 with test_tabs
 
@@ -44,4 +44,44 @@ test "walking away shrinks the blend to a tenth, and the slider can cut the walk
   wait(4s)
   expect tab.is_visible("3.2× as far")
   expect tab.bounding_box(css(".wall canvas")).width.is_near(152.0, 1.0)
+}
+
+test "the arrow keys go through the tabs, past a result or a paused run" {
+  tab = open_after_run([6, 6, 6, 0, 0, 0])
+  tab.press_in("Look", "right")
+  tab.press("right")
+  expect tab.is_visible("Hide one picture in another")
+  tab.press("left")
+  tab.click("Go again")
+  tab.click("Look")
+  tab.press("right")
+  expect tab.is_visible("Carry on")
+  tab.press("right")
+  expect tab.is_visible("Hide one picture in another")
+}
+
+test "every screen fits a small phone, and each room opens at its top" {
+  tab = open_after_run([6, 6, 6, 6, 6, 0])
+  tab.resize(320, 640)
+  for step in [
+    "Find where you flip",
+    "Go again",
+    "Give up",
+    "Make one of your own",
+    "Try an example",
+  ] {
+    expect not tab.overflows_horizontally(css("html"))
+    tab.click(step)
+    wait(300ms)
+    if step == "Make one of your own" { expect tab.bounding_box(css("h1")).y > 0.0 }
+  }
+
+  expect not tab.overflows_horizontally(css("html"))
+}
+
+test "random clicks and keys break nothing" {
+  set_time_limit(180s)
+  tab = open_after_run([6, 6, 6, 0, 0, 0])
+  tab.set_frame_rate(4)
+  tab.run_random_steps(60)
 }

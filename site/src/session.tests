@@ -81,6 +81,18 @@ test "a glimpse that's interrupted waits, and takes no answer until it has been 
   expect tab.is_visible("Glimpse 3 of 36")
 }
 
+test "with storage full, she still gets her result, and can still draw" {
+  set_time_limit(180s)
+  tab = start_glimpses()
+  tab.set_storage_full(true)
+  _ = play(tab, 50)
+  expect tab.is_visible("You flip at about 49 pixels.")
+  tab.click("Make one of your own")
+  tab.click("Try an example")
+  wait(300ms)
+  expect tab.is_enabled("Download")
+}
+
 test "giving up throws the run away" {
   tab = start_glimpses()
   _ = watch_glimpse(tab)

@@ -18,6 +18,7 @@
 @media (width < 56rem) {
   .hero { grid-template: "title" "plate" "beside" / minmax(0, 480px); justify-content: center; }
   .copies { gap: 0.5rem; }
+  .choices { order: -1; }
   .sum { grid-template-columns: 1fr auto 1fr; }
   .sum .plus { grid-column: 1 / -1; justify-self: center; padding: 0; line-height: 1; }
 }

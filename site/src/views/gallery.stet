@@ -52,7 +52,7 @@ pub view Gallery(on.measure) {
 }
 
 view Choices() {
-  <div class="row">
+  <div class="row choices">
     <div class="segmented" role="group" aria-label="Creature">
       for pair in Pair.all {
         <button aria-pressed={@fine.pair() == pair} on.click={@fine = pair.first}>

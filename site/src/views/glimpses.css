@@ -5,7 +5,15 @@
 .cast figure { grid-template-columns: repeat(2, minmax(0, 170px)); gap: 0.5rem 2px; }
 .cast figcaption { grid-column: 1 / -1; font-size: 1rem; }
 
-.glimpse { display: grid; gap: 1rem; justify-items: center; max-width: 44rem; margin-inline: auto; outline: none; }
+.glimpse {
+  display: grid;
+  grid-template-columns: minmax(0, 1fr);
+  gap: 1rem;
+  justify-items: center;
+  max-width: 44rem;
+  margin-inline: auto;
+  outline: none;
+}
 .progress { display: flex; align-items: center; gap: 1rem; width: 100%; font-variant-numeric: tabular-nums; }
 .progress span { flex: none; }
 .progress progress { flex: 1; min-width: 0; }
@@ -28,7 +36,7 @@
 .flash.is-shown { visibility: visible; }
 .flash :global(canvas) { max-width: none; }
 
-.answers { display: grid; grid-template-columns: 1fr 1fr; gap: 1rem; width: 100%; }
+.answers { display: grid; grid-template-columns: repeat(2, minmax(0, 1fr)); gap: 1rem; width: 100%; }
 .answers button { height: 3.75rem; gap: 1rem; font: 1.5rem var(--font-heading); touch-action: manipulation; }
 
 @media (hover: none) { .answers kbd { display: none; } }

@@ -29,19 +29,24 @@ pub view Briefing() {
         </figure>
       }
     </div>
-    <p>"Sit at arm’s length from the screen, look at the cross, and don’t lean in."</p>
+    <p>"Keep your usual distance from the screen, look at the cross, and don’t lean in."</p>
     <StartButton class="primary">"Start the glimpses"</StartButton>
   </section>
 }
 
 pub view StartButton(children: view(), ...button) {
-  <button disabled={not @is_ready} on.click={session.start()} ...>children()</button>
+  fn start() {
+    session.start()
+    Window.focus("glimpse")
+  }
+
+  <button disabled={not @is_ready} on.click={start()} ...>children()</button>
 }
 
 pub view Glimpse(trial: Trial, answered: Int) {
   live pair = trial.fine.pair()
 
-  <section class="glimpse" tabindex="-1" autofocus aria-label="Glimpses">
+  <section id="glimpse" class="glimpse" tabindex="-1" aria-label="Glimpses">
     <div class="progress">
       <span>"Glimpse {answered + 1} of {run.length}"</span>
       <progress aria-label="Progress" max={run.length} value={answered}></progress>

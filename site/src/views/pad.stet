@@ -35,11 +35,18 @@ pub view Pad(sketch: Sketch, tool: Tool, on.stroke: Stroke, ...canvas) {
   }
 
   task repaint {
-    restart on sketch, @draft, @surface
+    restart on sketch, @surface
 
     pen = @surface?.get_context("2d") else return
     wipe(pen)
     for stroke in sketch.strokes { draw(pen, stroke) }
+  }
+
+  // Only the new stroke is drawn as the pointer moves, so a crowded pad keeps up.
+  task follow_pointer {
+    restart on @draft
+
+    pen = @surface?.get_context("2d") else return
     if @draft is some(it) { draw(pen, it.stroke) }
   }
 

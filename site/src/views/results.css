@@ -3,7 +3,6 @@
   grid-template-columns: repeat(auto-fit, minmax(min(24rem, 100%), 1fr));
   gap: 2rem 3.5rem;
   align-items: start;
-  outline: none;
 }
 .results > .stack { --gap: 1.25rem; }
 .results h2 { font-size: clamp(2rem, 4vw, 2.6rem); line-height: 1.1; }

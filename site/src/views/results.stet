@@ -19,11 +19,11 @@ table explanation(verdict: Verdict) -> Str {
   :flips_at(_)   => "Smaller than that, you mostly saw the animal in the blur. Larger, the fine lines took over."
   :only(:fine)   => "You never flipped, so there’s no size to report. Sit farther back, and go with your first impression."
   :only(:coarse) => "You never flipped, so there’s no size to report. Come a little closer, and try again."
-  :unclear       => "You gave both answers, but no size has mostly blur below it and mostly lines above. Keep your distance steady, and go with your first impression."
+  :unclear       => "You gave both answers, but size didn’t sort them clearly enough to name one. Keep your distance steady, and go with your first impression."
 }
 
 pub view Results(answers: [Answer], verdict: Verdict, on.draw) {
-  <section class="results" tabindex="-1" autofocus aria-label="Your result">
+  <section class="results" aria-label="Your result">
     <div class="stack">
       <h2>{headline(verdict)}</h2>
       <p class="lead">{explanation(verdict)}</p>

@@ -26,3 +26,12 @@ h3 { margin: 0; font: 1.25rem var(--font-heading); }
   .studio > hgroup { grid-area: 1 / 1; }
   .studio > .handover { grid-area: 1 / 2; align-self: center; }
 }
+
+/* On a phone the pads are stacked, so the tools follow you down the page, in one row. */
+@media (width < 36rem) {
+  .toolbar { position: sticky; top: 0; z-index: 1; gap: 0; margin-inline: -2px; padding: 0.5rem 2px; background: var(--background); }
+  .toolbar > .segmented { margin-inline-end: auto; }
+  .toolbar > button { padding-inline: 0.6rem; }
+  .segmented :global(svg) { display: none; }
+  .word { position: absolute; clip-path: inset(50%); width: 1px; overflow: hidden; }
+}

@@ -27,7 +27,7 @@ pub view Studio(on.measure) {
 }
 
 view Toolbar() {
-  <div class="row">
+  <div class="row toolbar">
     <div class="segmented" role="group" aria-label="Tool">
       for choice in Tool.all {
         <button aria-pressed={@tool == choice} on.click={@tool = choice}>
@@ -42,15 +42,15 @@ view Toolbar() {
     </div>
     <button class="ghost" disabled={not desk.can_undo} on.click={desk.step_back()}>
       <Icon name={icons.undo_2}/>
-      "Undo"
+      <span class="word">"Undo"</span>
     </button>
     <button class="ghost" disabled={not desk.can_redo} on.click={desk.step_forward()}>
       <Icon name={icons.redo_2}/>
-      "Redo"
+      <span class="word">"Redo"</span>
     </button>
     <button class="ghost" on.click={desk.swap()}>
       <Icon name={icons.arrow_left_right}/>
-      "Swap"
+      <span class="word">"Swap"</span>
     </button>
   </div>
 }
