@@ -11,7 +11,11 @@ pub const sizes = [40, 60, 90, 140, 210, 320]
 pub data Trial { fine: Animal, size: Int }
 pub Trial is Json
 
-pub fn Trial.coarse(self) -> Animal { @fine.partner() }
+pub fn Trial.coarse(self) -> Animal {
+  claim result != @fine and result.pair() == @fine.pair()
+
+  @fine.partner()
+}
 
 // Which of a blend's two layers the player named.
 pub type Reading = fine | coarse
@@ -51,7 +55,15 @@ pub fn Run.new(seed: Int) -> Run {
 }
 
 // The trial that's waiting for its answer, or none once the run is over.
-pub fn Run.current(self) -> Trial? { @trials.get(@readings.size) }
+pub fn Run.current(self) -> Trial? {
+  claim if @readings.size < @trials.size {
+    result == @trials[@readings.size]
+  } else {
+    result is none
+  }
+
+  @trials.get(@readings.size)
+}
 
 pub fn Run.is_over(self) -> Bool { @readings.size == @trials.size }
 
