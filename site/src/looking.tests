@@ -4,6 +4,8 @@ import test_tabs { BrowserTab, css, open_blank_tab, open_tab, wait }
 import ./rules/animals { Animal, Pair }
 import ./rules/run { Run, sizes }
 
+pub const left_answer = css(".answers button:first-child")
+
 // Opens the page, and waits for its pictures to be made.
 pub fn open_page() -> BrowserTab {
   tab = open_tab("/")
@@ -67,7 +69,7 @@ pub data Seen { coarse: Animal, size: Int }
 pub fn watch_glimpse(tab: BrowserTab) -> Seen {
   wait(900ms)
   canvas = css(".stage canvas")
-  label = tab.name_of(css(".answers button:first-child"))
+  label = tab.name_of(left_answer)
   pair = Pair.all.first_where(it => it.first.title == label) else panic("no such pair")
   size = tab.bounding_box(canvas).width.to_int() else panic("no width")
   coarse = animal_in_blur(tab, canvas, pair)
@@ -76,11 +78,17 @@ pub fn watch_glimpse(tab: BrowserTab) -> Seen {
 }
 
 // Plays a whole run as someone who sees the blur in any picture that's narrower than `limit`.
-pub fn play(tab: BrowserTab, limit: Int) -> List<Seen> {
+pub fn play(tab: BrowserTab, limit: Int, by_keys: Bool = false) -> List<Seen> {
   var glimpses = List<Seen>()
   for _ in 0..36 {
     seen = watch_glimpse(tab)
-    tab.click(if seen.size < limit { seen.coarse.title } else { seen.coarse.partner().title })
+    answer = if seen.size < limit { seen.coarse.title } else { seen.coarse.partner().title }
+    if by_keys {
+      tab.press(if tab.name_of(left_answer) == answer { "left" } else { "right" })
+    } else {
+      tab.click(answer)
+    }
+
     glimpses.push(seen)
   }
 

@@ -1,10 +1,9 @@
 import test_tabs { css, wait }
-import ./looking { Seen, play, start_glimpses, watch_glimpse }
+import ./looking { Seen, left_answer, play, start_glimpses, watch_glimpse }
 
 with test_tabs
 
 const flash = css(".stage canvas")
-const left_answer = css(".answers button:first-child")
 
 test "a glimpse comes after the cross, and lasts for 400 ms" {
   tab = start_glimpses()
@@ -81,11 +80,11 @@ test "a glimpse that's interrupted waits, and takes no answer until it has been 
   expect tab.is_visible("Glimpse 3 of 36")
 }
 
-test "with storage full, she still gets her result, and can still draw" {
+test "a run can be played by the arrow keys, and gives its result even if storage is full" {
   set_time_limit(180s)
   tab = start_glimpses()
   tab.set_storage_full(true)
-  _ = play(tab, 50)
+  _ = play(tab, 50, by_keys: true)
   expect tab.is_visible("You flip at about 49 pixels.")
   tab.click("Make one of your own")
   tab.click("Try an example")
