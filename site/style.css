@@ -10,6 +10,7 @@
   --accent: light-dark(#ebe3ce, #37332c);
   --border: light-dark(#dcd2ba, #3b372f);
   --input: light-dark(#7d7461, #857d6d);
+  --success-mark: light-dark(#2c7a45, #5fbf7f);
   --font-heading: "Iowan Old Style", "Palatino Linotype", Palatino, Georgia, serif;
   --font-size: 16px;
   --radius: 6px;

@@ -32,11 +32,26 @@ pub fn Spot.near(point: Point) -> Spot {
 // holds its ink, and aligning two sketches gives them the same center and the same size.
 pub const common_anchors = Anchors { left_x: -80.0, y: 0.0, gap: 160.0 }
 
+type Bounds { left: F64, right: F64, top: F64, bottom: F64 }
+
+fn square(half: F64) -> Bounds {
+  Bounds { left: -half, right: half, top: -half, bottom: half }
+}
+
 // Returns none if no ink shows, as when it has all been erased.
 pub fn Sketch.drawing(self) -> Drawing? {
-  marks = @strokes.map(stroke => stroke.mark()) + [surround()]
-  as_drawn = Drawing { marks, anchors: common_anchors, background: 1.0 }
-  Drawing { ..as_drawn, anchors: try anchors_of_ink(as_drawn) }
+  // Ink that strayed off the pad would otherwise come into view when the sketch is aligned.
+  marks = @strokes.map(stroke => stroke.mark()) + [paper_around(square(frame_size / 2.0))]
+  ink = try bounds_of_ink(Drawing { marks, anchors: common_anchors, background: 1.0 })
+  gap = max(ink.right - ink.left, ink.bottom - ink.top)
+  anchors = Anchors {
+    left_x: (ink.left + ink.right - gap) / 2.0,
+    y: (ink.top + ink.bottom) / 2.0,
+    gap,
+  }
+
+  // A sliver that's too thin to be measured is trimmed, or it could stick out of the square.
+  Drawing { marks: marks + [paper_around(ink.widened(1.0))], anchors, background: 1.0 }
 }
 
 fn Stroke.mark(self) -> Mark {
@@ -44,18 +59,26 @@ fn Stroke.mark(self) -> Mark {
   Mark { shape: :line(@tool.width), points, tone: @tool.tone }
 }
 
-// Covers whatever strayed off the pad, which would otherwise come into view when it's aligned.
-fn surround() -> Mark {
-  Mark { shape: :area, points: square(2.0 * reach) + square(frame_size / 2.0), tone: 1.0 }
+fn paper_around(hole: Bounds) -> Mark {
+  Mark { shape: :area, points: square(2.0 * reach).outline() + hole.outline(), tone: 1.0 }
 }
 
-fn square(half: F64) -> List<Point> {
-  corners = [(-1.0, -1.0), (1.0, -1.0), (1.0, 1.0), (-1.0, 1.0), (-1.0, -1.0)]
-  corners.map(((x, y)) => Point { x, y } * half)
+fn Bounds.outline(self) -> List<Point> {
+  corners = [(@left, @top), (@right, @top), (@right, @bottom), (@left, @bottom), (@left, @top)]
+  corners.map(((x, y)) => Point { x, y })
+}
+
+fn Bounds.widened(self, margin: F64) -> Bounds {
+  Bounds {
+    left: @left - margin,
+    right: @right + margin,
+    top: @top - margin,
+    bottom: @bottom + margin,
+  }
 }
 
 // This goes by the pixels, one to a unit, because the strokes don't say what the eraser has left.
-fn anchors_of_ink(drawing: Drawing) -> Anchors? {
+fn bounds_of_ink(drawing: Drawing) -> Bounds? {
   picture = raster.render(drawing, frame_size.to_int_clamped(1, 1000))
   var columns = List<F64>(), rows = List<F64>()
   for i, tone in picture.tones {
@@ -65,8 +88,10 @@ fn anchors_of_ink(drawing: Drawing) -> Anchors? {
     }
   }
 
-  (left, right) = (try columns.min(), (try columns.max()) + 1.0)
-  (top, bottom) = (try rows.min(), (try rows.max()) + 1.0)
-  gap = max(right - left, bottom - top)
-  Anchors { left_x: (left + right - gap) / 2.0, y: (top + bottom) / 2.0, gap }
+  Bounds {
+    left: try columns.min(),
+    right: (try columns.max()) + 1.0,
+    top: try rows.min(),
+    bottom: (try rows.max()) + 1.0,
+  }
 }

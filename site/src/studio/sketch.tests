@@ -23,16 +23,41 @@ test "ink that strayed off the pad stays out of sight" {
   expect picture.at(22, 100) == 0.0 and picture.at(17, 100) == 1.0 and picture.at(182, 100) == 1.0
 }
 
+// The middle and the length of the stretch that some pixels cover, in the frame's units.
+fn extent(places: [Int]) -> (F64, F64) {
+  first = places.min() else panic("the ink was lost")
+  last = places.max() else panic("the ink was lost")
+  (F64(first + last + 1) / 2.0 - 100.0, F64(last + 1 - first))
+}
+
+fn expect_to_fit(sketch: Sketch) {
+  drawing = sketch.drawing() else return
+  tones = raster.render(drawing.aligned(common_anchors), 200).tones
+  inked = List.filled_by(tones.size, i => i).filter(i => tones[i] < 0.9)
+  (x, width) = extent(inked.map(i => i % 200))
+  (y, height) = extent(inked.map(i => i / 200))
+
+  // The ink was found to within one of the sketch's own units.
+  unit = 1.0 + 160.0 / drawing.anchors.gap
+  expect max(width, height).is_near(160.0, 2.0 * unit)
+  expect x.is_near(0.0, unit) and y.is_near(0.0, unit)
+}
+
 test "any sketch with ink is centered, and fills four fifths of the frame" (
   spots: List<(i8, i8)>,
   tool: Tool,
 ) {
-  sketch = Sketch { strokes: [stroke(tool, spots.map(((x, y)) => (F64(x), F64(y))))] }
-  drawing = sketch.drawing() else return
-  ink = anchors_of_ink(drawing.aligned(common_anchors)) else panic("the ink was lost")
+  expect_to_fit(Sketch { strokes: [stroke(tool, spots.map(((x, y)) => (F64(x), F64(y))))] })
+}
 
-  // The ink was found to within one of the sketch's own units.
-  unit = 1.0 + 160.0 / drawing.anchors.gap
-  expect ink.gap.is_near(160.0, 2.0 * unit)
-  expect (ink.left_x + ink.gap / 2.0).is_near(0.0, unit) and ink.y.is_near(0.0, unit)
+test "a stroke that thins to a sliver along the pad's edge still fits" {
+  expect_to_fit(Sketch { strokes: [stroke(:brush, [(-107.0, 0.0), (-98.0, 90.0)])] })
+}
+
+test "strokes that graze the pad's edge at any slant still fit" {
+  from = F64(each(-110..-99))
+  to = F64(each(-108..-92))
+  expect_to_fit(Sketch {
+    strokes: [stroke(each(Tool.pen, Tool.brush), [(from, -70.0), (to, 85.0)])],
+  })
 }
