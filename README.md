@@ -56,7 +56,8 @@ where to. The geometry is only tested.
 
 The distance is an estimate, and hasn't been tried on people. It assumes that she sat at the usual
 distance for her screen, that her friend sees as she does, and that sketches flip as the creatures
-do. With no flip of her own, the page uses 110 pixels, and calls the result a guess.
+do. With no flip of her own, the page uses 110 pixels, and calls the result a guess. A sparse near
+picture hides the far one less well than a busy one does.
 
 ## The code
 

@@ -7,10 +7,9 @@
   --card: light-dark(#fffcf4, #23211d);
   --secondary: light-dark(#efe7d4, #302d27);
   --muted: light-dark(#efe7d4, #26241f);
-  --accent: light-dark(#ebe3ce, #37332c);
+  --accent: light-dark(#fffaec, #37332c);
   --border: light-dark(#dcd2ba, #3b372f);
   --input: light-dark(#7d7461, #857d6d);
-  --success-mark: light-dark(#2c7a45, #5fbf7f);
   --font-heading: "Iowan Old Style", "Palatino Linotype", Palatino, Georgia, serif;
   --font-size: 16px;
   --radius: 6px;
@@ -40,6 +39,7 @@
 .masthead h1 { margin: 0; padding-bottom: 0.5rem; font-size: 1.3rem; font-style: italic; font-weight: 500; }
 
 .masthead [role="tablist"] { border: 0; box-shadow: none; }
+[role="tabpanel"] { outline: none; }
 
 h2 { margin: 0; font-family: var(--font-heading); font-size: 1.9rem; font-weight: 500; letter-spacing: -0.01em; }
 .lead { font-size: 1.125rem; max-width: 36rem; }

@@ -30,7 +30,8 @@ export fn prints_of(animal: Animal) -> Prints {
 
 // Returns none if either sketch is blank.
 export fn blend_of(sketches: Sketches, cutoff: F64) -> Frozen<Plane>? {
-  recipe = Recipe { anchors: sketch.common_anchors, cutoff, side: own_blend_side }
+  // A sketch has no fur or feathers to hide the other's blur, so its layers are kept farther apart.
+  recipe = Recipe { anchors: sketch.common_anchors, cutoff, side: own_blend_side, band_gap: 1.9 }
   layers = try blend.separate(try sketches.near.drawing(), try sketches.far.drawing(), recipe)
   Frozen.of(layers.blend())
 }

@@ -7,9 +7,6 @@ import ./raster
 // The tone that the two layers are added to.
 pub const middle_tone = 0.56
 
-// Each layer stops this many times short of the cutoff. The gap keeps their details from mixing.
-const band_gap = 1.4
-
 // Layers get the best contrast, unless too many pixels would then be darker than ink or lighter
 // than paper. Those are clipped, and much of that would upset the balance.
 const best_contrast = 0.15
@@ -19,7 +16,8 @@ const most_clipped_share = 0.01
 const blank_contrast = 1e-6
 
 // The `cutoff` divides coarse from fine, in cycles across the picture, which is `side` pixels wide.
-pub data Recipe { anchors: Anchors, cutoff: F64, side: Int }
+// Each layer stops `band_gap` times short of it, which keeps their details from mixing.
+pub data Recipe { anchors: Anchors, cutoff: F64, side: Int, band_gap: F64 = 1.4 }
 
 // The two layers of a blend. Their tones are differences from the middle tone.
 pub type Layers { pub readonly fine: Plane, pub readonly coarse: Plane }
@@ -35,7 +33,9 @@ pub fn separate(fine_drawing: Drawing, coarse_drawing: Drawing, recipe: Recipe) 
 
   sharp = raster.render(fine_drawing.aligned(recipe.anchors), recipe.side)
   soft = raster.render(coarse_drawing.aligned(recipe.anchors), recipe.side)
-  balance(high_pass(sharp, recipe.cutoff * band_gap), low_pass(soft, recipe.cutoff / band_gap))
+  fine_band = high_pass(sharp, recipe.cutoff * recipe.band_gap)
+  coarse_band = low_pass(soft, recipe.cutoff / recipe.band_gap)
+  balance(fine_band, coarse_band)
 }
 
 // Keeps what's broader than `cycles` across the picture. Stripes of just that width are halved.

@@ -4,7 +4,7 @@ import ../picture/drawing { Anchors, Drawing, Mark, Point, frame_size }
 import ../picture/raster
 
 pub table Tool | title: Str | width: F64 | tone: F64 {
-  pen          | "Pen"      | 2.5        | 0.0
+  pen          | "Pen"      | 1.8        | 0.0
   brush        | "Brush"    | 12.0       | 0.0
   eraser       | "Eraser"   | 18.0       | 1.0
 }

@@ -9,7 +9,7 @@ const far = role(:img, "The far picture")
 fn open_studio() -> BrowserTab {
   tab = open_page()
   tab.click("Draw your own")
-  tab.click("Brush")
+  tab.click("Brush for the near picture")
   tab
 }
 
@@ -27,7 +27,7 @@ test "ink goes where the pointer went, on that pad alone, and outlasts a reload"
 test "erasing, swapping and clearing can each be undone" {
   tab = open_studio()
   draw_on(tab, near, [(0.1, 0.5), (0.9, 0.5)])
-  tab.click("Eraser")
+  tab.click("Eraser for the near picture")
   draw_on(tab, near, [(0.5, 0.5)])
   tab.click("Swap")
   expect is_inked(tab, far, 0.2, 0.5) and not is_inked(tab, far, 0.5, 0.5)

@@ -2,8 +2,10 @@
 hgroup { display: grid; gap: 0.25rem; }
 hgroup p { color: var(--muted-foreground); }
 .bench { display: grid; grid-template-columns: repeat(3, minmax(0, 1fr)); gap: 1.25rem 1.5rem; align-items: start; }
-.sheet { display: grid; grid-template-columns: minmax(0, 1fr); gap: 0.5rem; }
+.sheet { position: relative; display: grid; grid-template-columns: minmax(0, 1fr); gap: 0.5rem; }
 .sheet header { display: flex; align-items: center; justify-content: space-between; height: 2rem; }
+.sheet .segmented { justify-self: start; margin-top: 0.5rem; }
+.hint { position: absolute; inset: 3.5rem 1rem auto; color: #6b6455; text-align: center; pointer-events: none; }
 h3 { margin: 0; font: 1.25rem var(--font-heading); }
 .waiting {
   display: grid;
@@ -27,11 +29,7 @@ h3 { margin: 0; font: 1.25rem var(--font-heading); }
   .studio > .handover { grid-area: 1 / 2; align-self: center; }
 }
 
-/* On a phone the pads are stacked, so the tools follow you down the page, in one row. */
+/* On a phone the pads are stacked, so Undo follows you down the page. */
 @media (width < 36rem) {
-  .toolbar { position: sticky; top: 0; z-index: 1; gap: 0; margin-inline: -2px; padding: 0.5rem 2px; background: var(--background); }
-  .toolbar > .segmented { margin-inline-end: auto; }
-  .toolbar > button { padding-inline: 0.6rem; }
-  .segmented :global(svg) { display: none; }
-  .word { position: absolute; clip-path: inset(50%); width: 1px; overflow: hidden; }
+  .toolbar { position: sticky; top: 0; z-index: 1; margin-inline: -2px; padding-block: 0.25rem; background: var(--background); }
 }

@@ -7,7 +7,9 @@ import ./pad { Pad }
 import ./tuner { Handover, Tuner }
 import ./walk { Walk }
 
-var tool = Tool.pen
+// Each pad begins with the tool that suits its layer.
+var near_tool = Tool.pen
+var far_tool = Tool.brush
 
 pub view Studio(on.measure) {
   <section class="studio">
@@ -17,8 +19,18 @@ pub view Studio(on.measure) {
     </hgroup>
     <Toolbar/>
     <div class="bench">
-      <Sheet side={:near} title="Seen up close" hint="Lots of thin lines work best here."/>
-      <Sheet side={:far} title="Seen from afar" hint="Big, bold shapes work best here."/>
+      <Sheet
+        side={:near}
+        tool={edit @near_tool}
+        title="Seen up close"
+        hint="Lots of thin lines work best here."
+      />
+      <Sheet
+        side={:far}
+        tool={edit @far_tool}
+        title="Seen from afar"
+        hint="Big, bold shapes work best here."
+      />
       <Outcome/>
     </div>
     <Tuner on.measure={on.measure()}/>
@@ -28,34 +40,22 @@ pub view Studio(on.measure) {
 
 view Toolbar() {
   <div class="row toolbar">
-    <div class="segmented" role="group" aria-label="Tool">
-      for choice in Tool.all {
-        <button aria-pressed={@tool == choice} on.click={@tool = choice}>
-          match choice {
-            :pen => <Icon name={icons.pen}/>
-            :brush => <Icon name={icons.brush}/>
-            :eraser => <Icon name={icons.eraser}/>
-          }
-          {choice.title}
-        </button>
-      }
-    </div>
     <button class="ghost" disabled={not desk.can_undo} on.click={desk.step_back()}>
       <Icon name={icons.undo_2}/>
-      <span class="word">"Undo"</span>
+      "Undo"
     </button>
     <button class="ghost" disabled={not desk.can_redo} on.click={desk.step_forward()}>
       <Icon name={icons.redo_2}/>
-      <span class="word">"Redo"</span>
+      "Redo"
     </button>
     <button class="ghost" on.click={desk.swap()}>
       <Icon name={icons.arrow_left_right}/>
-      <span class="word">"Swap"</span>
+      "Swap"
     </button>
   </div>
 }
 
-view Sheet(side: Side, title: Str, hint: Str) {
+view Sheet(side: Side, edit tool: Tool, title: Str, hint: Str) {
   live sketch = desk.sketch_on(side)
 
   <div class="sheet">
@@ -78,7 +78,27 @@ view Sheet(side: Side, title: Str, hint: Str) {
       tool={@tool}
       on.stroke={desk.add_stroke(side, value)}
     />
-    <small class="muted">{hint}</small>
+    if @sketch.strokes.is_empty() { <p class="hint">{hint}</p> }
+    <ToolPicker side={side} tool={edit @tool}/>
+  </div>
+}
+
+view ToolPicker(side: Side, edit tool: Tool) {
+  <div class="segmented" role="group" aria-label="Tools">
+    for choice in Tool.all {
+      <button
+        aria-label="{choice.title} for the {side.name} picture"
+        aria-pressed={@tool == choice}
+        on.click={@tool = choice}
+      >
+        match choice {
+          :pen => <Icon name={icons.pen}/>
+          :brush => <Icon name={icons.brush}/>
+          :eraser => <Icon name={icons.eraser}/>
+        }
+        {choice.title}
+      </button>
+    }
   </div>
 }
 

@@ -12,7 +12,6 @@ const blend = role(:img, "Your blend")
 fn draw_a_cross(tab: BrowserTab) {
   tab.click("Draw your own")
   draw_on(tab, near, [(0.1, 0.1), (0.5, 0.1)])
-  tab.click("Brush")
   draw_on(tab, far, [(0.8, 0.5), (0.8, 0.9)])
   wait(300ms)
 }
@@ -42,7 +41,7 @@ test "there's no blend until both pads have ink, nor once one has been erased" {
   draw_on(tab, far, [(0.5, 0.5)])
   wait(300ms)
   expect tab.is_visible(blend)
-  tab.click("Eraser")
+  tab.click("Eraser for the near picture")
   draw_on(tab, near, [(0.5, 0.5)])
   wait(300ms)
   expect not tab.is_visible(blend)
@@ -51,7 +50,7 @@ test "there's no blend until both pads have ink, nor once one has been erased" {
 test "the example makes a blend, and Undo brings back what it replaced" {
   tab = open_page()
   tab.click("Draw your own")
-  tab.click("Brush")
+  tab.click("Brush for the near picture")
   draw_on(tab, near, [(0.05, 0.05)])
   tab.click("Try an example")
   wait(300ms)
