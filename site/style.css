@@ -7,7 +7,7 @@
   --card: light-dark(#fffcf4, #23211d);
   --secondary: light-dark(#efe7d4, #302d27);
   --muted: light-dark(#efe7d4, #26241f);
-  --accent: light-dark(#fffaec, #37332c);
+  --accent: light-dark(#fffaec, #34302a);
   --border: light-dark(#dcd2ba, #3b372f);
   --input: light-dark(#7d7461, #857d6d);
   --font-heading: "Iowan Old Style", "Palatino Linotype", Palatino, Georgia, serif;

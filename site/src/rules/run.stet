@@ -48,7 +48,15 @@ pub const length = every_trial.size
 pub fn Run.new(seed: Int) -> Run {
   claim result.readings.is_empty()
 
-  var trials = every_trial
+  in_order = Run { trials: every_trial, readings: [] }
+  in_order.shuffled(seed)
+}
+
+// Shuffling changes no count, so a run that was balanced stays so.
+fn Run.shuffled(self, seed: Int) -> Run {
+  claim result.readings.is_empty()
+
+  var trials = copy @trials
   var rng = random.new(seed)
   rng.shuffle(edit trials)
   Run { trials, readings: [] }
