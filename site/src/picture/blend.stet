@@ -21,9 +21,11 @@ pub data Recipe { anchors: Anchors, cutoff: F64, side: Int, band_gap: F64 = 1.4 
 
 // The two layers of a blend. Their tones are differences from the middle tone.
 pub type Layers { pub readonly fine: Plane, pub readonly coarse: Plane }
-  claim is_balanced(@fine.contrast(), @coarse.contrast())
+  // Both layers can be seen, and neither has even a thousandth more contrast than the other.
+  claim @fine.contrast() > 0.0 and @coarse.contrast() > 0.0
+  claim @fine.contrast() <= 1.001 * @coarse.contrast()
+  claim @coarse.contrast() <= 1.001 * @fine.contrast()
 
-// Both layers can be seen, and neither has even a thousandth more contrast than the other.
 fn is_balanced(a: F64, b: F64) -> Bool { a > 0.0 and b > 0.0 and a <= 1.001 * b and b <= 1.001 * a }
 
 // Returns none if either drawing leaves its layer blank, since there's then nothing to balance.
@@ -86,6 +88,13 @@ fn contrast_that_fits(unit_fine: Plane, unit_coarse: Plane) -> F64 {
 fn is_clipped(tone: F64) -> Bool { tone < 0.0 or tone > 1.0 }
 
 pub fn Layers.blend(self) -> Plane {
+  // Every pixel gets both layers at full strength, as far as ink and paper allow.
+  claim result.width == @fine.width and result.height == @fine.height
+  claim result.tones.size == @fine.tones.size
+  claim every i, tone in result.tones {
+    identical(tone, (middle_tone + @fine.tones[i] + @coarse.tones[i]).clamp(0.0, 1.0))
+  }
+
   var picture = on_middle_tone(@fine)
   picture.add(@coarse)
   for edit tone in picture.tones { tone = tone.clamp(0.0, 1.0) }

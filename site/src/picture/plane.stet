@@ -22,6 +22,9 @@ pub fn Plane.contrast(self) -> F64 {
 pub fn Plane.add(edit self, other: Plane, weight: F64 = 1.0) {
   require other.tones.size == @tones.size
 
+  claim @width == old @width and @height == old @height and @tones.size == other.tones.size
+  claim every i, tone in @tones { identical(tone, (old @tones)[i] + weight * other.tones[i]) }
+
   for i, tone in other.tones { @tones[i] += weight * tone }
 }
 
