@@ -1,6 +1,6 @@
 // The heavy work of making pictures, which app.stet has built as Wasm.
 import ./creatures/creatures
-import ./picture/blend { Recipe }
+import ./picture/blend { Layers, Recipe }
 import ./picture/ink
 import ./picture/plane { Plane }
 import ./rules/animals { Animal }
@@ -30,10 +30,14 @@ export fn prints_of(animal: Animal) -> Prints {
 
 // Returns none if either sketch is blank.
 export fn blend_of(sketches: Sketches, cutoff: F64) -> Frozen<Plane>? {
+  layers = try own_layers(sketches, cutoff)
+  Frozen.of(layers.blend())
+}
+
+fn own_layers(sketches: Sketches, cutoff: F64) -> Layers? {
   // A sketch has no fur or feathers to hide the other's blur, so its layers are kept farther apart.
   recipe = Recipe { anchors: sketch.common_anchors, cutoff, side: own_blend_side, band_gap: 1.9 }
-  layers = try blend.separate(try sketches.near.drawing(), try sketches.far.drawing(), recipe)
-  Frozen.of(layers.blend())
+  blend.separate(try sketches.near.drawing(), try sketches.far.drawing(), recipe)
 }
 
 // A canvas's bytes for the picture, shrunk to `side` pixels. The browser could shrink it, but may

@@ -1,7 +1,41 @@
 import ./picture/measuring { balance_in, tones_of }
+import ./studio/example
+import ./studio/sketch { Sketch, Spot, Stroke }
 
 test "a creature's two layers are still balanced in the bytes that go to the canvas" {
   animal = each(Animal.all)
   shown = tones_of(pixels_of(prints_of(animal).blend.value, 720), 720)
-  expect balance_in(shown, creatures.layers(animal, 720)).is_near(1.0, 0.02)
+  layers = creatures.layers(animal, 720)
+  expect balance_in(shown, layers).is_near(1.0, 0.02) and layers.fine.contrast() > 0.09
+}
+
+fn in_pen(lines: List<List<(F64, F64)>>) -> Sketch {
+  Sketch {
+    strokes: lines.map(line => Stroke { tool: :pen, spots: line.map(((x, y)) => Spot { x, y }) }),
+  }
+}
+
+// Clipping once left the smile with two fifths of its contrast.
+test "her own layers are still balanced on the canvas, and no paler than they have to be" {
+  (sun, skull) = (example.sketches().near, example.sketches().far)
+  smile = in_pen([[(-40.0, -50.0)], [(40.0, -50.0)], [(-60.0, 20.0), (0.0, 60.0), (60.0, 20.0)]])
+  (near, least_contrast) = each((sun, 0.08), (smile, 0.035))
+  cutoff = each(8.0, 36.0)
+  picture = blend_of(Sketches { near, far: skull }, cutoff) else panic("a sketch is blank")
+  layers = own_layers(Sketches { near, far: skull }, cutoff) else panic("a sketch is blank")
+  expect balance_in(tones_of(pixels_of(picture.value, 900), 900), layers).is_near(1.0, 0.05)
+  expect layers.fine.contrast() > least_contrast
+}
+
+// It once left these with a sixteenth. Their blur is only a few of a byte's steps deep, so it's
+// measured before it's rounded to them.
+test "even two dots are balanced, on either pad" {
+  dots = in_pen([[(-80.0, 0.0)], [(80.0, 0.0)]])
+  sketches = each(
+    Sketches { ..example.sketches(), near: dots },
+    Sketches { ..example.sketches(), far: dots },
+  )
+
+  layers = own_layers(sketches, each(8.0, 36.0)) else panic("a sketch is blank")
+  expect balance_in(layers.blend(), layers).is_near(1.0, 0.05)
 }

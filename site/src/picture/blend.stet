@@ -12,6 +12,10 @@ pub const middle_tone = 0.56
 const best_contrast = 0.15
 const most_clipped_share = 0.01
 
+// A sparse drawing has all its contrast in a few pixels, so clipping even those could lose most of
+// it. This leaves a little room under the twentieth that Layers promises.
+const most_lost_share = 0.045
+
 // A layer with less contrast than this has nothing in it but rounding errors.
 const blank_contrast = 1e-6
 
@@ -25,6 +29,8 @@ pub type Layers { pub readonly fine: Plane, pub readonly coarse: Plane }
   claim @fine.contrast() > 0.0 and @coarse.contrast() > 0.0
   claim @fine.contrast() <= 1.001 * @coarse.contrast()
   claim @coarse.contrast() <= 1.001 * @fine.contrast()
+  // When they're added, clipping changes their two contrasts by at most a twentieth in all.
+  claim clipping(@fine, @coarse).lost_share <= 0.05
 
 fn is_balanced(a: F64, b: F64) -> Bool { a > 0.0 and b > 0.0 and a <= 1.001 * b and b <= 1.001 * a }
 
@@ -60,6 +66,7 @@ fn balance(fine_band: Plane, coarse_band: Plane) -> Layers? {
   fine = try with_contrast(unit_fine, contrast)
   coarse = try with_contrast(unit_coarse, contrast)
   if not is_balanced(fine.contrast(), coarse.contrast()) { panic("the layers are out of balance") }
+  if not (clipping(fine, coarse).lost_share <= 0.05) { panic("too much of a layer is clipped") }
   Layers { fine, coarse }
 }
 
@@ -74,18 +81,41 @@ fn with_contrast(picture: Plane, contrast: F64) -> Plane? {
 }
 
 fn contrast_that_fits(unit_fine: Plane, unit_coarse: Plane) -> F64 {
-  var sum = unit_fine
-  sum.add(unit_coarse)
-  allowed = most_clipped_share * F64(sum.tones.size)
   var contrast = best_contrast
-  while F64(sum.tones.count(tone => is_clipped(middle_tone + contrast * tone))) > allowed {
-    contrast *= 0.92
-  }
+  while clipping(unit_fine, unit_coarse, gain: contrast).is_too_much() { contrast *= 0.92 }
 
   contrast
 }
 
-fn is_clipped(tone: F64) -> Bool { tone < 0.0 or tone > 1.0 }
+// The share of the pixels that are clipped, and the sum of the shares of contrast that the layers
+// lose by it. One layer can gain where it opposes the other, which upsets the balance just as much.
+type Clipping { pixel_share: F64, lost_share: F64 }
+
+fn Clipping.is_too_much(self) -> Bool {
+  @pixel_share > most_clipped_share or @lost_share > most_lost_share
+}
+
+// What would be clipped if the layers were multiplied by `gain`, and added to the middle tone.
+fn clipping(fine: Plane, coarse: Plane, gain: F64 = 1.0) -> Clipping {
+  var clipped = 0, fine_lost = 0.0, coarse_lost = 0.0, fine_whole = 0.0, coarse_whole = 0.0
+  for i in 0..fine.tones.size {
+    (line, blur) = (gain * fine.tones[i], gain * coarse.tones[i])
+    fine_whole += line * line
+    coarse_whole += blur * blur
+    tone = middle_tone + line + blur
+    if tone < 0.0 or tone > 1.0 {
+      excess = tone - tone.clamp(0.0, 1.0)
+      clipped += 1
+      fine_lost += excess * line
+      coarse_lost += excess * blur
+    }
+  }
+
+  Clipping {
+    pixel_share: F64(clipped) / F64(fine.tones.size),
+    lost_share: fine_lost.abs() / fine_whole + coarse_lost.abs() / coarse_whole,
+  }
+}
 
 pub fn Layers.blend(self) -> Plane {
   // Every pixel gets both layers at full strength, as far as ink and paper allow.

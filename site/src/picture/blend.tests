@@ -1,4 +1,5 @@
 import ./drawing { Mark, Point }
+import ./measuring { balance_in }
 
 const anchors = Anchors { left_x: -50.0, y: 0.0, gap: 100.0 }
 const recipe = Recipe { anchors, cutoff: 16.0, side: 100 }
@@ -14,9 +15,19 @@ fn layers_of(fine: Drawing, coarse: Drawing) -> Layers {
 }
 
 test "a faint drawing and a bold one come out with the same contrast" {
-  layers = layers_of(two_dots(anchors, 4.0, tone: 0.98), two_dots(anchors, 60.0))
+  layers = layers_of(two_dots(anchors, 60.0, tone: 0.98), two_dots(anchors, 60.0))
   expect layers.fine.contrast().is_near(layers.coarse.contrast(), 1e-9)
   expect layers.fine.contrast() > 0.05
+  expect layers.blend().mean().is_near(middle_tone, 0.01)
+}
+
+test "two faint specks are made as dark as ink, and the blur is paled to match them" {
+  layers = layers_of(two_dots(anchors, 4.0, tone: 0.98), two_dots(anchors, 60.0))
+  expect layers.fine.contrast().is_near(layers.coarse.contrast(), 1e-9)
+  expect balance_in(layers.blend(), layers).is_near(1.0, 0.05)
+
+  // The contrast is found in steps of 8%, so they may stop that far short of it.
+  expect layers.blend().at(25, 50) < 0.08 * middle_tone
   expect layers.blend().mean().is_near(middle_tone, 0.01)
 }
 
@@ -58,4 +69,11 @@ test "any two scribbles are balanced, and hardly clipped" (
   layers = separate(scribble(a, a_width), scribble(b, b_width), small) else return
   expect layers.fine.contrast().is_near(layers.coarse.contrast(), 1e-9)
   expect layers.blend().tones.count(tone => tone <= 0.0 or tone >= 1.0) <= 16
+  expect balance_in(layers.blend(), layers).is_near(1.0, 0.05)
+}
+
+test "clipping that strengthens one layer as it weakens the other counts twice" {
+  (bar, dot) = (scribble([(2, 1), (25, 2)], 15), scribble([(5, 13)], 10))
+  layers = separate(bar, dot, Recipe { ..recipe, side: 40 }) else panic("a layer is blank")
+  expect balance_in(layers.blend(), layers).is_near(1.0, 0.05)
 }

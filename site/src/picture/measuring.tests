@@ -16,7 +16,8 @@ fn contrast_in(picture: Plane, layer: Plane, other: Plane) -> F64 {
 
 // The fine layer's contrast in a picture, divided by the coarse layer's.
 pub fn balance_in(picture: Plane, layers: Layers) -> F64 {
-  contrast_in(picture, layers.fine, layers.coarse) / contrast_in(picture, layers.coarse, layers.fine)
+  contrast_in(picture, layers.fine, layers.coarse)
+    / contrast_in(picture, layers.coarse, layers.fine)
 }
 
 // Reads a square canvas's bytes back as tones, by their red, which is 14 in ink and 255 in paper.
