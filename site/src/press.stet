@@ -19,6 +19,8 @@ pub data Prints {
 }
 
 export fn prints_of(animal: Animal) -> Prints {
+  claim identical(result.blend.value, creatures.layers(animal, blend_side).blend())
+
   layers = creatures.layers(animal, blend_side)
   Prints {
     portrait: Frozen.of(creatures.portrait(animal, thumbnail_side)),

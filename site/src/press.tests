@@ -1,4 +1,5 @@
-import ./picture/measuring { balance_in, tones_of }
+import ./picture/measuring { balance_in, bands_in, tones_of }
+import ./rules/tuning
 import ./studio/example
 import ./studio/sketch { Sketch, Spot, Stroke }
 
@@ -7,6 +8,14 @@ test "a creature's two layers are still balanced in the bytes that go to the can
   shown = tones_of(pixels_of(prints_of(animal).blend.value, 720), 720)
   layers = creatures.layers(animal, 720)
   expect balance_in(shown, layers).is_near(1.0, 0.02) and layers.fine.contrast() > 0.09
+}
+
+test "a creature's blend is divided at the cutoff that the tuning assumes" {
+  animal = each(Animal.all)
+  (near, far) = (creatures.portrait(animal, 720), creatures.portrait(animal.partner(), 720))
+  bands = bands_in(prints_of(animal).blend.value, near, far)
+  expect (bands.cutoff() / tuning.tested_cutoff).is_near(1.0, 0.05)
+  expect (bands.lines / bands.blur).is_near(1.4 * 1.4, 0.1)
 }
 
 fn in_pen(lines: List<List<(F64, F64)>>) -> Sketch {

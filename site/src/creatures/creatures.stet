@@ -30,6 +30,16 @@ pub fn portrait(animal: Animal, side: Int) -> Plane {
 
 // The layers of the blend that has this animal in its lines, and its partner in its blur.
 pub fn layers(fine: Animal, side: Int) -> Layers {
+  // Every distance that the tuning promises rests on a run's blends having had this cutoff.
+  claim before blend.separate(_, _, recipe) { recipe.cutoff == tuning.tested_cutoff }
+  claim before blend.separate(lines, blur, recipe) {
+    identical(lines, drawing_of(fine))
+      and identical(blur, drawing_of(fine.partner()))
+      and identical(recipe.anchors, eye_line)
+  }
+
+  claim any blend.separate returned some(separated) { identical(result, separated) }
+
   recipe = Recipe { anchors: eye_line, cutoff: tuning.tested_cutoff, side }
   blend.separate(drawing_of(fine), drawing_of(fine.partner()), recipe)
     else panic("a creature is blank")
