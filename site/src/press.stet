@@ -32,6 +32,17 @@ export fn prints_of(animal: Animal) -> Prints {
 
 // Returns none if either sketch is blank.
 export fn blend_of(sketches: Sketches, cutoff: F64) -> Frozen<Plane>? {
+  // Her blend is divided at this cutoff, with the near sketch in its lines.
+  claim before blend.separate(_, _, recipe) { identical(recipe.cutoff, cutoff) }
+  claim before blend.separate(lines, blur, _) {
+    identical(some(lines), sketches.near.drawing())
+      and identical(some(blur), sketches.far.drawing())
+  }
+
+  claim if result is some(picture) {
+    any blend.separate returned some(layers) { identical(picture.value, layers.blend()) }
+  }
+
   layers = try own_layers(sketches, cutoff)
   Frozen.of(layers.blend())
 }

@@ -1,4 +1,5 @@
 import ./picture/measuring { balance_in, bands_in, tones_of }
+import ./picture/raster
 import ./rules/tuning
 import ./studio/example
 import ./studio/sketch { Sketch, Spot, Stroke }
@@ -16,6 +17,20 @@ test "a creature's blend is divided at the cutoff that the tuning assumes" {
   bands = bands_in(prints_of(animal).blend.value, near, far)
   expect (bands.cutoff() / tuning.tested_cutoff).is_near(1.0, 0.05)
   expect (bands.lines / bands.blur).is_near(1.4 * 1.4, 0.1)
+}
+
+fn aligned_picture(drawn: Sketch) -> Plane {
+  drawing = drawn.drawing() else panic("the sketch is blank")
+  raster.render(drawing.aligned(sketch.common_anchors), 900)
+}
+
+test "her own blend is divided at the cutoff that's asked for" {
+  cutoff = each(8.0, 14.0, 23.0, 36.0)
+  sketches = example.sketches()
+  picture = blend_of(sketches, cutoff) else panic("a sketch is blank")
+  bands = bands_in(picture.value, aligned_picture(sketches.near), aligned_picture(sketches.far))
+  expect (bands.cutoff() / cutoff).is_near(1.0, 0.05)
+  expect (bands.lines / bands.blur).is_near(1.9 * 1.9, 0.2)
 }
 
 fn in_pen(lines: List<List<(F64, F64)>>) -> Sketch {

@@ -21,10 +21,18 @@ pub type Centimeters = Int where 5 <= it <= 60
 pub type Meters = F64 where 0.5 <= it <= 8.0
 
 // `meters` is where the blend should flip. It's what was asked for unless `is_limited`.
-pub data Tuning { cutoff: F64, meters: F64, is_limited: Bool }
+// Only this module can make one, so no other can change the cutoff and leave the distance as it
+// was.
+pub type Tuning {
+  pub readonly cutoff: F64,
+  pub readonly meters: F64,
+  pub readonly is_limited: Bool,
+}
+  claim 8.0 <= @cutoff <= 36.0
+  // The distance gives way only when the cutoff has run out.
+  claim if @is_limited { @cutoff == 8.0 or @cutoff == 36.0 }
 
 pub fn tune(flip_size: FlipSize, width: Centimeters, meters: Meters) -> Tuning {
-  claim least_cutoff <= result.cutoff <= most_cutoff
   claim result.is_limited or result.meters == meters
 
   cycles_per_degree = tested_cutoff / (F64(flip_size) * degrees_per_pixel)

@@ -2,9 +2,10 @@
 import worker
 import ../picture/plane { Plane }
 import ../press
-import ../rules/tuning { Centimeters, Meters }
+import ../rules/tuning { Centimeters, Meters, Tuning }
 import ../session
 import ./desk
+import ./sketch { Sketches }
 
 // A slider that's being dragged gets this long to settle.
 const settling_time = 120ms
@@ -27,11 +28,19 @@ pub fn set_distance(meters: F64) { @distance = Meters.of(meters) else return }
 task develop {
   restart on desk.sketches, @tuned.cutoff
 
+  claim never uses press.blend_of except [tuned_blend]
+
   @is_up_to_date = false
   await sleep(settling_time)
   sketches = desk.sketches
-  cutoff = @tuned.cutoff
-  @blend =
-    await worker.run(() => press.blend_of(sketches, cutoff)) else press.blend_of(sketches, cutoff)
+  wanted = @tuned
+  @blend = await worker.run(() => tuned_blend(sketches, wanted)) else tuned_blend(sketches, wanted)
   @is_up_to_date = true
+}
+
+// A Tuning also has the distance that she's promised, so the two can't come apart here.
+fn tuned_blend(sketches: Sketches, wanted: Tuning) -> Frozen<Plane>? {
+  claim before press.blend_of(_, cutoff) { cutoff == wanted.cutoff }
+
+  press.blend_of(sketches, wanted.cutoff)
 }
