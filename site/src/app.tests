@@ -1,5 +1,9 @@
 import test_tabs { css, role, wait }
-import ./looking { animal_in_blur, brightness, open_after_run, open_page }
+import ./creatures/creatures
+import ./looking {
+  animal_in_blur, blend_with, brightness, expect_to_show, open_after_run, open_page,
+}
+import ./rules/animals { Pair }
 
 with test_tabs
 
@@ -20,6 +24,32 @@ test "another pair can be chosen, and its layers swapped" {
   tab.click("Swap near and far")
   expect tab.is_visible("Ram near, wolf far.")
   expect animal_in_blur(tab, css(".wall canvas"), :woolf) == :wolf
+}
+
+test "the gallery shows the blend that it names, and each small copy is the very same picture" {
+  set_time_limit(60s)
+  tab = open_page()
+  for pair in Pair.all {
+    tab.click(pair.title)
+    for (near, far) in [(pair.first, pair.second), (pair.second, pair.first)] {
+      expect tab.is_visible("{near.title} near, {far.name} far.")
+      blend = blend_with(near)
+      expect_to_show(tab, css(".wall canvas"), blend, 480)
+      for i, width in [180, 110, 68, 42] {
+        expect_to_show(tab, css(".copies canvas:nth-child({i + 1})"), blend, width)
+      }
+
+      tab.click("Swap near and far")
+    }
+  }
+}
+
+test "the briefing shows each animal under its own name" {
+  tab = open_page()
+  tab.click("Find where you flip")
+  for animal in Animal.all {
+    expect_to_show(tab, role(:img, animal.title), creatures.portrait(animal, 300), 170)
+  }
 }
 
 test "the method shows each animal and the layer that's taken from it" {

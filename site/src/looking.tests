@@ -1,6 +1,9 @@
 // Helpers that read a canvas as a person would, from its pixels alone.
 import json
 import test_tabs { BrowserTab, css, open_blank_tab, open_tab, wait }
+import ./picture/ink
+import ./picture/plane { Plane }
+import ./press
 import ./rules/animals { Animal, Pair }
 import ./rules/run { Run, sizes }
 
@@ -45,6 +48,23 @@ pub fn animal_in_blur(tab: BrowserTab, canvas: Str, pair: Pair) -> Animal {
   if brightness(tab, canvas, 0.03, 0.03) > 160 { pale } else { pale.partner() }
 }
 
+// The blend that has this animal in its lines. press.tests checks what's in it.
+pub fn blend_with(fine: Animal) -> Plane { press.prints_of(fine).blend.value }
+
+// Expects a canvas to be `side` of the screen's pixels wide, and to hold this very picture, which
+// it checks at a dozen scattered pixels.
+pub fn expect_to_show(tab: BrowserTab, canvas: Str, picture: Plane, side: Int) {
+  expect tab.attribute(canvas, "width") == "{side}" and tab.attribute(canvas, "height") == "{side}"
+  bytes = ink.print(picture.shrunk(side))
+  scale = tab.bounding_box(canvas).width / F64(side)
+  for i in 0..12 {
+    (x, y) = (side * (2 * i + 3) / 29, side * (i * 5 % 12 * 2 + 3) / 29)
+    shown = tab.color_at(canvas, (F64(x) + 0.5) * scale, (F64(y) + 0.5) * scale)
+    at = 4 * (y * side + x)
+    expect (shown.r, shown.g, shown.b) == (Int(bytes[at]), Int(bytes[at + 1]), Int(bytes[at + 2]))
+  }
+}
+
 pub fn start_glimpses() -> BrowserTab {
   tab = open_page()
   tab.click("Find where you flip")
@@ -65,16 +85,21 @@ pub fn draw_on(tab: BrowserTab, pad: Str, places: [(F64, F64)]) {
 
 pub data Seen { coarse: Animal, size: Int }
 
-// Watches a glimpse from its cross to its question, and says what was really on the screen.
-pub fn watch_glimpse(tab: BrowserTab) -> Seen {
-  wait(900ms)
+// Says what's really on the screen during a glimpse.
+pub fn look_at_glimpse(tab: BrowserTab) -> Seen {
   canvas = css(".stage canvas")
   label = tab.name_of(left_answer)
   pair = Pair.all.first_where(it => it.first.title == label) else panic("no such pair")
   size = tab.bounding_box(canvas).width.to_int() else panic("no width")
-  coarse = animal_in_blur(tab, canvas, pair)
+  Seen { coarse: animal_in_blur(tab, canvas, pair), size }
+}
+
+// Watches a glimpse from its cross to its question.
+pub fn watch_glimpse(tab: BrowserTab) -> Seen {
+  wait(900ms)
+  seen = look_at_glimpse(tab)
   wait(300ms)
-  Seen { coarse, size }
+  seen
 }
 
 // Plays a whole run as someone who sees the blur in any picture that's narrower than `limit`.

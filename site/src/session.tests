@@ -1,5 +1,8 @@
-import test_tabs { css, wait }
-import ./looking { Seen, left_answer, play, start_glimpses, watch_glimpse }
+import test_tabs { css, open_blank_tab, wait }
+import ./looking {
+  Seen, blend_with, expect_to_show, left_answer, look_at_glimpse, play, start_glimpses,
+  watch_glimpse,
+}
 
 with test_tabs
 
@@ -32,6 +35,31 @@ test "a whole run paints each blend once at each size, and finds where the playe
   tab.reload()
   tab.click("Find your flip")
   expect tab.is_visible("You flip at about 112 pixels.")
+}
+
+// A glimpse with too few pixels would lose its lines to the screen, and not to her eye.
+test "on a dense screen, every glimpse is the whole blend, in all the pixels that the screen has" {
+  set_time_limit(180s)
+  blends = Animal.all.map(blend_with)
+  tab = open_blank_tab()
+  tab.resize(390, 800, pixel_ratio: 3.0)
+  tab.visit("/")
+  wait(200ms)
+  tab.click("Find where you flip")
+  tab.click("Start the glimpses")
+  var glimpses = Set<Seen>()
+  for _ in 0..36 {
+    wait(900ms)
+    seen = look_at_glimpse(tab)
+    glimpses.add(seen)
+
+    // The blend itself has 720 pixels, which the largest size would outdo.
+    expect_to_show(tab, flash, blends[Int(seen.coarse.partner())], min(3 * seen.size, 720))
+    wait(300ms)
+    tab.press("left")
+  }
+
+  expect glimpses.size == 36
 }
 
 test "an answer that's early, doubled or held down counts for nothing" {

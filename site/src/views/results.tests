@@ -1,5 +1,5 @@
 import test_tabs { css, role, wait }
-import ../looking { open_after_run }
+import ../looking { blend_with, expect_to_show, open_after_run }
 
 with test_tabs
 
@@ -19,6 +19,14 @@ test "the chart has every answer, and the flip is drawn and shown at its size" {
   labels = tab.bounding_boxes(css("svg g text")).map(it => it.x + it.width / 2.0)
   line = tab.bounding_box(css("text.flip"))
   expect (line.x + line.width / 2.0).is_near(labels[2] + (labels[3] - labels[2]) / 6.0, 2.0)
+}
+
+test "the result's griffin has the eagle in its lines, as its caption says" {
+  tab = open_after_run([6, 6, 6, 0, 0, 0])
+  tab.click("Find your flip")
+  expect tab.texts(css(".edge figcaption"))
+    == ["A griffin at just that size. Lean in for the eagle, and back for the lion."]
+  expect_to_show(tab, css(".edge canvas"), blend_with(:eagle), 112)
 }
 
 test "no size is reported unless the player flipped" {
