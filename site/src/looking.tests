@@ -6,6 +6,7 @@ import ./picture/plane { Plane }
 import ./press
 import ./rules/animals { Animal, Pair }
 import ./rules/run { Run, sizes }
+import ./studio/sketch { Sketches }
 
 pub const left_answer = css(".answers button:first-child")
 
@@ -16,16 +17,20 @@ pub fn open_page() -> BrowserTab {
   tab
 }
 
-// Opens the page after a run in which this many of the six answers at each size were coarse.
-pub fn open_after_run(coarse_counts: [Int]) -> BrowserTab {
+// Saves a run in which this many of the six answers at each size were coarse.
+pub fn save_run(tab: BrowserTab, coarse_counts: [Int]) {
   var run = Run(1)
   while run.current() is some(trial) {
     step = sizes.find(trial.size) else panic("no such size")
     run.name(if Int(trial.fine) < coarse_counts[step] { trial.coarse() } else { trial.fine })
   }
 
-  tab = open_blank_tab()
   tab.store(:local, "eagle-lion-run", json.fill(`{"run": ?}`, run))
+}
+
+pub fn open_after_run(coarse_counts: [Int]) -> BrowserTab {
+  tab = open_blank_tab()
+  save_run(tab, coarse_counts)
   tab.visit("/")
   wait(200ms)
   tab
@@ -50,6 +55,18 @@ pub fn animal_in_blur(tab: BrowserTab, canvas: Str, pair: Pair) -> Animal {
 
 // The blend that has this animal in its lines. press.tests checks what's in it.
 pub fn blend_with(fine: Animal) -> Plane { press.prints_of(fine).blend.value }
+
+// The blend that's seen from `meters` away just as a run's are at `flip_size`. This works it out
+// apart from the tuning: a CSS pixel is 0.0213 degrees, and a run's blends divide at 14 cycles.
+pub fn blend_to_flip(sketches: Sketches, flip_size: F64, centimeters: F64, meters: F64) -> Plane {
+  pixels = 2.0 * (centimeters / 100.0).atan2(2.0 * meters).to_degrees() / 0.0213
+  blend_at(sketches, 14.0 * pixels / flip_size)
+}
+
+pub fn blend_at(sketches: Sketches, cutoff: F64) -> Plane {
+  picture = press.blend_of(sketches, cutoff) else panic("a sketch is blank")
+  picture.value
+}
 
 // Expects a canvas to be `side` of the screen's pixels wide, and to hold this very picture, which
 // it checks at a dozen scattered pixels.

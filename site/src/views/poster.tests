@@ -1,5 +1,10 @@
 import test_tabs { BrowserTab, role, wait }
-import ../looking { animal_in_blur, brightness, open_page }
+import ../looking {
+  animal_in_blur, blend_at, blend_to_flip, blend_with, brightness, expect_to_show, open_page,
+}
+import ../picture/ink
+import ../studio/example
+import ./png
 
 with test_tabs
 
@@ -19,6 +24,7 @@ test "the creature that's chosen fills the window, until Escape" {
   tab.click("Swap near and far")
   tab.click("Show a friend")
   expect animal_in_blur(tab, poster, :griffin) == :eagle
+  expect_to_show(tab, poster, blend_with(:lion), 720)
   expect tab.bounding_box(poster).height == 800.0 - 72.0
   tab.press("escape")
   expect not tab.is_visible(poster)
@@ -35,6 +41,7 @@ test "her own blend is shown with the distance that it's really tuned for" {
 
   // The skull's cheekbone is darker than the corner.
   expect brightness(tab, poster, 0.2, 0.52) < brightness(tab, poster, 0.03, 0.03) - 15
+  expect_to_show(tab, poster, blend_at(example.sketches(), 36.0), 900)
 }
 
 test "a download is a PNG of the blend as it's now tuned, however soon it's asked for" {
@@ -51,4 +58,15 @@ test "a download is a PNG of the blend as it's now tuned, however soon it's aske
     and hasty.name == "blend-18cm-flips-at-6.0m.png"
   expect first.body[1..4] == "PNG".bytes and first.body.be32(16) == 900
   expect hasty.body == patient.body and hasty.body != first.body
+}
+
+test "a download has, in every pixel, the blend that flips where its name says" {
+  tab = open_example()
+  tab.type("Picture width", "25")
+  tab.type("Flipping distance", "5")
+  tab.click("Download")
+  wait(1s)
+  [file] = tab.downloads() else panic("there wasn't one download")
+  expect file.name == "blend-25cm-flips-at-5.0m.png"
+  expect png.pixels_in(file.body) == ink.print(blend_to_flip(example.sketches(), 110.0, 25.0, 5.0))
 }

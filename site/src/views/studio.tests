@@ -1,5 +1,10 @@
-import test_tabs { BrowserTab, css, role, wait }
-import ../looking { brightness, draw_on, open_after_run, open_page }
+import test_tabs { BrowserTab, css, open_blank_tab, role, wait }
+import ../looking {
+  blend_at, blend_to_flip, brightness, draw_on, expect_to_show, open_after_run, open_page, save_run,
+}
+import ../studio/example
+import ../studio/sketch { Sketches }
+import ../picture/plane { Plane }
 
 with test_tabs
 
@@ -94,4 +99,47 @@ test "with no flip, the tuning is called a guess and no size is given" {
     == ["That’s a guess, since your own flip hasn’t been found. Find it now"]
   tab.click("Find it now")
   expect tab.is_visible("Go again")
+}
+
+fn expect_promise(tab: BrowserTab, meters: Str, picture: Plane) {
+  wait(300ms)
+  expect tab.has_text(css(".tuner [role=status]"), " {meters} m")
+  expect_to_show(tab, blend, picture, 480)
+}
+
+test "her blend is the one that flips where the page says, through every kind of change" {
+  set_time_limit(60s)
+  sketches = example.sketches()
+  tab = open_page()
+  tab.click("Draw your own")
+  tab.click("Try an example")
+  expect_promise(tab, "3.0", blend_to_flip(sketches, 110.0, 18.0, 3.0))
+  tab.type("Flipping distance", "4.5")
+  expect_promise(tab, "4.5", blend_to_flip(sketches, 110.0, 18.0, 4.5))
+  tab.type("Picture width", "40")
+  expect_promise(tab, "4.5", blend_to_flip(sketches, 110.0, 40.0, 4.5))
+
+  // She finishes a run in another tab.
+  save_run(tab, [6, 6, 6, 6, 0, 0])
+  expect_promise(tab, "4.5", blend_to_flip(sketches, 171.0, 40.0, 4.5))
+  tab.type("Flipping distance", "1")
+  expect_promise(tab, "2.4", blend_at(sketches, 36.0))
+
+  // Each of these comes just as the blend for the one before is begun.
+  tab.type("Flipping distance", "8")
+  wait(120ms)
+  tab.click("Swap")
+  wait(120ms)
+  tab.type("Picture width", "18")
+  expect_promise(tab, "5.0", blend_at(Sketches { near: sketches.far, far: sketches.near }, 8.0))
+}
+
+test "on a phone, her blend starts out tuned for a small picture, nearer by" {
+  tab = open_blank_tab()
+  tab.resize(390, 800)
+  tab.visit("/")
+  tab.click("Draw your own")
+  tab.click("Try an example")
+  expect tab.value("Picture width") == "7"
+  expect_promise(tab, "1.5", blend_to_flip(example.sketches(), 110.0, 7.0, 1.5))
 }
