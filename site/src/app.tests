@@ -1,4 +1,4 @@
-import test_tabs { css, role, wait }
+import test_tabs { becomes_true, css, open_tab, role, wait }
 import ./creatures/creatures
 import ./looking {
   animal_in_blur, blend_with, brightness, expect_to_show, open_after_run, open_page,
@@ -42,6 +42,18 @@ test "the gallery shows the blend that it names, and each small copy is the very
       tab.click("Swap near and far")
     }
   }
+}
+
+test "a blend that isn't made yet is blank, and no run starts until they all are" {
+  tab = open_tab("/")
+  wall = css(".wall canvas")
+  expect becomes_true(1s, () => tab.attribute(wall, "width") == "480")
+  tab.click("Wolf in wool")
+  expect tab.attribute(wall, "aria-busy") == "true" and tab.color_at(wall, 240.0, 240.0).a == 0
+  tab.click("Find where you flip")
+  expect tab.is_disabled("Start the glimpses")
+  wait(200ms)
+  expect tab.is_enabled("Start the glimpses")
 }
 
 test "the briefing shows each animal under its own name" {

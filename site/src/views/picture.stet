@@ -10,9 +10,12 @@ pub view Picture(picture: Frozen<Plane>?, width: Int, ...canvas) {
   task repaint {
     restart on picture, width, @surface
 
-    if @surface is some(surface) and picture is some(it) {
+    canvas = @surface else return
+    if picture is some(it) {
       pixels = (F64(width) * window.device_pixel_ratio).round().to_int_clamped(1, it.width)
-      paint(surface, it.value, pixels)
+      paint(canvas, it.value, pixels)
+    } else {
+      wipe(canvas, 1)
     }
   }
 
@@ -28,9 +31,14 @@ pub view Picture(picture: Frozen<Plane>?, width: Int, ...canvas) {
   ></canvas>
 }
 
-fn paint(canvas: HTMLCanvasElement, picture: Plane, side: Int) {
+// Setting a canvas's size also clears it.
+fn wipe(canvas: HTMLCanvasElement, side: Int) {
   canvas.width = side
   canvas.height = side
+}
+
+fn paint(canvas: HTMLCanvasElement, picture: Plane, side: Int) {
+  wipe(canvas, side)
   canvas.get_context("2d")?.put_image_data(image_of(picture, side), 0, 0)
 }
 
