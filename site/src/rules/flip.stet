@@ -22,8 +22,28 @@ pub fn Verdict.size(self) -> FlipSize? {
 pub fn verdict_of(run: Run) -> Verdict? {
   claim (result is none) == (run.readings.size < run.trials.size)
   claim if result is some(:flips_at(_)) { run.readings.has(:fine) and run.readings.has(:coarse) }
+  claim if result is some(:flips_at(size)) { is_borne_out(size, run.answers()) }
+
+  // She's told that she saw one layer every time exactly when she did.
+  claim every layer: Reading {
+    (result == some(:only(layer))) == (run.is_over() and run.readings.all(it => it == layer))
+  }
 
   if run.is_over() { judge(run.answers()) } else { none }
+}
+
+// What the page tells her with a size: she saw both layers within the tested range, mostly the blur
+// below that size, and mostly the lines above it. Seven in ten of those answers agree.
+spec fn is_borne_out(size: Int, answers: [Answer]) -> Bool {
+  smaller = answers.count(it => it.size < size)
+  larger = answers.count(it => it.size > size)
+  blurs = answers.count(it => it.size < size and it.reading == :coarse)
+  lines = answers.count(it => it.size > size and it.reading == :fine)
+  answers.any(it => 40 <= it.size < size and it.reading == :coarse)
+    and answers.any(it => size < it.size <= 320 and it.reading == :fine)
+    and blurs > smaller - blurs
+    and lines > larger - lines
+    and 10 * (blurs + lines) >= 7 * (smaller + larger)
 }
 
 // Pure guessing passes this bar in about one run of a hundred.
@@ -43,7 +63,11 @@ fn judge(answers: [Answer]) -> Verdict {
       and answers.any(it => it.reading == :fine and it.size > size)
   }
 
-  claim if result is :only(reading) { answers.all(it => it.reading == reading) }
+  claim if result is :flips_at(size) { is_borne_out(size, answers) }
+  claim every layer: Reading {
+    (result == :only(layer)) == (answers.size > 0 and answers.all(it => it.reading == layer))
+  }
+
   proved require every answer in answers { sizes.has(answer.size) }
 
   coarse_count = answers.count(it => it.reading == :coarse)
