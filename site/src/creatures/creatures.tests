@@ -13,6 +13,17 @@ fn lines_of(picture: Plane) -> Plane {
   lines
 }
 
+test "each animal has its own drawing" {
+  expect Animal.all.map(drawing_of) == [
+    eagle.drawing(),
+    lion.drawing(),
+    owl.drawing(),
+    panda.drawing(),
+    wolf.drawing(),
+    ram.drawing(),
+  ]
+}
+
 test "every creature has a dark pupil in a pale iris at the same two places" {
   animal = each(Animal.all)
   picture = portrait(animal, 400)

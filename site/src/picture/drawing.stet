@@ -69,3 +69,11 @@ pub proof fn anchors_land_on_target(from: Anchors, to: Anchors) {
   claim coincide(carry(from.left(), from, to), to.left())
   claim coincide(carry(from.right(), from, to), to.right())
 }
+
+// The anchors are level, so they say nothing of height. A square that hangs from them stays square.
+pub proof fn aligning_keeps_the_shape(from: Anchors, to: Anchors) {
+  claim coincide(
+    carry(Point { x: from.left_x, y: from.y + from.gap }, from, to),
+    Point { x: to.left_x, y: to.y + to.gap },
+  )
+}
