@@ -11,6 +11,9 @@ import ./views/studio { Studio }
 
 const config = site.Config { base: "./", wasm: ["site/src/press"] }
 
+// Her answers and her sketches are sent nowhere.
+claim never uses network
+
 table Room | title: Str {
   look     | "Look"
   measure  | "Find your flip"
