@@ -1,6 +1,6 @@
 import test_tabs { css, open_blank_tab, wait }
 import ./looking {
-  Seen, blend_with, expect_to_show, left_answer, look_at_glimpse, play, start_glimpses,
+  Seen, blend_with, expect_to_show, left_answer, look_at_glimpse, play, save_run, start_glimpses,
   watch_glimpse,
 }
 
@@ -128,4 +128,37 @@ test "giving up throws the run away" {
   wait(2s)
   tab.click("Start the glimpses")
   expect tab.is_visible("Glimpse 1 of 36")
+}
+
+test "reloading ends a run, and nothing of it is kept" {
+  tab = start_glimpses()
+  _ = watch_glimpse(tab)
+  tab.press("right")
+  expect tab.is_visible("Glimpse 2 of 36")
+  tab.reload()
+  tab.click("Find your flip")
+  expect tab.is_visible("Where does your eye flip?")
+    and tab.stored(:local, "eagle-lion-run") is none
+}
+
+test "a run that's finished in another tab doesn't break into this one" {
+  tab = start_glimpses()
+  _ = watch_glimpse(tab)
+  save_run(tab, [6, 6, 0, 0, 0, 0])
+  tab.press("right")
+  expect tab.is_visible("Glimpse 2 of 36")
+  tab.click("Give up")
+  expect tab.is_visible("You flip at about 73 pixels.")
+}
+
+test "each run comes in a new order, so that she can't learn it" {
+  tab = start_glimpses()
+  var openings = Set<Seen>()
+  for _ in 0..4 {
+    openings.add(watch_glimpse(tab))
+    tab.click("Give up")
+    tab.click("Start the glimpses")
+  }
+
+  expect openings.size > 1
 }

@@ -38,6 +38,7 @@ fn is_balanced(a: F64, b: F64) -> Bool { a > 0.0 and b > 0.0 and a <= 1.001 * b 
 pub fn separate(fine_drawing: Drawing, coarse_drawing: Drawing, recipe: Recipe) -> Layers? {
   // A drawing becomes pixels only after it has been aligned to the anchors that both share.
   claim before raster.render(drawing, _) { identical(drawing.anchors, recipe.anchors) }
+
   // It got those anchors by being moved, and not by being given them.
   claim before raster.render(drawing, _) {
     identical(drawing, fine_drawing.aligned(recipe.anchors))

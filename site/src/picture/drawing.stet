@@ -72,8 +72,8 @@ pub proof fn anchors_land_on_target(from: Anchors, to: Anchors) {
 
 // The anchors are level, so they say nothing of height. A square that hangs from them stays square.
 pub proof fn aligning_keeps_the_shape(from: Anchors, to: Anchors) {
-  claim coincide(
-    carry(Point { x: from.left_x, y: from.y + from.gap }, from, to),
-    Point { x: to.left_x, y: to.y + to.gap },
-  )
+  claim coincide(carry(Point { x: from.left_x, y: from.y + from.gap }, from, to), Point {
+    x: to.left_x,
+    y: to.y + to.gap,
+  })
 }

@@ -39,6 +39,8 @@ test "erasing, swapping and clearing can each be undone" {
   expect is_inked(tab, near, 0.5, 0.5)
   tab.click("Redo")
   expect is_inked(tab, near, 0.2, 0.5) and not is_inked(tab, near, 0.5, 0.5)
+  tab.press("ctrl+shift+z")
+  expect is_inked(tab, far, 0.2, 0.5) and not is_inked(tab, near, 0.2, 0.5)
 }
 
 test "a second finger draws nothing, and an interrupted stroke is kept" {

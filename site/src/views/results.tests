@@ -1,5 +1,7 @@
+import json
 import test_tabs { css, role, wait }
-import ../looking { blend_with, expect_to_show, open_after_run }
+import ../looking { blend_with, expect_to_show, open_after_run, open_page }
+import ../rules/run { Run }
 
 with test_tabs
 
@@ -9,6 +11,7 @@ test "the chart has every answer, and the flip is drawn and shown at its size" {
 
   // Sixteen coarse answers put the flip a sixth of the way from 90 to 140.
   expect tab.is_visible("You flip at about 97 pixels.")
+  expect tab.has_text(css(".lead"), "Smaller than that, you mostly saw the animal in the blur.")
   expect tab.bounding_box(role(:img, "A griffin at your flip")).width == 97.0
   expect tab.is_visible(role(:img, "At 60 pixels: blur 5, lines 1"))
   for i, coarse in [6, 5, 4, 1, 0, 0] {
@@ -31,16 +34,18 @@ test "the result's griffin has the eagle in its lines, as its caption says" {
 
 test "no size is reported unless the player flipped" {
   set_time_limit(60s)
-  (counts, words) = each(
-    ([0, 0, 0, 0, 0, 0], "You saw the lines every time."),
-    ([6, 6, 6, 6, 6, 6], "You saw the blur every time."),
-    ([3, 3, 3, 3, 3, 3], "No clear flip this time."),
+  (counts, words, advice) = each(
+    ([0, 0, 0, 0, 0, 0], "You saw the lines every time.", "Sit farther back"),
+    ([6, 6, 6, 6, 6, 6], "You saw the blur every time.", "Come a little closer"),
+    ([3, 3, 3, 3, 3, 3], "No clear flip this time.", "Keep your distance steady"),
   )
 
   tab = open_after_run(counts)
   tab.click("Find your flip")
-  expect tab.texts(css("h2")) == [words]
+  expect tab.texts(css("h2")) == [words] and tab.has_text(css(".lead"), advice)
   expect tab.count(css(".flip")) == 0 and tab.count(css(".edge")) == 0
+  tab.click("Make one of your own")
+  expect tab.has_text(css(".basis"), "That’s a guess")
 }
 
 test "giving up on a second run keeps the first one's result" {
@@ -58,6 +63,18 @@ test "a saved run that's been tampered with isn't reported" {
   saved = tab.stored(:local, "eagle-lion-run") else panic("nothing is saved")
   tab.store(:local, "eagle-lion-run", saved.replace("eagle", "lion"))
   tab.reload()
+  tab.click("Find your flip")
+  expect tab.is_visible("Where does your eye flip?")
+}
+
+test "a saved run that's a glimpse short isn't reported, however clear its flip" {
+  var run = Run(1)
+  for trial in copy run.trials[..35] {
+    run.name(if trial.size < 100 { trial.coarse() } else { trial.fine })
+  }
+
+  tab = open_page()
+  tab.store(:local, "eagle-lion-run", json.fill(`{"run": ?}`, run))
   tab.click("Find your flip")
   expect tab.is_visible("Where does your eye flip?")
 }
