@@ -3,15 +3,16 @@ import ./creatures/creatures
 import ./looking {
   animal_in_blur, blend_with, brightness, expect_to_show, open_after_run, open_page,
 }
+import ./picture/blend { on_middle_tone }
 import ./rules/animals { Pair }
 
 with test_tabs
 
 test "the page opens on a griffin, with the eagle in its lines and the lion in its blur" {
   tab = open_page()
-  blend = role(:img, "A blend with an eagle in its lines and a lion in its blur")
+  griffin = role(:img, "A blend with an eagle in its lines and a lion in its blur")
   expect tab.is_visible("Eagle near, lion far.")
-  expect animal_in_blur(tab, blend, :griffin) == :lion
+  expect animal_in_blur(tab, griffin, :griffin) == :lion
   expect animal_in_blur(tab, css(".copies canvas:last-child"), :griffin) == :lion
   expect tab.bounding_boxes(css(".copies canvas")).map(it => it.width) == [180.0, 110.0, 68.0, 42.0]
 }
@@ -33,10 +34,11 @@ test "the gallery shows the blend that it names, and each small copy is the very
     tab.click(pair.title)
     for (near, far) in [(pair.first, pair.second), (pair.second, pair.first)] {
       expect tab.is_visible("{near.title} near, {far.name} far.")
-      blend = blend_with(near)
-      expect_to_show(tab, css(".wall canvas"), blend, 480)
+      expect tab.has_text(css(".lead"), "draw {near.noun}. Its blur paints {far.noun}.")
+      picture = blend_with(near)
+      expect_to_show(tab, css(".wall canvas"), picture, 480)
       for i, width in [180, 110, 68, 42] {
-        expect_to_show(tab, css(".copies canvas:nth-child({i + 1})"), blend, width)
+        expect_to_show(tab, css(".copies canvas:nth-child({i + 1})"), picture, width)
       }
 
       tab.click("Swap near and far")
@@ -72,6 +74,20 @@ test "the method shows each animal and the layer that's taken from it" {
 
   // The eagle's background is dark, and its lines alone lie on the middle tone, whose red is 149.
   expect corner[0] < 120 and (corner[1] - 149).abs() < 10 and corner[2] > 165 and corner[3] > 165
+}
+
+test "the method follows the pair that's chosen" {
+  tab = open_page()
+  tab.click("Owlbear")
+  layers = creatures.layers(:owl, 720)
+  for (name, picture) in [
+    ("The owl", creatures.portrait(:owl, 300)),
+    ("The owl’s lines", on_middle_tone(layers.fine.shrunk(300))),
+    ("The panda’s blur", on_middle_tone(layers.coarse.shrunk(300))),
+    ("The panda", creatures.portrait(:panda, 300)),
+  ] {
+    expect_to_show(tab, role(:img, name), picture, 240)
+  }
 }
 
 test "walking away shrinks the blend to a tenth, and the slider can cut the walk short" {

@@ -62,6 +62,24 @@ test "on a dense screen, every glimpse is the whole blend, in all the pixels tha
   expect glimpses.size == 36
 }
 
+test "in a window that's too small for it, a glimpse still has its true size and its backdrop" {
+  set_time_limit(180s)
+  tab = start_glimpses()
+  tab.resize(280, 480)
+  var widths = List<F64>()
+  for _ in 0..36 {
+    wait(900ms)
+    (picture, stage) = (tab.bounding_box(flash), tab.bounding_box(css(".stage")))
+    widths.push(picture.width)
+    expect picture.height == picture.width
+    expect stage.y <= picture.y and picture.y + picture.height <= stage.y + stage.height
+    wait(300ms)
+    tab.press("left")
+  }
+
+  for size in [40.0, 60.0, 90.0, 140.0, 210.0, 320.0] { expect widths.count(it => it == size) == 6 }
+}
+
 test "an answer that's early, doubled or held down counts for nothing" {
   tab = start_glimpses()
   tab.press("left")
@@ -83,6 +101,14 @@ test "after a blink, the same glimpse is shown again" {
   first = watch_glimpse(tab)
   tab.click("I blinked")
   expect watch_glimpse(tab) == first and tab.is_visible("Glimpse 1 of 36")
+}
+
+test "a blink can't be claimed until the glimpse is over" {
+  tab = start_glimpses()
+  wait(900ms)
+  tab.fire_event("I blinked", "click")
+  wait(300ms)
+  expect tab.is_visible("Which did you see?")
 }
 
 test "a glimpse that's interrupted waits, and takes no answer until it has been shown" {

@@ -40,6 +40,12 @@ test "shrinking keeps broad stripes, and loses fine ones without a trace" {
   expect stripes(240, 240, each(37.0, 55.0, 90.0)).shrunk(40).contrast() < 0.06
 }
 
+test "shrinking moves nothing, so a ramp keeps its tone at each place" {
+  ramp = Plane { width: 60, height: 60, tones: List.filled_by(3600, i => F64(i % 60) + 0.5) }
+  small = ramp.shrunk(10)
+  for x in 1..9 { expect small.at(x, 4).is_near(6.0 * F64(x) + 3.0, 1e-9) }
+}
+
 test "shrinking to the same size changes nothing" {
   plane = Plane { width: 2, height: 2, tones: [0.1, 0.2, 0.3, 0.4] }
   expect plane.shrunk(2) == plane

@@ -1,4 +1,4 @@
-import test_tabs { BrowserTab, role, wait }
+import test_tabs { BrowserTab, css, role, wait }
 import ../looking {
   animal_in_blur, blend_at, blend_to_flip, blend_with, brightness, expect_to_show, open_page,
 }
@@ -69,4 +69,18 @@ test "a download has, in every pixel, the blend that flips where its name says" 
   [file] = tab.downloads() else panic("there wasn't one download")
   expect file.name == "blend-25cm-flips-at-5.0m.png"
   expect png.pixels_in(file.body) == ink.print(blend_to_flip(example.sketches(), 110.0, 25.0, 5.0))
+}
+
+test "when a distance can't be had, the poster and the download give the one that can" {
+  tab = open_example()
+  tab.type("Picture width", "40")
+  tab.type("Flipping distance", "1")
+  expect tab.texts(css(".tuner b")) == ["1.0 m", "40 cm"]
+
+  // With a flip at 110 pixels, 36 cycles take 6.02 degrees, as 40 cm do from 3.8 m.
+  tab.click("Download")
+  wait(1s)
+  expect tab.downloads().map(it => it.name) == ["blend-40cm-flips-at-3.8m.png"]
+  tab.click("Show a friend")
+  expect tab.has_text(css(".advice"), "If this is 40 cm wide, it should flip at about 3.8 m.")
 }

@@ -14,6 +14,8 @@ test "the chart has every answer, and the flip is drawn and shown at its size" {
   expect tab.has_text(css(".lead"), "Smaller than that, you mostly saw the animal in the blur.")
   expect tab.bounding_box(role(:img, "A griffin at your flip")).width == 97.0
   expect tab.is_visible(role(:img, "At 60 pixels: blur 5, lines 1"))
+  expect tab.texts(css("figcaption .coarse")) == ["● You saw the blur"]
+  expect tab.texts(css("figcaption .fine")) == ["○ You saw the lines"]
   for i, coarse in [6, 5, 4, 1, 0, 0] {
     expect tab.count(css("svg g:nth-of-type({i + 1}) circle.coarse")) == coarse
     expect tab.count(css("svg g:nth-of-type({i + 1}) circle.fine")) == 6 - coarse

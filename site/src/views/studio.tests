@@ -24,6 +24,8 @@ fn draw_a_cross(tab: BrowserTab) {
 test "two sketches are centered and brought to one size, one as lines and one as blur" {
   tab = open_page()
   draw_a_cross(tab)
+  expect tab.texts(css(".sheet:has(canvas[aria-label='The near picture']) h3")) == ["Seen up close"]
+  expect tab.texts(css(".sheet:has(canvas[aria-label='The far picture']) h3")) == ["Seen from afar"]
   background = brightness(tab, blend, 0.25, 0.25)
 
   // The bar is dark all through. The line has a dark edge and a pale one, which cancel from afar.
