@@ -21,38 +21,76 @@ It's written in Stet, whose pages are experimental. It has been tried only in Ch
 
 ## The rules
 
+The proofs stop at a full-size gray picture and a verdict. All that comes after is only tested: see
+"What the page shows".
+
 **Each animal is the fine layer and the coarse layer equally often.**
 
 - Proved: in every run, each animal is fine once and coarse once at each size. An answer is recorded
   as the layer that the named animal was in. A run gets a verdict only when it's whole.
-- Only tested: that the canvas shows what the run says. A test plays a run by reading its pixels.
+- Proved: an animal's blend is made with its own drawing as the near one, and its partner's as the
+  far one.
+- Checked when it's loaded: that a saved run is still balanced. If it isn't, it's ignored.
+- Only tested: which drawing is which animal's, and that the filters take the near drawing's lines
+  and the far one's blur.
 
 **Pairs are aligned, and balanced for contrast, before they're blended.**
 
-- Proved: both drawings of a blend have the same two anchor points by the time they become pixels,
-  and aligning a drawing carries its anchors onto those points.
+- Proved: both drawings of a blend are moved to the same two anchor points before they become
+  pixels. The move carries a drawing's anchors onto those points, and a square that hangs from them
+  stays square.
 - Only tested: that the anchors are in the right place. A creature's are its pupils. A sketch's come
   from the square around its ink, so two sketches get the same center and size.
-- Checked on every blend: the two layers' root-mean-square contrasts agree to a thousandth. It's
-  proved that no blend gets around that check. A blank sketch gives no blend.
-- Only tested: the filters, the measure of contrast, and that adding the layers clips at most one
-  pixel in a hundred. The balance is that of the full-size picture, since fading the fine layer is
-  just what shrinking is meant to do.
+- Checked on every blend: the two layers' root-mean-square contrasts agree to a thousandth, and
+  clipping to ink and paper changes them by at most a twentieth in all. It's proved that no pair of
+  layers gets around those checks. A blank sketch gives no blend.
+- Proved: every pixel of a blend is the middle tone plus both layers at full strength, clipped to ink
+  and paper. That goes for the creatures' blends and for her own.
+- Only tested: the rasterizer, the filters, the measures of contrast and of clipping, and that at
+  most one pixel in a hundred is clipped. Tests measure the balance again in the bytes for the
+  canvas, where it's within 2% for the creatures and 5% for sample sketches.
+
+The balance is that of the full-size picture, since fading the fine layer is just what shrinking is
+meant to do. A sparse sketch can't have much contrast, so the other layer is paled to match it. With
+only a few dots on one pad, the other picture all but disappears, and is too faint for a canvas's 256
+levels to keep the balance exactly.
 
 **A flipping size is reported only if both answers were given within the tested range.**
 
-- Proved: a size is found only if the player named both layers. It lies between 40 and 320 pixels,
-  and she saw the coarse animal at some smaller size and the fine one at some larger size.
-- Only tested: that a size is found when there is one, its value, and what the page says about it.
-  It's the Spearman-Kärber estimate. The page also withholds it unless most answers on each side of
-  it agree, and 70% overall, so that guessing or always pressing one button seldom or never gets one.
+- Proved: a size is found only if she saw the coarse animal at some smaller size and the fine one at
+  some larger size, all between 40 and 320 pixels. Most of her answers on each side of it agree with
+  it, and so do 70% of the two sides together.
+- Proved: the verdict is that she saw one layer every time exactly when she did.
+- Only tested: that a size is found when there is one, and its value, which is the Spearman-Kärber
+  estimate. All 117,649 tallies that a run can end in are compared with a plain version of the rule.
+  Guessing seldom gets a size, and going by the animal or by one button never does.
+
+**Nothing is sent anywhere.** The compiler checks that none of the page's code uses the network. That
+doesn't cover its style sheets or index.html.
+
+## What the page shows
+
+This is only tested, in Chromium. The tests compare a dozen pixels of each blend or portrait on the
+page with the picture that its caption names, and every pixel of a download. They play whole runs by
+reading the canvas. One is on a screen with three pixels to each CSS pixel, where a glimpse
+has to use them all, up to the blend's own 720. Another is in a window that's narrower than the
+largest glimpse, which has to keep its size.
+
+No test covers the page's making its pictures by itself when its worker can't be loaded.
 
 ## How far to trust the tuning
 
 Her flipping size gives a number of cycles per degree of vision, and her own blend is divided into
-coarse and fine at that number, as seen from the distance that she asks for. It's proved that the
-division stays between 8 and 36 cycles across the picture. If that moves the distance, the page says
-where to. The geometry is only tested.
+coarse and fine at that number, as seen from the distance that she asks for.
+
+- Proved: the recipe for a creature's blend has the cutoff that the tuning assumes, and the recipe for
+  her own has a tuning's cutoff, unchanged. That one stays between 8 and 36 cycles across the picture,
+  and the distance differs from the one that she asked for only at those two limits.
+- Only tested: that the filters divide where the recipe says, which is measured in the finished
+  pictures to within 5%.
+- Only tested: the geometry, and that the page blends with the same tuning whose distance it gives.
+  After a change, the old blend stays on the screen for the moment that it takes to make the new one,
+  and a download waits.
 
 The distance is an estimate, and hasn't been tried on people. It assumes that she sat at the usual
 distance for her screen, that her friend sees as she does, and that sketches flip as the creatures
@@ -70,6 +108,7 @@ picture hides the far one less well than a busy one does.
 | views/ | The three screens and their parts, each with its style sheet |
 | session.stet, menagerie.stet | The state of a run, and of the creatures' pictures |
 | press.stet | The heavy work, which is built as Wasm |
+| looking.tests, picture/measuring.tests, views/png.tests | The tests' helpers, which read a canvas, measure a blend and read a download |
 
 Of Stet's parts, it uses the look, icons, tabs, dialog, shortcuts and extra/undo. It leaves
 extra/data_table, since the answers are a chart and there's no table, and extra/zoomable, since a
