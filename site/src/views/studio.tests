@@ -66,6 +66,17 @@ test "the example makes a blend, and Undo brings back what it replaced" {
   expect brightness(tab, near, 0.05, 0.05) < 50
 }
 
+test "trying the example leaves the picture that she has drawn" {
+  tab = open_page()
+  tab.click("Draw your own")
+  tab.click("Brush for the near picture")
+  draw_on(tab, near, [(0.05, 0.05)])
+  tab.click("Try an example")
+  tab.reload()
+  tab.click("Draw your own")
+  expect brightness(tab, near, 0.05, 0.05) < 50
+}
+
 test "a blend that's to flip farther off is blurred more" {
   tab = open_page()
   draw_a_cross(tab)
