@@ -1,10 +1,8 @@
 // The player's two sketches, which are kept in the browser, and the steps that she can undo.
 import storage
 import extra/undo
-import ./example
-import ./sketch { Sketch, Sketches, Stroke }
-
-pub type Side = near | far
+import ./change { Change }
+import ./sketch { Sketches }
 
 var history = undo.History<Sketches>.new(max_steps: 200)
 
@@ -15,30 +13,8 @@ pub live sketches = @saved.value
 pub live can_undo = @history.can_undo()
 pub live can_redo = @history.can_redo()
 
-pub fn sketch_on(side: Side) -> Sketch {
-  if side == :near { @sketches.near } else { @sketches.far }
-}
-
-pub fn add_stroke(side: Side, stroke: Stroke) {
-  put(side, Sketch { strokes: sketch_on(side).strokes + [stroke] })
-}
-
-pub fn clear(side: Side) { put(side, Sketch {}) }
-
-pub fn swap() {
-  change_to(Sketches { near: @sketches.far, far: @sketches.near })
-}
-
-pub fn load_example() { change_to(example.sketches()) }
-
-fn put(side: Side, sketch: Sketch) {
-  change_to(match side {
-    :near => Sketches { ..@sketches, near: sketch }
-    :far => Sketches { ..@sketches, far: sketch }
-  })
-}
-
-fn change_to(next: Sketches) {
+pub fn make(change: Change) {
+  next = change.applied_to(@sketches)
   if next == @sketches { return }
   @history.record(@sketches)
   @saved.set(next)

@@ -1,7 +1,8 @@
 // The screen where the player draws two pictures of her own.
 import icons { Icon }
+import ../studio/change { Side }
 import ../studio/darkroom
-import ../studio/desk { Side }
+import ../studio/desk
 import ../studio/sketch { Tool }
 import ./pad { Pad }
 import ./tuner { Handover, Tuner }
@@ -48,7 +49,7 @@ view Toolbar() {
       <Icon name={icons.redo_2}/>
       "Redo"
     </button>
-    <button class="ghost" on.click={desk.swap()}>
+    <button class="ghost" on.click={desk.make(:swap)}>
       <Icon name={icons.arrow_left_right}/>
       "Swap"
     </button>
@@ -56,7 +57,7 @@ view Toolbar() {
 }
 
 view Sheet(side: Side, edit tool: Tool, title: Str, hint: Str) {
-  live sketch = desk.sketch_on(side)
+  live sketch = change.sketch_on(desk.sketches, side)
 
   <div class="sheet">
     <header>
@@ -67,7 +68,7 @@ view Sheet(side: Side, edit tool: Tool, title: Str, hint: Str) {
         class="ghost small"
         aria-label="Clear the {side.name} picture"
         disabled={@sketch.strokes.is_empty()}
-        on.click={desk.clear(side)}
+        on.click={desk.make(:clear(side))}
       >
         "Clear"
       </button>
@@ -76,7 +77,7 @@ view Sheet(side: Side, edit tool: Tool, title: Str, hint: Str) {
       aria-label="The {side.name} picture"
       sketch={@sketch}
       tool={@tool}
-      on.stroke={desk.add_stroke(side, value)}
+      on.stroke={desk.make(:add(side, value))}
     />
     if @sketch.strokes.is_empty() { <p class="hint">{hint}</p> }
     <ToolPicker side={side} tool={edit @tool}/>
@@ -110,7 +111,7 @@ view Outcome() {
     } else {
       <div class="waiting">
         <p>"Draw on both pads, and your blend appears here."</p>
-        <button on.click={desk.load_example()}>"Try an example"</button>
+        <button on.click={desk.make(:try_example)}>"Try an example"</button>
       </div>
     }
   </div>
