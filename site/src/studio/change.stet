@@ -21,7 +21,10 @@ pub fn Change.applied_to(self, sketches: Sketches) -> Sketches {
     }
     :clear(side) => put(sketches, side, Sketch {})
     :swap => Sketches { near: sketches.far, far: sketches.near }
-    :try_example => example.sketches()
+    :try_example => Sketches {
+      near: unless_blank(sketches.near, example.sketches().near),
+      far: unless_blank(sketches.far, example.sketches().far),
+    }
   }
 }
 
@@ -40,4 +43,8 @@ fn put(sketches: Sketches, side: Side, sketch: Sketch) -> Sketches {
     :near => Sketches { ..sketches, near: sketch }
     :far => Sketches { ..sketches, far: sketch }
   }
+}
+
+fn unless_blank(hers: Sketch, stand_in: Sketch) -> Sketch {
+  if hers.drawing() is none { stand_in } else { hers }
 }

@@ -54,16 +54,18 @@ test "there's no blend until both pads have ink, nor once one has been erased" {
   expect not tab.is_visible(blend)
 }
 
-test "the example makes a blend, and Undo brings back what it replaced" {
+test "the example makes a blend, and Undo takes back what it added" {
   tab = open_page()
   tab.click("Draw your own")
   tab.click("Brush for the near picture")
   draw_on(tab, near, [(0.05, 0.05)])
   tab.click("Try an example")
   wait(300ms)
-  expect tab.is_visible(blend) and brightness(tab, near, 0.05, 0.05) > 200
+
+  // This is the skull's eye.
+  expect tab.is_visible(blend) and brightness(tab, far, 0.37, 0.45) < 50
   tab.click("Undo")
-  expect brightness(tab, near, 0.05, 0.05) < 50
+  expect brightness(tab, near, 0.05, 0.05) < 50 and brightness(tab, far, 0.37, 0.45) > 200
 }
 
 test "trying the example leaves the picture that she has drawn" {
