@@ -1,5 +1,7 @@
+import json
 import test_tabs { BrowserTab, role }
 import ../looking { brightness, draw_on, open_page }
+import ../studio/sketch { Sketch, Sketches, Spot, Stroke }
 
 with test_tabs
 
@@ -65,4 +67,25 @@ test "two tabs add to the same sketches, and neither can undo the other's stroke
   draw_on(other, far, [(0.5, 0.5)])
   expect is_inked(tab, far, 0.5, 0.5) and is_inked(other, near, 0.5, 0.5)
   expect tab.is_disabled("Undo") and other.is_enabled("Undo")
+}
+
+// A tab that's asleep may not be told of another's saves.
+test "nothing that's done in one tab erases a stroke that it hasn't heard of" {
+  set_time_limit(60s)
+  tab = open_studio()
+  draw_on(tab, near, [(0.5, 0.5)])
+  draw_on(tab, near, [(0.5, 0.8)])
+  tab.click("Undo")
+  corner = Sketch { strokes: [Stroke { tool: :brush, spots: [Spot { x: -90.0, y: -90.0 }] }] }
+  theirs = json.encode(Sketches { far: corner })
+  tab.store(:local, "eagle-lion-sketches", theirs, is_heard: false)
+  step = each("draw", "Undo", "Redo", "Swap", "Clear the near picture", "Try an example")
+  if step == "draw" { draw_on(tab, near, [(0.8, 0.8)]) } else { tab.click(step) }
+
+  // Nor may it be lost by undoing that step.
+  tab.press("ctrl+z")
+  tab.press("ctrl+z")
+  tab.reload()
+  tab.click("Draw your own")
+  expect is_inked(tab, far, 0.05, 0.05)
 }
