@@ -13,7 +13,9 @@ pub live sketches = @saved.value
 pub live can_undo = @history.can_undo()
 pub live can_redo = @history.can_redo()
 
+// Each of these first reads the slot again, in case this tab has missed another's save.
 pub fn make(change: Change) {
+  @saved.read_again()
   next = change.applied_to(@sketches)
   if next == @sketches { return }
   @history.record(@sketches)
@@ -21,11 +23,13 @@ pub fn make(change: Change) {
 }
 
 pub fn step_back() {
+  @saved.read_again()
   var restored = copy @sketches
   if @history.undo(edit restored) { @saved.set(restored) }
 }
 
 pub fn step_forward() {
+  @saved.read_again()
   var restored = copy @sketches
   if @history.redo(edit restored) { @saved.set(restored) }
 }

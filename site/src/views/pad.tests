@@ -89,3 +89,17 @@ test "nothing that's done in one tab erases a stroke that it hasn't heard of" {
   tab.click("Draw your own")
   expect is_inked(tab, far, 0.05, 0.05)
 }
+
+test "with storage full she's told, and her strokes add up until there's room to save them" {
+  tab = open_studio()
+  draw_on(tab, near, [(0.2, 0.2)])
+  tab.set_storage_full(true)
+  for x in [0.4, 0.6, 0.8] { draw_on(tab, near, [(x, 0.2)]) }
+  tab.click("Undo")
+  expect tab.is_visible("Your changes couldn't be saved on this device.")
+  tab.set_storage_full(false)
+  draw_on(tab, far, [(0.5, 0.5)])
+  tab.reload()
+  tab.click("Draw your own")
+  expect [0.2, 0.4, 0.6, 0.8].map(x => is_inked(tab, near, x, 0.2)) == [true, true, true, false]
+}
