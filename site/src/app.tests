@@ -1,7 +1,8 @@
 import test_tabs { becomes_true, css, open_tab, role, wait }
 import ./creatures/creatures
 import ./looking {
-  animal_in_blur, blend_with, brightness, expect_to_show, open_after_run, open_page,
+  animal_in_blur, blend_with, brightness, draw_on, expect_to_show, open_after_run, open_page,
+  start_glimpses,
 }
 import ./picture/blend { on_middle_tone }
 import ./rules/animals { Pair }
@@ -135,6 +136,21 @@ test "every screen fits a small phone, and each room opens at its top" {
   }
 
   expect not tab.overflows_horizontally(css("html"))
+}
+
+// A test can't kill the browser, but :unsent is the one area that outlasts that.
+test "all that she makes is kept where a crash can't take it" {
+  set_time_limit(120s)
+  tab = start_glimpses()
+  for _ in 0..36 {
+    wait(1200ms)
+    tab.press("left")
+  }
+
+  tab.click("Make one of your own")
+  draw_on(tab, role(:img, "The near picture"), [(0.5, 0.5)])
+  expect tab.stored_keys(:unsent).sorted() == ["eagle-lion-run", "eagle-lion-sketches"]
+  expect tab.stored_keys(:local).is_empty() and tab.stored_keys(:session).is_empty()
 }
 
 test "random clicks and keys break nothing" {
