@@ -2,7 +2,7 @@ import test_tabs { becomes_true, css, open_tab, role, wait }
 import ./creatures/creatures
 import ./looking {
   animal_in_blur, blend_with, brightness, draw_on, expect_to_show, open_after_run, open_page,
-  start_glimpses,
+  save_run, start_glimpses,
 }
 import ./picture/blend { on_middle_tone }
 import ./rules/animals { Pair }
@@ -151,6 +151,28 @@ test "all that she makes is kept where a crash can't take it" {
   draw_on(tab, role(:img, "The near picture"), [(0.5, 0.5)])
   expect tab.stored_keys(:unsent).sorted() == ["eagle-lion-run", "eagle-lion-sketches"]
   expect tab.stored_keys(:local).is_empty() and tab.stored_keys(:session).is_empty()
+}
+
+test "what an older version of the page saved is still there, until she changes it" {
+  tab = open_after_run([6, 6, 0, 0, 0, 0])
+  tab.store(:local, "eagle-lion-run", tab.stored(:unsent, "eagle-lion-run"))
+  tab.store(:unsent, "eagle-lion-run", none)
+  dot = `{"tool": "brush", "spots": [{"x": -60, "y": -60}]}`
+  tab.store(:local, "eagle-lion-sketches", `{"near": {"strokes": [` + dot + `]}}`)
+  tab.reload()
+  tab.click("Find your flip")
+  expect tab.is_visible("You flip at about 73 pixels.")
+  save_run(tab, [6, 6, 6, 0, 0, 0])
+  expect tab.is_visible("You flip at about 112 pixels.")
+
+  (near, far) = (role(:img, "The near picture"), role(:img, "The far picture"))
+  tab.click("Make one of your own")
+  tab.click("Swap")
+  expect brightness(tab, near, 0.2, 0.2) > 200 and brightness(tab, far, 0.2, 0.2) < 50
+  tab.click("Clear the far picture")
+  tab.reload()
+  tab.click("Draw your own")
+  expect brightness(tab, near, 0.2, 0.2) > 200 and brightness(tab, far, 0.2, 0.2) > 200
 }
 
 test "random clicks and keys break nothing" {

@@ -1,6 +1,6 @@
 // Helpers that read a canvas as a person would, from its pixels alone.
 import json
-import test_tabs { BrowserTab, css, open_blank_tab, open_tab, wait }
+import test_tabs { BrowserTab, css, open_tab, wait }
 import ./picture/ink
 import ./picture/plane { Plane }
 import ./press
@@ -25,13 +25,13 @@ pub fn save_run(tab: BrowserTab, coarse_counts: [Int]) {
     run.name(if Int(trial.fine) < coarse_counts[step] { trial.coarse() } else { trial.fine })
   }
 
-  tab.store(:local, "eagle-lion-run", json.fill(`{"run": ?}`, run))
+  tab.store(:unsent, "eagle-lion-run", json.fill(`{"run": ?}`, run))
 }
 
 pub fn open_after_run(coarse_counts: [Int]) -> BrowserTab {
-  tab = open_blank_tab()
+  tab = open_tab("/")
   save_run(tab, coarse_counts)
-  tab.visit("/")
+  tab.reload()
   wait(200ms)
   tab
 }

@@ -17,8 +17,13 @@ Saved is Json
 pub var playing: Run? = none
 pub var phase = Phase.paused
 
-live saved = storage.slot("eagle-lion-run", Saved {})
-pub live finished = @saved.value.run
+// Only :unsent outlasts a crash.
+live saved = storage.slot("eagle-lion-run", Saved {}, area: :unsent)
+
+// Older versions of the page saved it here.
+live saved_before = storage.slot("eagle-lion-run", Saved {})
+
+pub live finished = @saved.value.run else @saved_before.value.run
 pub live verdict = if @finished is some(run) { flip.verdict_of(run) } else { none }
 
 pub fn start() {

@@ -164,7 +164,7 @@ test "reloading ends a run, and nothing of it is kept" {
   tab.reload()
   tab.click("Find your flip")
   expect tab.is_visible("Where does your eye flip?")
-    and tab.stored(:local, "eagle-lion-run") is none
+    and tab.stored(:unsent, "eagle-lion-run") is none
 }
 
 test "a run that's finished in another tab doesn't break into this one" {

@@ -6,10 +6,18 @@ import ./sketch { Sketches }
 
 var history = undo.History<Sketches>.new(max_steps: 200)
 
-// Undoing past another tab's work would erase it.
-live saved = storage.slot("eagle-lion-sketches", Sketches {}, on.outside_change: @history.clear())
+// Only :unsent outlasts a crash. Undoing past another tab's work would erase it.
+live saved = storage.slot(
+  "eagle-lion-sketches",
+  Sketches {},
+  area: :unsent,
+  on.outside_change: @history.clear(),
+)
 
-pub live sketches = @saved.value
+// Older versions of the page saved them here.
+live saved_before = storage.slot("eagle-lion-sketches", Sketches {})
+
+pub live sketches = @saved.found else @saved_before.value
 pub live can_undo = @history.can_undo()
 pub live can_redo = @history.can_redo()
 

@@ -62,8 +62,8 @@ test "giving up on a second run keeps the first one's result" {
 
 test "a saved run that's been tampered with isn't reported" {
   tab = open_after_run([6, 6, 0, 0, 0, 0])
-  saved = tab.stored(:local, "eagle-lion-run") else panic("nothing is saved")
-  tab.store(:local, "eagle-lion-run", saved.replace("eagle", "lion"))
+  saved = tab.stored(:unsent, "eagle-lion-run") else panic("nothing is saved")
+  tab.store(:unsent, "eagle-lion-run", saved.replace("eagle", "lion"))
   tab.reload()
   tab.click("Find your flip")
   expect tab.is_visible("Where does your eye flip?")
@@ -76,7 +76,7 @@ test "a saved run that's a glimpse short isn't reported, however clear its flip"
   }
 
   tab = open_page()
-  tab.store(:local, "eagle-lion-run", json.fill(`{"run": ?}`, run))
+  tab.store(:unsent, "eagle-lion-run", json.fill(`{"run": ?}`, run))
   tab.click("Find your flip")
   expect tab.is_visible("Where does your eye flip?")
 }
