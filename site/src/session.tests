@@ -80,6 +80,18 @@ test "in a window that's too small for it, a glimpse still has its true size and
   for size in [40.0, 60.0, 90.0, 140.0, 210.0, 320.0] { expect widths.count(it => it == size) == 6 }
 }
 
+test "on a phone that's on its side, the top of a glimpse isn't off the screen" {
+  tab = start_glimpses()
+  tab.resize(667, 320)
+  wait(1200ms)
+  tab.click(left_answer)
+  wait(900ms)
+  picture = tab.bounding_box(flash)
+
+  // This is where the largest would begin.
+  expect picture.y + picture.height / 2.0 - 160.0 >= -1.0
+}
+
 test "an answer that's early, doubled or held down counts for nothing" {
   tab = start_glimpses()
   tab.press("left")
