@@ -1,0 +1,50 @@
+// What she has to see is really in the window, whatever the window's shape.
+import test_tabs { BoundingBox, BrowserTab, css, wait }
+import ../looking { left_answer, open_after_run }
+
+with test_tabs
+
+data Shape { width: Int, height: Int }
+
+// Phones both ways up, less their browsers' bars, then a tablet and two laptops.
+const shapes = [
+  (320, 460), (390, 664), (568, 320), (667, 331), (844, 340), (932, 400),
+  (768, 950), (1366, 600), (1280, 800),
+].map(((width, height)) => Shape { width, height })
+
+// Layout may round by a part of a pixel.
+fn Shape.holds(self, box: BoundingBox) -> Bool {
+  box.x > -1.0
+    and box.x + box.width < F64(@width + 1)
+    and box.y > -1.0
+    and box.y + box.height < F64(@height + 1)
+}
+
+fn open_results(shape: Shape) -> BrowserTab {
+  tab = open_after_run([6, 6, 6, 6, 6, 2])
+  tab.resize(shape.width, shape.height)
+  tab.click("Find your flip")
+  tab
+}
+
+test "every glimpse and its answers are wholly in the window, and then so is the result" {
+  set_time_limit(120s)
+  shape = each(shapes)
+  tab = open_results(shape)
+  tab.click("Go again")
+  for number in 1..=36 {
+    wait(900ms)
+    expect shape.holds(tab.bounding_box(css(".stage canvas")))
+    expect tab.bounding_boxes(css(".answers button")).all(it => shape.holds(it))
+    wait(300ms)
+
+    // Now and then she scrolls before she answers.
+    if number % 6 == 0 {
+      tab.scroll_by(css(".stage"), 0.0, if number % 12 == 0 { 999.0 } else { -999.0 })
+    }
+
+    tab.click(left_answer)
+  }
+
+  expect shape.holds(tab.bounding_box(css(".results h2")))
+}
