@@ -18,6 +18,8 @@
 .progress span { flex: none; }
 .progress progress { flex: 1; min-width: 0; }
 
+.question { display: grid; grid-template-columns: minmax(0, 1fr); gap: 1rem; justify-items: center; width: 100%; }
+
 .stage {
   display: grid;
   grid-template: minmax(0, 1fr) / minmax(0, 1fr);
@@ -41,3 +43,12 @@
 
 @media (hover: none) { .answers kbd { display: none; } }
 @media (width < 24rem) { .stage { width: calc(100% + 2rem); margin-inline: -1rem; } }
+
+/* On a phone that's on its side, the answers go to the left and right of the stage. */
+@media (height < 30rem) and (width >= 34rem) {
+  .question { grid-template-columns: minmax(0, 1fr) 336px minmax(0, 1fr); gap: 0.5rem; }
+  .stage { grid-area: 1 / 2; height: clamp(320px, 100dvh, 336px); }
+  .answers { display: contents; }
+  .answers button { flex-direction: column; gap: 0.25rem; width: 100%; height: auto; padding-inline: 0; }
+  .answers kbd { order: 1; }
+}

@@ -46,20 +46,29 @@ pub view StartButton(children: view(), ...button) {
 pub view Glimpse(trial: Trial, answered: Int) {
   live pair = trial.fine.pair()
 
+  // She may have scrolled, and a glimpse that's partly off the screen isn't a fair one.
+  task bring_into_view {
+    run while session.phase == :fixating
+
+    Window.scroll_into_view("question")
+  }
+
   <section id="glimpse" class="glimpse" tabindex="-1" aria-label="Glimpses">
     <div class="progress">
       <span>"Glimpse {answered + 1} of {run.length}"</span>
       <progress aria-label="Progress" max={run.length} value={answered}></progress>
       <button class="ghost small" on.click={session.leave()}>"Give up"</button>
     </div>
-    <Stage trial={trial}/>
-    <div class="answers">
-      <AnswerButton animal={@pair.first}>
-        <kbd aria-hidden="true">"←"</kbd>{@pair.first.title}
-      </AnswerButton>
-      <AnswerButton animal={@pair.second}>
-        {@pair.second.title}<kbd aria-hidden="true">"→"</kbd>
-      </AnswerButton>
+    <div id="question" class="question">
+      <Stage trial={trial}/>
+      <div class="answers">
+        <AnswerButton animal={@pair.first}>
+          <kbd aria-hidden="true">"←"</kbd>{@pair.first.title}
+        </AnswerButton>
+        <AnswerButton animal={@pair.second}>
+          {@pair.second.title}<kbd aria-hidden="true">"→"</kbd>
+        </AnswerButton>
+      </div>
     </div>
     <button
       class="ghost small"

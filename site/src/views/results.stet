@@ -25,7 +25,7 @@ table explanation(verdict: Verdict) -> Str {
 pub view Results(answers: [Answer], verdict: Verdict, on.draw) {
   <section class="results" aria-label="Your result">
     <div class="stack">
-      <h2>{headline(verdict)}</h2>
+      <h2 id="verdict" on.mount={Window.scroll_into_view("verdict")}>{headline(verdict)}</h2>
       <p class="lead">{explanation(verdict)}</p>
       if verdict.size() is some(size) {
         <figure class="edge">

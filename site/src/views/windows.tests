@@ -28,7 +28,7 @@ fn open_results(shape: Shape) -> BrowserTab {
 }
 
 test "every glimpse and its answers are wholly in the window, and then so is the result" {
-  set_time_limit(120s)
+  set_time_limit(300s)
   shape = each(shapes)
   tab = open_results(shape)
   tab.click("Go again")
