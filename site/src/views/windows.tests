@@ -48,3 +48,32 @@ test "every glimpse and its answers are wholly in the window, and then so is the
 
   expect shape.holds(tab.bounding_box(css(".results h2")))
 }
+
+test "a poster and its advice are wholly in the window" {
+  set_time_limit(120s)
+  shape = each(shapes)
+  tab = open_results(shape)
+  tab.click("Make one of your own")
+  tab.click("Try an example")
+  wait(300ms)
+  for room in ["Draw your own", "Look"] {
+    tab.click(room)
+    tab.click("Show a friend")
+    wait(1s)
+    (picture, advice) = (tab.bounding_box(css("dialog canvas")), tab.bounding_box(css(".advice")))
+    expect shape.holds(picture) and shape.holds(advice) and not picture.overlaps(advice)
+
+    // It's as large as the advice leaves room for.
+    room_left = min(F64(shape.width), F64(shape.height) - advice.height)
+    expect picture.width.is_near(room_left, 1.0) and picture.height.is_near(room_left, 1.0)
+    tab.press("escape")
+  }
+}
+
+test "the griffin at her flip has just that size, even at the largest that can be found" {
+  set_time_limit(120s)
+  tab = open_results(each(shapes))
+  expect tab.is_visible("You flip at about 298 pixels.")
+  expect tab.bounding_box(css(".edge canvas")).width == 298.0
+  expect not tab.overflows_horizontally(css("html"))
+}
