@@ -1,6 +1,6 @@
 dialog.poster {
   display: grid;
-  grid-template-columns: minmax(0, 1fr);
+  grid-template: minmax(0, 100vw) max-content / minmax(0, 1fr);
   align-content: center;
   justify-items: center;
   gap: 0;
@@ -15,6 +15,7 @@ dialog.poster {
   background: var(--stage);
   color: var(--ink);
 }
-.poster :global(canvas) { max-width: min(100%, 100dvh - 4.5rem); }
+.mount { container-type: size; display: grid; place-items: center; width: 100%; margin: 0; }
+.mount :global(canvas) { max-width: 100cqmin; }
 .advice { display: flex; align-items: center; gap: 1.5rem; min-height: 4.5rem; margin: 0; padding-inline: 1rem; }
 .advice button { flex: none; }

@@ -20,7 +20,9 @@ pub view ShowButton(picture: Frozen<Plane>?, advice: Str, ...button) {
       aria-label="The blend, filling the window"
       on.close={@is_open = false}
     >
-      <Picture picture={picture} width={widest} aria-label="The blend, at full size"/>
+      <div class="mount">
+        <Picture picture={picture} width={widest} aria-label="The blend, at full size"/>
+      </div>
       <div class="advice">
         <p>{advice}</p>
         <button on.click={@is_open = false}>"Close"</button>

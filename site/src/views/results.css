@@ -7,4 +7,7 @@
 .results > .stack { --gap: 1.25rem; }
 .results h2 { font-size: clamp(2rem, 4vw, 2.6rem); line-height: 1.1; }
 .edge { justify-items: center; padding: 1.5rem 0 1rem; background: var(--wall); text-align: center; }
+.edge :global(canvas) { max-width: none; }
 .edge figcaption { padding: 0.5rem 1rem 0; }
+
+@media (width < 24rem) { .edge { margin-inline: -1rem; } }
