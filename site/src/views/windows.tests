@@ -1,6 +1,7 @@
 // What she has to see is really in the window, whatever the window's shape.
-import test_tabs { BoundingBox, BrowserTab, css, wait }
-import ../looking { left_answer, open_after_run }
+import test_tabs { BoundingBox, BrowserTab, css, role, wait }
+import ../creatures/creatures
+import ../looking { blend_with, expect_to_show, left_answer, open_after_run }
 
 with test_tabs
 
@@ -76,4 +77,23 @@ test "the griffin at her flip has just that size, even at the largest that can b
   expect tab.is_visible("You flip at about 298 pixels.")
   expect tab.bounding_box(css(".edge canvas")).width == 298.0
   expect not tab.overflows_horizontally(css("html"))
+}
+
+test "when she zooms, every picture is printed again in the pixels that it now has" {
+  set_time_limit(120s)
+  tab = open_results(Shape { width: 1280, height: 800 })
+  tab.click("Look")
+  pictures = [
+    (css(".wall canvas"), blend_with(:eagle), 480),
+    (css(".copies canvas:last-child"), blend_with(:eagle), 42),
+    (role(:img, "The lion"), creatures.portrait(:lion, 300), 240),
+  ]
+
+  for zoom in [2, 1, 3] {
+    tab.resize(1280 / zoom, 800 / zoom, pixel_ratio: F64(zoom))
+    wait(100ms)
+    for (canvas, picture, width) in pictures {
+      expect_to_show(tab, canvas, picture, min(zoom * width, picture.width))
+    }
+  }
 }
