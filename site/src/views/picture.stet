@@ -3,16 +3,26 @@ import browser
 import ../picture/plane { Plane }
 import ../press
 
+var pixel_ratio = window.device_pixel_ratio
+
+// It changes when she zooms, or moves the window to another screen.
+task follow_pixel_ratio {
+  loop {
+    await Window.wait_for(["resize"])
+    @pixel_ratio = window.device_pixel_ratio
+  }
+}
+
 // `width` is the most CSS pixels that it takes up. Until there's a picture, it's a blank square.
 pub view Picture(picture: Frozen<Plane>?, width: Int, ...canvas) {
   var surface: HTMLCanvasElement? = none
 
   task repaint {
-    restart on picture, width, @surface
+    restart on picture, width, @surface, @pixel_ratio
 
     canvas = @surface else return
     if picture is some(it) {
-      pixels = (F64(width) * window.device_pixel_ratio).round().to_int_clamped(1, it.width)
+      pixels = (F64(width) * @pixel_ratio).round().to_int_clamped(1, it.width)
       paint(canvas, it.value, pixels)
     } else {
       wipe(canvas, 1)
