@@ -1,5 +1,5 @@
 import json
-import test_tabs { BrowserTab, role }
+import test_tabs { BrowserTab, role, wait }
 import ../looking { brightness, draw_on, open_page }
 import ../studio/sketch { Sketch, Sketches, Spot, Stroke }
 
@@ -102,4 +102,37 @@ test "with storage full she's told, and her strokes add up until there's room to
   tab.reload()
   tab.click("Draw your own")
   expect [0.2, 0.4, 0.6, 0.8].map(x => is_inked(tab, near, x, 0.2)) == [true, true, true, false]
+}
+
+fn press_all(tab: BrowserTab, keys: [(Str, Int)]) {
+  for (key, times) in keys {
+    for _ in 0..times { tab.press(key) }
+  }
+}
+
+test "both pictures can be drawn with the keys alone" {
+  set_time_limit(60s)
+  tab = open_studio()
+
+  // Each pad comes after the tools above it. The pen starts in its middle, and moves by fortieths.
+  tab.focus("Swap")
+  press_all(tab, [("tab", 1), ("left", 12), ("up", 8), ("space", 1), ("right", 16), ("down", 16)])
+  expect is_inked(tab, near, 0.2, 0.3) and not is_inked(tab, near, 0.4, 0.5)
+  press_all(tab, [("enter", 1), ("right", 8), ("enter", 1)])
+  expect is_inked(tab, near, 0.4, 0.5) and is_inked(tab, near, 0.7, 0.7)
+  tab.press("ctrl+z")
+  expect is_inked(tab, near, 0.4, 0.5) and not is_inked(tab, near, 0.7, 0.7)
+
+  // It stops at the edge, and Shift moves it by a fifth as much.
+  press_all(tab, [("tab", 4), ("up", 30), ("shift+down", 20), ("enter", 1)])
+  expect is_inked(tab, far, 0.5, 0.1) and not is_inked(tab, far, 0.5, 0.3)
+  wait(300ms)
+  expect tab.is_enabled("Download")
+}
+
+test "after a stroke with the mouse, the keys leave no mark" {
+  tab = open_studio()
+  draw_on(tab, near, [(0.1, 0.1)])
+  press_all(tab, [("space", 1), ("enter", 1)])
+  expect not is_inked(tab, near, 0.5, 0.5)
 }
