@@ -17,5 +17,5 @@ dialog.poster {
 }
 .mount { container-type: size; display: grid; place-items: center; width: 100%; margin: 0; }
 .mount :global(canvas) { max-width: 100cqmin; }
-.advice { display: flex; align-items: center; gap: 1.5rem; min-height: 4.5rem; margin: 0; padding-inline: 1rem; }
+.advice { display: flex; align-items: center; gap: 1.5rem; min-height: 4.5rem; margin: 0; padding: 0.5rem 1rem; }
 .advice button { flex: none; }
