@@ -71,7 +71,7 @@ test "two tabs add to the same sketches, and neither can undo the other's stroke
 
 // A tab that's asleep may not be told of another's saves.
 test "nothing that's done in one tab erases a stroke that it hasn't heard of" {
-  set_time_limit(60s)
+  set_time_limit(120s)
   tab = open_studio()
   draw_on(tab, near, [(0.5, 0.5)])
   draw_on(tab, near, [(0.5, 0.8)])

@@ -5,6 +5,7 @@ hgroup p { color: var(--muted-foreground); }
 .sheet { position: relative; display: grid; grid-template-columns: minmax(0, 1fr); gap: 0.5rem; }
 .sheet header { display: flex; align-items: center; justify-content: space-between; height: 2rem; }
 .sheet .segmented { justify-self: start; margin-top: 0.5rem; }
+.paper { position: relative; }
 .hint { position: absolute; inset: 3.5rem 1rem auto; color: #6b6455; text-align: center; pointer-events: none; }
 h3 { margin: 0; font: 1.25rem var(--font-heading); }
 .waiting {

@@ -4,6 +4,7 @@ import ../studio/change { Side }
 import ../studio/darkroom
 import ../studio/desk
 import ../studio/sketch { Tool }
+import ./key_pen { KeyPen }
 import ./pad { Pad }
 import ./tuner { Handover, Tuner }
 import ./walk { Walk }
@@ -73,12 +74,19 @@ view Sheet(side: Side, edit tool: Tool, title: Str, hint: Str) {
         "Clear"
       </button>
     </header>
-    <Pad
-      aria-label="The {side.name} picture"
-      sketch={@sketch}
-      tool={@tool}
-      on.stroke={desk.make(:add(side, value))}
-    />
+    <div class="paper">
+      <Pad
+        aria-label="The {side.name} picture"
+        sketch={@sketch}
+        tool={@tool}
+        on.stroke={desk.make(:add(side, value))}
+      />
+      <KeyPen
+        aria-label="Draw the {side.name} picture by keyboard"
+        tool={@tool}
+        on.stroke={desk.make(:add(side, value))}
+      />
+    </div>
     if @sketch.strokes.is_empty() { <p class="hint">{hint}</p> }
     <ToolPicker side={side} tool={edit @tool}/>
   </div>
