@@ -1,4 +1,4 @@
-import ./drawing { Mark, Point }
+import ./drawing { Mark, Point, Shape }
 import ./measuring { balance_in }
 
 const anchors = Anchors { left_x: -50.0, y: 0.0, gap: 100.0 }
@@ -39,6 +39,23 @@ test "both layers are aligned, wherever they were drawn" {
     darkest = layer.tones.min() else panic("no pixels")
     expect layer.at(25, 50).is_near(darkest, 1e-6) and layer.at(75, 50).is_near(darkest, 1e-6)
   }
+}
+
+// One mark of each shape, in a drawing that's `scale` times as large.
+fn sampler(scale: F64) -> Drawing {
+  marks = [Shape.area, :line(8.0 * scale), :cut(20.0 * scale)].map(shape => {
+    y = if shape is :area { -60.0 } else if shape is :line(_) { 0.0 } else { 50.0 }
+    points = [(-70.0, y), (0.0, y + 25.0), (70.0, y)].map(((x, low)) => Point { x, y: low } * scale)
+    Mark { shape, points, tone: 0.2, opacity: 0.7, softness: 3.0 * scale }
+  })
+
+  at = Anchors { left_x: -50.0 * scale, y: 0.0, gap: 100.0 * scale }
+  Drawing { marks, anchors: at, background: 0.8 }
+}
+
+test "a drawing of any size gives the same pixels once it's aligned" {
+  picture = raster.render(sampler(each(0.25, 0.5, 2.0)).aligned(anchors), 100)
+  expect picture == raster.render(sampler(1.0), 100)
 }
 
 test "the fine layer has a disc's edge, and the coarse layer has its mass" {
