@@ -8,7 +8,8 @@ creatures, blends them in three pairs, and finds the size at which your reading 
   that you saw, by its button or by ← and →. "I blinked" shows a glimpse again, and it still counts
   once. Leaving the tab pauses the run, and reloading ends it.
 - **Draw your own.** Draw a near picture and a far one, say how wide the blend will be and where it
-  should flip, and then show it to a friend or download it.
+  should flip, and then show it to a friend or download it. "Try an example" fills only the pads that
+  show no ink. To draw by keyboard, tab to a pad: the arrows move, Space makes a dot, and Enter a line.
 
 Your last finished run and your sketches are kept in your browser, and nothing is sent anywhere.
 
@@ -18,6 +19,22 @@ It's written in Stet, whose pages are experimental. It has been tried only in Ch
     stet prove          # proves the claims
     stet test           # runs the tests, some of them in Chromium
     stet release        # writes the site to site/dist
+
+## Open questions
+
+The spec doesn't settle these. Each says what the page does today.
+
+- **Should the screen count toward her flip?** A glimpse is shrunk to the screen's pixels, which takes
+  lines away before her eye can. At 90 pixels wide, the lines have 0.3 of the blur's contrast on a
+  plain monitor, and 0.7 on a phone with three pixels to each of those. So one eye may get different
+  sizes on different screens, and the tuning doesn't allow for it. Larger glimpses, seen from farther
+  back, would lessen that.
+- **Should a few dots be allowed to hide the other picture?** Balance comes first, so two dots leave
+  the other picture about 5 of a canvas's 256 levels, and the page gives no warning.
+- **Should a run that finds no flip replace one that did?** It does, and her blend goes back to a guess.
+- **Should a half-played run, or the width and distance that she chose, outlast a reload?** They don't.
+- **Should the poster and the download have the width that she chose?** The poster fills the window
+  and the file has no printed size, so she has to measure. Only the tuner says when it's a guess.
 
 ## The rules
 
@@ -39,8 +56,9 @@ The proofs stop at a full-size gray picture and a verdict. All that comes after 
 - Proved: both drawings of a blend are moved to the same two anchor points before they become
   pixels. The move carries a drawing's anchors onto those points, and a square that hangs from them
   stays square.
-- Only tested: that the anchors are in the right place. A creature's are its pupils. A sketch's come
-  from the square around its ink, so two sketches get the same center and size.
+- Only tested: that the marks' widths are scaled too, and that the anchors are in the right place. A
+  creature's are its pupils. A sketch's come from the square around its ink, so two sketches get the
+  same center and size.
 - Checked on every blend: the two layers' root-mean-square contrasts agree to a thousandth, and
   clipping to ink and paper changes them by at most a twentieth in all. It's proved that no pair of
   layers gets around those checks. A blank sketch gives no blend.
@@ -65,6 +83,16 @@ levels to keep the balance exactly.
   estimate. All 117,649 tallies that a run can end in are compared with a plain version of the rule.
   Guessing seldom gets a size, and going by the animal or by one button never does.
 
+**What she makes isn't lost.**
+
+- Proved: drawing, swapping, trying the example and clearing the other pad all keep every stroke of a
+  picture that shows ink. The eraser's marks count as strokes.
+- Only tested: telling whether ink shows, Undo, saving, and that one tab doesn't erase another's work.
+  Two tabs that save within a few milliseconds can still lose a stroke.
+- Tested only by hand: that her sketches outlast a killed browser. A test checks that they and her run
+  are in the storage that's meant to. What older versions of the page saved is read until there's
+  something newer.
+
 **Nothing is sent anywhere.** The compiler checks that none of the page's code uses the network. That
 doesn't cover its style sheets or index.html.
 
@@ -76,7 +104,12 @@ reading the canvas. One is on a screen with three pixels to each CSS pixel, wher
 has to use them all, up to the blend's own 720. Another is in a window that's narrower than the
 largest glimpse, which has to keep its size.
 
-No test covers the page's making its pictures by itself when its worker can't be loaded.
+In nine shapes of window, from a phone on its side to a laptop, each glimpse, its answers, the result's
+heading and the poster have to be wholly in view. A window under 320 pixels either way crops the
+largest glimpse.
+
+The page makes its pictures by itself when its worker can't be loaded. That's been tried by hand, and
+no test covers it.
 
 ## How far to trust the tuning
 
@@ -90,12 +123,12 @@ coarse and fine at that number, as seen from the distance that she asks for.
   pictures to within 5%.
 - Only tested: the geometry, and that the page blends with the same tuning whose distance it gives.
   After a change, the old blend stays on the screen for the moment that it takes to make the new one,
-  and a download waits.
+  which has been up to a second, and a download waits.
 
 The distance is an estimate, and hasn't been tried on people. It assumes that she sat at the usual
-distance for her screen, that her friend sees as she does, and that sketches flip as the creatures
-do. With no flip of her own, the page uses 110 pixels, and calls the result a guess. A sparse near
-picture hides the far one less well than a busy one does.
+distance for her screen with the page not zoomed, that her friend sees as she does, and that sketches
+flip as the creatures do. With no flip of her own, the page uses 110 pixels, and calls the result a
+guess. A sparse near picture hides the far one less well than a busy one does.
 
 ## The code
 
@@ -104,7 +137,7 @@ picture hides the far one less well than a busy one does.
 | rules/ | The animals, a run of glimpses, finding the flip, and tuning |
 | picture/ | Drawings, their alignment, the rasterizer, the filters and the blend |
 | creatures/ | An engraver's tools, and the six portraits that are made with them |
-| studio/ | The player's sketches, and the state of their blend |
+| studio/ | The player's sketches, the changes that she can make to them, and the state of their blend |
 | views/ | The three screens and their parts, each with its style sheet |
 | session.stet, menagerie.stet | The state of a run, and of the creatures' pictures |
 | press.stet | The heavy work, which is built as Wasm |
@@ -113,4 +146,5 @@ picture hides the far one less well than a busy one does.
 Of Stet's parts, it uses the look, icons, tabs, dialog, shortcuts and extra/undo. It leaves
 extra/data_table, since the answers are a chart and there's no table, and extra/zoomable, since a
 blend is never panned or magnified, and has to be shrunk by our own filter so that its lines don't
-alias.
+alias. Where the layout gives a picture less room than it asks for, the browser shrinks it the rest of
+the way, but never a glimpse.
