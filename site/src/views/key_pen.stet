@@ -36,9 +36,13 @@ pub view KeyPen(tool: Tool, on.stroke: Stroke, ...div) {
 
   <div class="key-pen" role="application" tabindex="0" on.keydown={press(event)} ...>
     <svg viewBox="{-edge} {-edge} {frame_size} {frame_size}" aria-hidden="true">
-      if @last_mark is some(from) { <line x1={from.x} y1={from.y} x2={@tip.x} y2={@tip.y}/> }
+      if @last_mark is some(from) {
+        <line x1={from.x} y1={from.y} x2={@tip.x} y2={@tip.y}/>
+      }
       <circle cx={@tip.x} cy={@tip.y} r={tool.width / 2.0 + 1.5}/>
     </svg>
-    <p>"Arrows move, or creep with Shift. Space makes a dot, and Enter a line from the last mark."</p>
+    <p>
+      "Arrows move, or creep with Shift. Space makes a dot, and Enter a line from the last mark."
+    </p>
   </div>
 }
