@@ -11,7 +11,8 @@ creatures, blends them in three pairs, and finds the size at which your reading 
   should flip, and then show it to a friend or download it. "Try an example" fills only the pads that
   show no ink. To draw by keyboard, tab to a pad: the arrows move, Space makes a dot, and Enter a line.
 
-Your last finished run and your sketches are kept in your browser, and nothing is sent anywhere.
+Your last finished run, your last one that found a size, your sketches, and the width and distance
+that you chose are kept in your browser. Nothing is sent anywhere.
 
 It's written in Stet, whose pages are experimental. It has been tried only in Chromium.
 
@@ -19,22 +20,6 @@ It's written in Stet, whose pages are experimental. It has been tried only in Ch
     stet prove          # proves the claims
     stet test           # runs the tests, some of them in Chromium
     stet release        # writes the site to site/dist
-
-## Open questions
-
-The spec doesn't settle these. Each says what the page does today.
-
-- **Should the screen count toward her flip?** A glimpse is shrunk to the screen's pixels, which takes
-  lines away before her eye can. At 90 pixels wide, the lines have 0.3 of the blur's contrast on a
-  plain monitor, and 0.7 on a phone with three pixels to each of those. So one eye may get different
-  sizes on different screens, and the tuning doesn't allow for it. Larger glimpses, seen from farther
-  back, would lessen that.
-- **Should a few dots be allowed to hide the other picture?** Balance comes first, so two dots leave
-  the other picture about 5 of a canvas's 256 levels, and the page gives no warning.
-- **Should a run that finds no flip replace one that did?** It does, and her blend goes back to a guess.
-- **Should a half-played run, or the width and distance that she chose, outlast a reload?** They don't.
-- **Should the poster and the download have the width that she chose?** The poster fills the window
-  and the file has no printed size, so she has to measure. Only the tuner says when it's a guess.
 
 ## The rules
 
@@ -69,9 +54,17 @@ The proofs stop at a full-size gray picture and a verdict. All that comes after 
   canvas, where it's within 2% for the creatures and 5% for sample sketches.
 
 The balance is that of the full-size picture, since fading the fine layer is just what shrinking is
-meant to do. A sparse sketch can't have much contrast, so the other layer is paled to match it. With
-only a few dots on one pad, the other picture all but disappears, and is too faint for a canvas's 256
-levels to keep the balance exactly.
+meant to do.
+
+**Balance comes before visibility, but she's told.** A sparse sketch can't have much contrast, so the
+other layer is paled to match it. With only a few dots on one pad, the other picture all but
+disappears, and is too faint for a canvas's 256 levels to keep the balance exactly.
+
+A notice appears beside her blend when its layers' contrast is under 0.04 of the range from ink to
+paper, where the best is 0.15. It names the pad whose layer strays farthest from the middle tone,
+since that one has packed the same contrast into the least room, and tells her to draw more there. It
+describes the blend that's on the screen, so a slider can bring it or take it away. A screen reader
+announces it, it moves nothing, and she can still show and download the blend.
 
 **A flipping size is reported only if both answers were given within the tested range.**
 
@@ -82,6 +75,24 @@ levels to keep the balance exactly.
 - Only tested: that a size is found when there is one, and its value, which is the Spearman-Kärber
   estimate. All 117,649 tallies that a run can end in are compared with a plain version of the rule.
   Guessing seldom gets a size, and going by the animal or by one button never does.
+
+**Her flip belongs to her screen.** A result with a size says that it holds for this screen, from where
+she sat.
+
+**Once she has a flip, playing again never takes her back to a guess.** Her blend is tuned by her most
+recent run that found a size, however many runs without one follow, and across reloads. The tuner says
+when that's an earlier run. The result screen shows her latest run alone. Any size that's shown or
+tuned by as hers comes from one whole, balanced run in which she gave both answers.
+
+**The width and the distance outlast a reload.** A slider that she hasn't moved, or whose saved value
+is damaged or out of range, has its default: 18 cm and 3.0 m, or 7 cm and 1.5 m in a window under 600
+pixels wide. Moving one isn't a step for Undo. A half-played run ends at a reload.
+
+**The tuner, the poster and the download agree on the width, the distance and whether it's a guess.**
+The download has her width as its printed size, so printing it at actual size gives that width. When
+the tuning is a guess, the poster says so, and the file's name ends in "-guess.png". The poster fills
+the window whatever width she chose, since a page can't know how large a screen is, so there she has
+to measure. Its background covers the window, with no scroll bar beside it.
 
 **What she makes isn't lost.**
 
@@ -129,6 +140,11 @@ The distance is an estimate, and hasn't been tried on people. It assumes that sh
 distance for her screen with the page not zoomed, that her friend sees as she does, and that sketches
 flip as the creatures do. With no flip of her own, the page uses 110 pixels, and calls the result a
 guess. A sparse near picture hides the far one less well than a busy one does.
+
+A glimpse is shrunk to the screen's pixels, which takes lines away before her eye can. At 90 pixels
+wide, the lines have 0.3 of the blur's contrast on a plain monitor, and 0.7 on a phone with three
+pixels to each of those. So one eye may get different sizes on different screens, and the tuning
+doesn't allow for it.
 
 ## The code
 
