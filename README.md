@@ -21,6 +21,8 @@ It's written in Stet, whose pages are experimental. It has been tried only in Ch
     stet test           # runs the tests, some of them in Chromium
     stet release        # writes the site to site/dist
 
+The scripts in slow/ need Python and Chromium. The gate doesn't run them, so run them by hand.
+
 ## The rules
 
 The proofs stop at a full-size gray picture and a verdict. All that comes after is only tested: see
@@ -119,8 +121,9 @@ In nine shapes of window, from a phone on its side to a laptop, each glimpse, it
 heading and the poster have to be wholly in view. A window under 320 pixels either way crops the
 largest glimpse.
 
-The page makes its pictures by itself when its worker can't be loaded. That's been tried by hand, and
-no test covers it.
+The page makes its pictures by itself when its worker can't be loaded. No page test can block the
+worker, so slow/no_worker.py does, and compares all six creatures' blends and the example's with the
+worker's own.
 
 ## How far to trust the tuning
 
