@@ -17,15 +17,19 @@ pub fn open_page() -> BrowserTab {
   tab
 }
 
-// Saves a run in which this many of the six answers at each size were coarse.
-pub fn save_run(tab: BrowserTab, coarse_counts: [Int]) {
+// The saved text of a run in which this many of the six answers at each size were coarse.
+pub fn saved_run(coarse_counts: [Int]) -> Text {
   var run = Run(1)
   while run.current() is some(trial) {
     step = sizes.find(trial.size) else panic("no such size")
     run.name(if Int(trial.fine) < coarse_counts[step] { trial.coarse() } else { trial.fine })
   }
 
-  tab.store(:unsent, "eagle-lion-run", json.fill(`{"run": ?}`, run))
+  json.fill(`{"run": ?}`, run)
+}
+
+pub fn save_run(tab: BrowserTab, coarse_counts: [Int]) {
+  tab.store(:unsent, "eagle-lion-run", saved_run(coarse_counts))
 }
 
 pub fn open_after_run(coarse_counts: [Int]) -> BrowserTab {
@@ -135,4 +139,12 @@ pub fn play(tab: BrowserTab, limit: Int, by_keys: Bool = false) -> List<Seen> {
   }
 
   glimpses
+}
+
+// Plays a run from its result or its briefing, and stops at its result.
+pub fn play_run(tab: BrowserTab, limit: Int) {
+  tab.click("Find your flip")
+  wait(200ms)
+  tab.click(if tab.is_visible("Go again") { "Go again" } else { "Start the glimpses" })
+  _ = play(tab, limit)
 }

@@ -1,8 +1,10 @@
-// The run that's being played, its timing, and the last one that was finished.
+// The run that's being played, its timing, the last one that was finished, and the last one that
+// found a size.
 import json { Json }
 import storage
 import tab
 import ./rules/animals { Animal }
+import ./rules/basis
 import ./rules/flip
 import ./rules/run { Run }
 
@@ -17,14 +19,28 @@ Saved is Json
 pub var playing: Run? = none
 pub var phase = Phase.paused
 
+// A finished run that isn't saved, since it would overwrite the only saved copy of her flip.
+var held_back: Run? = none
+
 // Only :unsent outlasts a crash.
-live saved = storage.slot("eagle-lion-run", Saved {}, area: :unsent)
+live saved =
+  storage.slot("eagle-lion-run", Saved {}, area: :unsent, on.outside_change: @held_back = none)
 
 // Older versions of the page saved it here.
 live saved_before = storage.slot("eagle-lion-run", Saved {})
 
-pub live finished = @saved.value.run else @saved_before.value.run
+// The last run that found a size has a slot of its own, so that damage to one run spares the other.
+live kept = storage.slot("eagle-lion-flip", Saved {}, area: :unsent)
+
+// Any run that's kept is at least as new as the one that was saved before.
+live old_result = if @kept.value.run is none { @saved_before.value.run } else { none }
+
+pub live finished = @held_back else @saved.value.run else @old_result
 pub live verdict = if @finished is some(run) { flip.verdict_of(run) } else { none }
+
+// A result that an older version of the page saved counts too, though it hasn't been kept yet.
+live run_with_flip = basis.run_to_go_by(@finished, @kept.value.run)
+pub live flip_size = basis.size_found_by(@run_with_flip)
 
 pub fn start() {
   @playing = Run(Random.below(1_000_000_000))
@@ -48,12 +64,28 @@ pub fn answer(seen: Animal) {
   var run = copy @playing else return
   run.name(seen)
   if run.is_over() {
-    @saved.set(Saved { run })
+    save(run)
     leave()
   } else {
     @playing = run
     glimpse()
   }
+}
+
+fn save(run: Run) {
+  // This tab may have missed a run that was finished in another.
+  @saved.read_again()
+  @kept.read_again()
+  if basis.run_to_go_by(copy run, @run_with_flip) is some(it) {
+    @kept.set(Saved { run: it })
+    if @kept.has_failed and it != run {
+      @held_back = run
+      return
+    }
+  }
+
+  @held_back = none
+  @saved.set(Saved { run })
 }
 
 pub fn pause() {

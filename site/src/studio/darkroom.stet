@@ -15,7 +15,8 @@ var is_phone = Window.matches_media("(width < 600px)")
 pub var width: Centimeters = if @is_phone { 7 } else { 18 }
 pub var distance: Meters = if @is_phone { 1.5 } else { 3.0 }
 
-pub live measured_size = session.verdict?.size()
+pub live measured_size = session.flip_size
+pub live is_from_earlier_run = @measured_size != session.verdict?.size()
 pub live tuned = tuning.tune(@measured_size else tuning.guessed_flip_size, @width, @distance)
 
 // While a new blend is being made, this is still the one before.

@@ -49,7 +49,9 @@ view Forecast(on.measure) {
     </p>
     <p class="basis">
       if darkroom.measured_size is some(size) {
-        "That’s going by your own flip, at {size} pixels. Your friend’s eyes may differ."
+        "That’s going by your own flip, at {size} pixels"
+        if darkroom.is_from_earlier_run { ", from an earlier run" }
+        ". Your friend’s eyes may differ."
       } else {
         "That’s a guess, since your own flip hasn’t been found. "
         <button class="link" on.click={on.measure()}>"Find it now"</button>

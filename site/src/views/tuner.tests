@@ -1,0 +1,134 @@
+import test_tabs { BrowserTab, css, wait }
+import ../looking {
+  blend_to_flip, expect_to_show, open_after_run, open_page, play_run, save_run, saved_run,
+}
+import ../studio/example
+
+with test_tabs
+
+// She names the blur in any glimpse that's narrower than these.
+const flip_at_73 = 70
+const flip_at_112 = 100
+const lines_only = 0
+
+const run_of_73 = [6, 6, 0, 0, 0, 0]
+const run_of_112 = [6, 6, 6, 0, 0, 0]
+const run_of_lines = [0, 0, 0, 0, 0, 0]
+
+const guess = "That’s a guess, since your own flip hasn’t been found. Find it now"
+
+fn by_latest(size: Int) -> Text {
+  "That’s going by your own flip, at {size} pixels. Your friend’s eyes may differ."
+}
+
+fn by_earlier(size: Int) -> Text {
+  "That’s going by your own flip, at {size} pixels, from an earlier run. Your friend’s eyes may differ."
+}
+
+fn basis(tab: BrowserTab) -> Text {
+  tab.click("Draw your own")
+  tab.texts(css(".basis")).join("")
+}
+
+fn expect_lines_result(tab: BrowserTab) {
+  tab.click("Find your flip")
+  expect tab.texts(css("h2")) == ["You saw the lines every time."]
+  expect not tab.has_text(css(".results"), "pixels") and tab.count(css(".edge, .flip")) == 0
+}
+
+fn set_sliders(tab: BrowserTab, centimeters: Str, meters: Str) {
+  tab.click("Draw your own")
+  tab.type("Picture width", centimeters)
+  tab.type("Flipping distance", meters)
+}
+
+fn expect_no_farther_than(tab: BrowserTab, meters: Str) {
+  expect tab.is_visible(
+    "A picture this small can’t flip farther off than {meters} m, so it’s tuned for that."
+  )
+}
+
+test "her flip outlasts runs that find none, until another run finds one" {
+  set_time_limit(300s)
+  tab = open_page()
+  play_run(tab, flip_at_73)
+  set_sliders(tab, "10", "8")
+  expect basis(tab) == by_latest(73)
+  expect_no_farther_than(tab, "6.4")
+  for _ in 0..2 { play_run(tab, lines_only) }
+
+  for _ in 0..2 {
+    expect_lines_result(tab)
+    expect basis(tab) == by_earlier(73)
+    set_sliders(tab, "10", "8")
+    expect_no_farther_than(tab, "6.4")
+    tab.reload()
+  }
+
+  play_run(tab, flip_at_112)
+  expect tab.is_visible("You flip at about 112 pixels.")
+  expect basis(tab) == by_latest(112)
+  set_sliders(tab, "10", "8")
+  expect_no_farther_than(tab, "4.2")
+
+  // The 73 is gone for good, even if the result that replaced it is damaged.
+  tab.store(:local, "eagle-lion-run", saved_run(run_of_73))
+  tab.store(:unsent, "eagle-lion-run", "damaged")
+  tab.reload()
+  expect basis(tab) == by_earlier(112)
+}
+
+test "a flip that an older page saved is kept too, and is checked when it's loaded" {
+  set_time_limit(120s)
+  tab = open_page()
+  tab.store(each(:unsent, :local), "eagle-lion-run", saved_run(run_of_73))
+  tab.reload()
+  play_run(tab, lines_only)
+  tab.reload()
+  expect basis(tab) == by_earlier(73)
+  tab.click("Try an example")
+  wait(300ms)
+  expect_to_show(tab, css(".wall canvas"), blend_to_flip(example.sketches(), 73.0, 18.0, 3.0), 480)
+
+  kept = tab.stored(:unsent, "eagle-lion-flip") else panic("nothing is kept")
+  tab.store(:unsent, "eagle-lion-flip", kept.replace("eagle", "lion"))
+  tab.reload()
+  expect_lines_result(tab)
+  expect basis(tab) == guess
+}
+
+test "a kept run counts only if it's whole and finds a size" {
+  tab = open_after_run([3, 3, 3, 3, 3, 3])
+  tab.store(:unsent, "eagle-lion-flip", saved_run(run_of_73))
+  expect basis(tab) == by_earlier(73)
+
+  // The text ends with the run's last reading.
+  a_glimpse_short = saved_run(run_of_73).cut_last(',').0 + `]}}`
+  tab.store(:unsent, "eagle-lion-flip", each(a_glimpse_short, saved_run(run_of_lines), "73"))
+  tab.reload()
+  expect basis(tab) == guess
+}
+
+// A tab that's asleep may not be told of another's saves.
+test "a run with no flip keeps the one that another tab found, even unheard" {
+  set_time_limit(120s)
+  tab = open_page()
+  save_run(tab, run_of_lines)
+  tab.store(:unsent, "eagle-lion-flip", saved_run(run_of_73))
+  key = each("eagle-lion-run", "eagle-lion-flip")
+  tab.store(:unsent, key, saved_run(run_of_112), is_heard: false)
+  play_run(tab, lines_only)
+  tab.reload()
+  expect basis(tab) == by_earlier(112)
+}
+
+test "with storage full, a run with no flip is shown, and doesn't cost her the saved one" {
+  set_time_limit(120s)
+  tab = open_after_run(run_of_73)
+  tab.set_storage_full(true)
+  play_run(tab, lines_only)
+  expect_lines_result(tab)
+  expect basis(tab) == by_earlier(73)
+  tab.reload()
+  expect basis(tab) == by_latest(73)
+}
