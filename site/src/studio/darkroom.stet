@@ -1,4 +1,5 @@
 // The blend of the player's sketches, which is made again whenever they or its tuning change.
+import storage
 import worker
 import ../picture/plane { Plane }
 import ../press
@@ -12,8 +13,15 @@ const settling_time = 120ms
 
 // A phone's picture is small, so it flips nearer.
 var is_phone = Window.matches_media("(width < 600px)")
-pub var width: Centimeters = if @is_phone { 7 } else { 18 }
-pub var distance: Meters = if @is_phone { 1.5 } else { 3.0 }
+live default_width: Centimeters = if @is_phone { 7 } else { 18 }
+live default_distance: Meters = if @is_phone { 1.5 } else { 3.0 }
+
+// Each slider has a slot of its own, so that moving one, or damage to it, leaves the other alone.
+live saved_width = storage.slot<Centimeters>("eagle-lion-width", @default_width, area: :unsent)
+live saved_distance = storage.slot<Meters>("eagle-lion-distance", @default_distance, area: :unsent)
+
+pub live width = @saved_width.value
+pub live distance = @saved_distance.value
 
 pub live measured_size = session.flip_size
 pub live is_from_earlier_run = @measured_size != session.verdict?.size()
@@ -23,8 +31,8 @@ pub live tuned = tuning.tune(@measured_size else tuning.guessed_flip_size, @widt
 pub var blend: Frozen<Plane>? = none
 pub var is_up_to_date = false
 
-pub fn set_width(centimeters: Int) { @width = Centimeters.of(centimeters) else return }
-pub fn set_distance(meters: F64) { @distance = Meters.of(meters) else return }
+pub fn set_width(centimeters: Int) { @saved_width.set(Centimeters.of(centimeters) else return) }
+pub fn set_distance(meters: F64) { @saved_distance.set(Meters.of(meters) else return) }
 
 task develop {
   restart on desk.sketches, @tuned.cutoff

@@ -42,6 +42,11 @@ fn set_sliders(tab: BrowserTab, centimeters: Str, meters: Str) {
   tab.type("Flipping distance", meters)
 }
 
+fn sliders(tab: BrowserTab) -> (Text, Text) {
+  tab.click("Draw your own")
+  (tab.value("Picture width"), tab.value("Flipping distance"))
+}
+
 fn expect_no_farther_than(tab: BrowserTab, meters: Str) {
   expect tab.is_visible(
     "A picture this small can’t flip farther off than {meters} m, so it’s tuned for that."
@@ -59,8 +64,7 @@ test "her flip outlasts runs that find none, until another run finds one" {
 
   for _ in 0..2 {
     expect_lines_result(tab)
-    expect basis(tab) == by_earlier(73)
-    set_sliders(tab, "10", "8")
+    expect basis(tab) == by_earlier(73) and sliders(tab) == ("10", "8")
     expect_no_farther_than(tab, "6.4")
     tab.reload()
   }
@@ -68,7 +72,6 @@ test "her flip outlasts runs that find none, until another run finds one" {
   play_run(tab, flip_at_112)
   expect tab.is_visible("You flip at about 112 pixels.")
   expect basis(tab) == by_latest(112)
-  set_sliders(tab, "10", "8")
   expect_no_farther_than(tab, "4.2")
 
   // The 73 is gone for good, even if the result that replaced it is damaged.
@@ -98,6 +101,7 @@ test "a flip that an older page saved is kept too, and is checked when it's load
 }
 
 test "a kept run counts only if it's whole and finds a size" {
+  set_time_limit(60s)
   tab = open_after_run([3, 3, 3, 3, 3, 3])
   tab.store(:unsent, "eagle-lion-flip", saved_run(run_of_73))
   expect basis(tab) == by_earlier(73)
@@ -131,4 +135,80 @@ test "with storage full, a run with no flip is shown, and doesn't cost her the s
   expect basis(tab) == by_earlier(73)
   tab.reload()
   expect basis(tab) == by_latest(73)
+}
+
+test "after a reload, the same sketches give the same blend" {
+  set_time_limit(60s)
+  tab = open_page()
+  set_sliders(tab, "25", "4.7")
+  tab.click("Try an example")
+  tab.reload()
+  expect sliders(tab) == ("25", "4.7") and tab.texts(css(".tuner b")) == ["4.7 m", "25 cm"]
+  wait(300ms)
+  expect_to_show(tab, css(".wall canvas"), blend_to_flip(example.sketches(), 110.0, 25.0, 4.7), 480)
+}
+
+test "a slider that she hasn't moved has the default for her screen" {
+  set_time_limit(60s)
+  tab = open_page()
+  tab.click("Draw your own")
+  (slider, moved_to, on_phone) =
+    each(("Picture width", "60", ("60", "1.5")), ("Flipping distance", "0.5", ("7", "0.5")))
+
+  tab.type(slider, moved_to)
+  tab.resize(390, 800)
+  tab.reload()
+  expect sliders(tab) == on_phone
+}
+
+test "a slider whose saved value is damaged or out of range has its default, and nothing else is lost" {
+  set_time_limit(120s)
+  tab = open_after_run(run_of_73)
+  tab.click("Draw your own")
+  tab.click("Try an example")
+  sketches = tab.stored(:unsent, "eagle-lion-sketches")
+  for (key, text, expected) in [
+    ("eagle-lion-width", "600", ("18", "8")),
+    ("eagle-lion-width", "4", ("18", "8")),
+    ("eagle-lion-width", "wide", ("18", "8")),
+    ("eagle-lion-distance", "8.1", ("10", "3")),
+    ("eagle-lion-distance", "0", ("10", "3")),
+    ("eagle-lion-distance", "null", ("10", "3")),
+  ] {
+    set_sliders(tab, "10", "8")
+    tab.store(:unsent, key, text)
+    tab.reload()
+    expect sliders(tab) == expected and basis(tab) == by_latest(73)
+    expect tab.stored(:unsent, "eagle-lion-sketches") == sketches
+  }
+
+  wait(300ms)
+  expect_to_show(tab, css(".wall canvas"), blend_to_flip(example.sketches(), 73.0, 10.0, 3.0), 480)
+}
+
+test "moving a slider isn't a step for Undo" {
+  tab = open_page()
+  set_sliders(tab, "10", "8")
+  expect tab.is_disabled("Undo")
+  tab.click("Try an example")
+  set_sliders(tab, "30", "5")
+  tab.click("Undo")
+  expect sliders(tab) == ("30", "5") and tab.is_disabled("Clear the near picture")
+}
+
+test "two tabs each move a slider, and neither undoes the other's" {
+  set_time_limit(60s)
+  (tab, other) = (open_page(), open_page())
+  tab.click("Draw your own")
+  other.click("Draw your own")
+  tab.type("Picture width", "30")
+  other.type("Flipping distance", "5")
+  expect sliders(tab) == ("30", "5") and sliders(other) == ("30", "5")
+}
+
+test "the sliders still move when storage is full" {
+  tab = open_page()
+  tab.set_storage_full(true)
+  set_sliders(tab, "30", "5")
+  expect tab.texts(css(".tuner b")) == ["5.0 m", "30 cm"]
 }
