@@ -16,7 +16,7 @@ fn headline(verdict: Verdict) -> Text {
 }
 
 table explanation(verdict: Verdict) -> Str {
-  :flips_at(_)   => "Smaller than that, you mostly saw the animal in the blur. Larger, the fine lines took over."
+  :flips_at(_)   => "Smaller than that, you mostly saw the animal in the blur. Larger, the fine lines took over. That size holds for this screen, from where you sat."
   :only(:fine)   => "You never flipped, so there’s no size to report. Sit farther back, and go with your first impression."
   :only(:coarse) => "You never flipped, so there’s no size to report. Come a little closer, and try again."
   :unclear       => "You gave both answers, but size didn’t sort them clearly enough to name one. Keep your distance steady, and go with your first impression."

@@ -12,6 +12,7 @@ test "the chart has every answer, and the flip is drawn and shown at its size" {
   // Sixteen coarse answers put the flip a sixth of the way from 90 to 140.
   expect tab.is_visible("You flip at about 97 pixels.")
   expect tab.has_text(css(".lead"), "Smaller than that, you mostly saw the animal in the blur.")
+  expect tab.has_text(css(".lead"), "That size holds for this screen, from where you sat.")
   expect tab.bounding_box(role(:img, "A griffin at your flip")).width == 97.0
   expect tab.is_visible(role(:img, "At 60 pixels: blur 5, lines 1"))
   expect tab.texts(css("figcaption .coarse")) == ["● You saw the blur"]
@@ -45,6 +46,7 @@ test "no size is reported unless the player flipped" {
   tab = open_after_run(counts)
   tab.click("Find your flip")
   expect tab.texts(css("h2")) == [words] and tab.has_text(css(".lead"), advice)
+  expect not tab.has_text(css(".results"), "this screen")
   expect tab.count(css(".flip")) == 0 and tab.count(css(".edge")) == 0
   tab.click("Make one of your own")
   expect tab.has_text(css(".basis"), "That’s a guess")

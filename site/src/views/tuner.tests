@@ -71,6 +71,7 @@ test "her flip outlasts runs that find none, until another run finds one" {
 
   play_run(tab, flip_at_112)
   expect tab.is_visible("You flip at about 112 pixels.")
+  expect tab.has_text(css(".lead"), "for this screen")
   expect basis(tab) == by_latest(112)
   expect_no_farther_than(tab, "4.2")
 
