@@ -1,6 +1,7 @@
 // Shows a gray picture on a canvas, or saves it as a file.
 import browser
 import ../picture/plane { Plane }
+import ../picture/printed_size
 import ../press
 
 var pixel_ratio = window.device_pixel_ratio
@@ -56,9 +57,11 @@ fn image_of(picture: Plane, side: Int) -> ImageData {
   ImageData(Uint8ClampedArray(press.pixels_of(picture, side)), side, side)
 }
 
-pub fn download_png(picture: Plane, name: Str) {
+pub fn download_png(picture: Plane, name: Str, centimeters: Int) {
   canvas = OffscreenCanvas(picture.width, picture.height)
   canvas.get_context("2d")?.put_image_data(image_of(picture, picture.width), 0, 0)
-  png = await canvas.convert_to_blob(type: "image/png")
-  Files.download(File([png], name, type: "image/png"))
+  blob = await canvas.convert_to_blob(type: "image/png")
+  png = await Files.read_bytes(File([blob], name)) else panic("the browser lost the picture")
+  marked = printed_size.with_width(png, picture.width, centimeters)
+  Files.download(Files.from_bytes(name, "image/png", marked))
 }

@@ -3,13 +3,24 @@
 pub fn pixels_in(file: [u8]) -> List<u8> {
   width = Int(file.be32(16) else panic("there's no header"))
   if file[24] != 8 or file[25] != 6 or file[28] != 0 { panic("it's another kind of PNG") }
-  var packed = List<u8>(), at = 8
+  unfiltered(inflated(contents_of(file, "IDAT")[2..]), 4 * width)
+}
+
+pub fn pixels_per_meter(file: [u8]) -> Int {
+  density = contents_of(file, "pHYs")
+  expect density.size == 9 and density[..4] == density[4..8] and density[8] == 1
+  Int(density.be32(0) else panic("there's no printed size"))
+}
+
+// What's in all the chunks of one kind.
+fn contents_of(file: [u8], kind: Str) -> List<u8> {
+  var contents = List<u8>(), at = 8
   while file.be32(at) is some(size) {
-    if file[at + 4..at + 8] == "IDAT".bytes { packed.extend(file[at + 8..at + 8 + Int(size)]) }
+    if file[at + 4..at + 8] == kind.bytes { contents.extend(file[at + 8..at + 8 + Int(size)]) }
     at += 12 + Int(size)
   }
 
-  unfiltered(inflated(packed[2..]), 4 * width)
+  contents
 }
 
 // Each row begins with the kind of guess that its bytes are differences from.

@@ -69,6 +69,7 @@ test "a download has, in every pixel, the blend that flips where its name says" 
   [file] = tab.downloads() else panic("there wasn't one download")
   expect file.name == "blend-25cm-flips-at-5.0m.png"
   expect png.pixels_in(file.body) == ink.print(blend_to_flip(example.sketches(), 110.0, 25.0, 5.0))
+  expect png.pixels_per_meter(file.body) == 3600
 }
 
 test "when a distance can't be had, the poster and the download give the one that can" {

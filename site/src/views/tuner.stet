@@ -67,7 +67,7 @@ pub view Handover() {
     await until darkroom.is_up_to_date
     blend = darkroom.blend else return
     name = "blend-{darkroom.width}cm-flips-at-{@meters}m.png"
-    await picture.download_png(blend.value, name)
+    await picture.download_png(blend.value, name, darkroom.width)
   }
 
   <div class="row">
