@@ -1,6 +1,7 @@
 import test_tabs { BrowserTab, css, role, wait }
 import ../looking {
   animal_in_blur, blend_at, blend_to_flip, blend_with, brightness, expect_to_show, open_page,
+  play_run,
 }
 import ../picture/ink
 import ../studio/example
@@ -36,7 +37,7 @@ test "her own blend is shown with the distance that it's really tuned for" {
   tab.click("Show a friend")
   wait(300ms)
   expect tab.is_visible(
-    "Start close, and walk backward. If this is 18 cm wide, it should flip at about 1.7 m."
+    "Start close, and walk backward. If this is 18 cm wide, it should flip at about 1.7 m. That’s a guess."
   )
 
   // The skull's cheekbone is darker than the corner.
@@ -54,8 +55,8 @@ test "a download is a PNG of the blend as it's now tuned, however soon it's aske
   tab.click("Download")
   wait(1s)
   [first, hasty, patient] = tab.downloads() else panic("there weren't three downloads")
-  expect first.name == "blend-18cm-flips-at-3.0m.png"
-    and hasty.name == "blend-18cm-flips-at-6.0m.png"
+  expect first.name == "blend-18cm-flips-at-3.0m-guess.png"
+    and hasty.name == "blend-18cm-flips-at-6.0m-guess.png"
   expect first.body[1..4] == "PNG".bytes and first.body.be32(16) == 900
   expect hasty.body == patient.body and hasty.body != first.body
 }
@@ -67,7 +68,7 @@ test "a download has, in every pixel, the blend that flips where its name says" 
   tab.click("Download")
   wait(1s)
   [file] = tab.downloads() else panic("there wasn't one download")
-  expect file.name == "blend-25cm-flips-at-5.0m.png"
+  expect file.name == "blend-25cm-flips-at-5.0m-guess.png"
   expect png.pixels_in(file.body) == ink.print(blend_to_flip(example.sketches(), 110.0, 25.0, 5.0))
   expect png.pixels_per_meter(file.body) == 3600
 }
@@ -81,7 +82,39 @@ test "when a distance can't be had, the poster and the download give the one tha
   // With a flip at 110 pixels, 36 cycles take 6.02 degrees, as 40 cm do from 3.8 m.
   tab.click("Download")
   wait(1s)
-  expect tab.downloads().map(it => it.name) == ["blend-40cm-flips-at-3.8m.png"]
+  expect tab.downloads().map(it => it.name) == ["blend-40cm-flips-at-3.8m-guess.png"]
   tab.click("Show a friend")
   expect tab.has_text(css(".advice"), "If this is 40 cm wide, it should flip at about 3.8 m.")
+}
+
+// Expects the poster's whole advice, and the name, the pixels across and the density of a download.
+fn expect_handover(tab: BrowserTab, promise: Str, name: Str, pixels_per_meter: Int) {
+  tab.click("Draw your own")
+  tab.click("Show a friend")
+  expect tab.texts(css(".advice p")) == ["Start close, and walk backward. {promise}"]
+  tab.click("Close")
+  tab.click("Download")
+  wait(1s)
+  file = tab.downloads().last() else panic("there was no download")
+  expect file.name == name and file.body.be32(16) == 900
+  expect png.pixels_per_meter(file.body) == pixels_per_meter
+}
+
+test "with no flip, the poster and the download say that they're a guess" {
+  set_time_limit(60s)
+  tab = open_example()
+  tab.type("Picture width", "30")
+  tab.type("Flipping distance", "5")
+  promise = "If this is 30 cm wide, it should flip at about 5.0 m. That’s a guess."
+  expect_handover(tab, promise, "blend-30cm-flips-at-5.0m-guess.png", 3000)
+}
+
+test "with a flip, from her latest run or an earlier one, they say nothing of a guess" {
+  set_time_limit(120s)
+  tab = open_example()
+  promise = "If this is 18 cm wide, it should flip at about 3.0 m."
+  for limit in [100, 0] {
+    play_run(tab, limit)
+    expect_handover(tab, promise, "blend-18cm-flips-at-3.0m.png", 5000)
+  }
 }

@@ -5,6 +5,7 @@ import ./picture
 import ./poster { ShowButton }
 
 live meters = darkroom.tuned.meters.to_fixed(1)
+live is_guess = darkroom.measured_size is none
 
 pub view Tuner(on.measure) {
   <div class="card tuner">
@@ -61,12 +62,15 @@ view Forecast(on.measure) {
 }
 
 pub view Handover() {
+  live caveat = if @is_guess { " That’s a guess." } else { "" }
+
   action download() {
     skip if running
 
     await until darkroom.is_up_to_date
     blend = darkroom.blend else return
-    name = "blend-{darkroom.width}cm-flips-at-{@meters}m.png"
+    ending = if @is_guess { "-guess.png" } else { ".png" }
+    name = "blend-{darkroom.width}cm-flips-at-{@meters}m{ending}"
     await picture.download_png(blend.value, name, darkroom.width)
   }
 
@@ -74,7 +78,7 @@ pub view Handover() {
     <ShowButton
       class="primary"
       picture={darkroom.blend}
-      advice="Start close, and walk backward. If this is {darkroom.width} cm wide, it should flip at about {@meters} m."
+      advice="Start close, and walk backward. If this is {darkroom.width} cm wide, it should flip at about {@meters} m.{@caveat}"
     />
     <button disabled={darkroom.blend is none} on.click={download()}>
       <Icon name={icons.download}/>
