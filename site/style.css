@@ -24,6 +24,9 @@
   --coarse: light-dark(#27607a, #7fbcd6);
 }
 
+/* The page's scroll bar would show beside a poster, which is meant to cover the window. */
+:root:has(dialog.poster) { overflow: hidden; }
+
 .page { max-width: 72rem; margin-inline: auto; padding: 0 clamp(1rem, 3vw, 2rem) 4rem; }
 
 .masthead {
