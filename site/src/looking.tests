@@ -68,8 +68,8 @@ pub fn blend_to_flip(sketches: Sketches, flip_size: F64, centimeters: F64, meter
 }
 
 pub fn blend_at(sketches: Sketches, cutoff: F64) -> Plane {
-  picture = press.blend_of(sketches, cutoff) else panic("a sketch is blank")
-  picture.value
+  made = press.blend_of(sketches, cutoff) else panic("a sketch is blank")
+  made.picture.value
 }
 
 // Expects a canvas to be `side` of the screen's pixels wide, and to hold this very picture, which

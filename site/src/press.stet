@@ -4,6 +4,8 @@ import ./picture/blend { Layers, Recipe }
 import ./picture/ink
 import ./picture/plane { Plane }
 import ./rules/animals { Animal }
+import ./studio/change { Side }
+import ./studio/paleness
 import ./studio/sketch { Sketches }
 
 const blend_side = 720
@@ -30,8 +32,11 @@ export fn prints_of(animal: Animal) -> Prints {
   }
 }
 
+// Her blend, and the pad that has paled it by having too little on it, if one has.
+pub data OwnBlend { picture: Frozen<Plane>, sparse_side: Side? }
+
 // Returns none if either sketch is blank.
-export fn blend_of(sketches: Sketches, cutoff: F64) -> Frozen<Plane>? {
+export fn blend_of(sketches: Sketches, cutoff: F64) -> OwnBlend? {
   // Her blend is divided at this cutoff, with the near sketch in its lines.
   claim before blend.separate(_, _, recipe) { identical(recipe.cutoff, cutoff) }
   claim before blend.separate(lines, blur, _) {
@@ -39,12 +44,15 @@ export fn blend_of(sketches: Sketches, cutoff: F64) -> Frozen<Plane>? {
       and identical(some(blur), sketches.far.drawing())
   }
 
-  claim if result is some(picture) {
-    any blend.separate returned some(layers) { identical(picture.value, layers.blend()) }
+  claim if result is some(made) {
+    any blend.separate returned some(layers) {
+      identical(made.picture.value, layers.blend())
+        and made.sparse_side == paleness.sparse_side(layers)
+    }
   }
 
   layers = try own_layers(sketches, cutoff)
-  Frozen.of(layers.blend())
+  OwnBlend { picture: Frozen.of(layers.blend()), sparse_side: paleness.sparse_side(layers) }
 }
 
 fn own_layers(sketches: Sketches, cutoff: F64) -> Layers? {

@@ -27,8 +27,9 @@ fn aligned_picture(drawn: Sketch) -> Plane {
 test "her own blend is divided at the cutoff that's asked for" {
   cutoff = each(8.0, 14.0, 23.0, 36.0)
   sketches = example.sketches()
-  picture = blend_of(sketches, cutoff) else panic("a sketch is blank")
-  bands = bands_in(picture.value, aligned_picture(sketches.near), aligned_picture(sketches.far))
+  made = blend_of(sketches, cutoff) else panic("a sketch is blank")
+  bands =
+    bands_in(made.picture.value, aligned_picture(sketches.near), aligned_picture(sketches.far))
   expect (bands.cutoff() / cutoff).is_near(1.0, 0.05)
   expect (bands.lines / bands.blur).is_near(1.9 * 1.9, 0.2)
 }
@@ -45,9 +46,9 @@ test "her own layers are still balanced on the canvas, and no paler than they ha
   smile = in_pen([[(-40.0, -50.0)], [(40.0, -50.0)], [(-60.0, 20.0), (0.0, 60.0), (60.0, 20.0)]])
   (near, least_contrast) = each((sun, 0.08), (smile, 0.035))
   cutoff = each(8.0, 36.0)
-  picture = blend_of(Sketches { near, far: skull }, cutoff) else panic("a sketch is blank")
+  made = blend_of(Sketches { near, far: skull }, cutoff) else panic("a sketch is blank")
   layers = own_layers(Sketches { near, far: skull }, cutoff) else panic("a sketch is blank")
-  expect balance_in(tones_of(pixels_of(picture.value, 900), 900), layers).is_near(1.0, 0.05)
+  expect balance_in(tones_of(pixels_of(made.picture.value, 900), 900), layers).is_near(1.0, 0.05)
   expect layers.fine.contrast() > least_contrast
 }
 
@@ -62,4 +63,27 @@ test "even two dots are balanced, on either pad" {
 
   layers = own_layers(sketches, each(8.0, 36.0)) else panic("a sketch is blank")
   expect balance_in(layers.blend(), layers).is_near(1.0, 0.05)
+}
+
+fn sparse_side_of(near: Sketch, far: Sketch, cutoff: F64) -> Side? {
+  made = blend_of(Sketches { near, far }, cutoff) else panic("a sketch is blank")
+  made.sparse_side
+}
+
+test "a pad is named only if it has paled the blend, at any tuning" {
+  set_time_limit(60s)
+  (sun, skull) = (example.sketches().near, example.sketches().far)
+  dots = in_pen([[(-60.0, -60.0)], [(60.0, 60.0)]])
+  ring =
+    in_pen([List.filled_by(64, i => (70.0 * (F64(i) / 10.0).cos(), 70.0 * (F64(i) / 10.0).sin()))])
+  cutoff = each(8.0, 20.0, 36.0)
+  for (near, far) in [(sun, skull), (skull, sun), (ring, skull), (skull, ring)] {
+    expect sparse_side_of(near, far, cutoff) is none
+  }
+
+  expect sparse_side_of(dots, skull, cutoff) == :near
+    and sparse_side_of(dots, dots, cutoff) == :near
+
+  // The widest blur spreads two dots far enough to leave the blend clear.
+  expect sparse_side_of(ring, dots, cutoff) == (if cutoff == 8.0 { none } else { some(Side.far) })
 }

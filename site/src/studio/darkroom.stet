@@ -1,8 +1,7 @@
 // The blend of the player's sketches, which is made again whenever they or its tuning change.
 import storage
 import worker
-import ../picture/plane { Plane }
-import ../press
+import ../press { OwnBlend }
 import ../rules/tuning { Centimeters, Meters, Tuning }
 import ../session
 import ./desk
@@ -28,7 +27,7 @@ pub live is_from_earlier_run = @measured_size != session.verdict?.size()
 pub live tuned = tuning.tune(@measured_size else tuning.guessed_flip_size, @width, @distance)
 
 // While a new blend is being made, this is still the one before.
-pub var blend: Frozen<Plane>? = none
+pub var blend: OwnBlend? = none
 pub var is_up_to_date = false
 
 pub fn set_width(centimeters: Int) { @saved_width.set(Centimeters.of(centimeters) else return) }
@@ -48,7 +47,7 @@ task develop {
 }
 
 // A Tuning also has the distance that she's promised, so the two can't come apart here.
-fn tuned_blend(sketches: Sketches, wanted: Tuning) -> Frozen<Plane>? {
+fn tuned_blend(sketches: Sketches, wanted: Tuning) -> OwnBlend? {
   claim before press.blend_of(_, cutoff) { cutoff == wanted.cutoff }
 
   press.blend_of(sketches, wanted.cutoff)

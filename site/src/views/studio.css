@@ -20,6 +20,9 @@ h3 { margin: 0; font: 1.25rem var(--font-heading); }
 }
 .waiting button { background: var(--card); }
 
+/* This notice's room is kept for it, so that nothing moves as it comes and goes. */
+.paleness { min-height: 3lh; font-size: 0.875rem; font-weight: 600; line-height: 1.3; }
+
 @media (width < 56rem) { .bench { grid-template-columns: repeat(auto-fit, minmax(15rem, 1fr)); } }
 
 /* Where there's room, the last step's buttons move up beside the heading. */
@@ -28,6 +31,7 @@ h3 { margin: 0; font: 1.25rem var(--font-heading); }
   .studio > :global(*) { grid-column: 1 / -1; }
   .studio > hgroup { grid-area: 1 / 1; }
   .studio > .handover { grid-area: 1 / 2; align-self: center; }
+  .paleness { position: absolute; inset: auto 0 100%; min-height: 0; }
 }
 
 /* On a phone the pads are stacked, so Undo follows you down the page. */

@@ -115,12 +115,18 @@ view Outcome() {
   <div class="sheet">
     <header><h3>"Your blend"</h3></header>
     if darkroom.blend is not none {
-      <Walk picture={darkroom.blend} label="Your blend"/>
+      <Walk picture={darkroom.blend?.picture} label="Your blend"/>
     } else {
       <div class="waiting">
         <p>"Draw on both pads, and your blend appears here."</p>
         <button on.click={desk.make(:try_example)}>"Try an example"</button>
       </div>
     }
+    // A screen reader announces a change only in a status that was there before it.
+    <p class="paleness warning" role="status">
+      if darkroom.blend?.sparse_side is some(side) {
+        "Your blend is pale because the {side.name} pad has too little on it. Draw more there."
+      }
+    </p>
   </div>
 }

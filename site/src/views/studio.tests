@@ -1,4 +1,4 @@
-import test_tabs { BrowserTab, css, open_blank_tab, role, wait }
+import test_tabs { BoundingBox, BrowserTab, css, open_blank_tab, role, wait }
 import ../looking {
   blend_at, blend_to_flip, brightness, draw_on, expect_to_show, open_after_run, open_page, save_run,
 }
@@ -157,4 +157,83 @@ test "on a phone, her blend starts out tuned for a small picture, nearer by" {
   tab.click("Try an example")
   expect tab.value("Picture width") == "7"
   expect_promise(tab, "1.5", blend_to_flip(example.sketches(), 110.0, 7.0, 1.5))
+}
+
+const notice = css(".bench [role=status]")
+
+fn draw_two_dots(tab: BrowserTab) {
+  tab.click("Draw your own")
+  for place in [(0.2, 0.2), (0.8, 0.8)] { draw_on(tab, near, [place]) }
+}
+
+fn expect_notice(tab: BrowserTab, pad: Str) {
+  expect tab.texts(notice)
+    == ["Your blend is pale because the {pad} pad has too little on it. Draw more there."]
+}
+
+fn expect_no_notice(tab: BrowserTab) {
+  expect tab.is_visible(blend) and tab.texts(notice).all(it => it.is_empty())
+}
+
+test "a pale blend gets a notice that names the pad with too little on it" {
+  set_time_limit(60s)
+  tab = open_page()
+  draw_two_dots(tab)
+
+  // A screen reader has to know of it before it has anything to say.
+  expect tab.count(notice) == 1
+  tab.click("Try an example")
+  wait(300ms)
+  expect_notice(tab, "near")
+  expect tab.is_enabled("Show a friend") and tab.is_enabled("Download")
+
+  // It goes with the blend that's on the screen, which is still the old one.
+  tab.click("Swap")
+  wait(100ms)
+  expect_notice(tab, "near")
+  wait(200ms)
+  expect_notice(tab, "far")
+
+  tab.click("Clear the far picture")
+  wait(300ms)
+  expect not tab.has_text(css(".bench"), "too little")
+  tab.click("Pen for the far picture")
+  angles = List.filled_by(33, i => F64(i) / 5.0)
+  draw_on(tab, far, angles.map(it => (0.5 + 0.35 * it.cos(), 0.5 + 0.35 * it.sin())))
+  tab.click("Swap")
+  wait(300ms)
+  expect_no_notice(tab)
+}
+
+test "the example's own two pictures get no notice" {
+  tab = open_page()
+  tab.click("Draw your own")
+  tab.click("Try an example")
+  wait(300ms)
+  expect_no_notice(tab)
+}
+
+fn layout(tab: BrowserTab) -> List<BoundingBox> {
+  tab.bounding_boxes(css("html, .bench canvas, .studio button, .studio input, h2, h3, hgroup p"))
+}
+
+test "the notice moves nothing and covers nothing, at any width" {
+  set_time_limit(120s)
+  tab = open_page()
+  draw_two_dots(tab)
+  tab.click("Try an example")
+  for width in [320, 545, 830, 896, 1280] {
+    tab.resize(width, 800)
+    tab.click("Brush for the near picture")
+    wait(300ms)
+    draw_on(tab, near, [(0.2, 0.2), (0.8, 0.2), (0.8, 0.8), (0.2, 0.8), (0.2, 0.2)])
+    wait(300ms)
+    expect_no_notice(tab)
+    tab.press("ctrl+z")
+    before = layout(tab)
+    wait(300ms)
+    expect_notice(tab, "near")
+    expect layout(tab) == before
+    expect not before[1..].any(it => it.overlaps(tab.bounding_box(notice)))
+  }
 }

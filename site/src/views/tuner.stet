@@ -71,13 +71,13 @@ pub view Handover() {
     blend = darkroom.blend else return
     ending = if @is_guess { "-guess.png" } else { ".png" }
     name = "blend-{darkroom.width}cm-flips-at-{@meters}m{ending}"
-    await picture.download_png(blend.value, name, darkroom.width)
+    await picture.download_png(blend.picture.value, name, darkroom.width)
   }
 
   <div class="row">
     <ShowButton
       class="primary"
-      picture={darkroom.blend}
+      picture={darkroom.blend?.picture}
       advice="Start close, and walk backward. If this is {darkroom.width} cm wide, it should flip at about {@meters} m.{@caveat}"
     />
     <button disabled={darkroom.blend is none} on.click={download()}>
