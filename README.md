@@ -25,8 +25,8 @@ The scripts in slow/ need Python and Chromium. The gate doesn't run them, so run
 
 ## The rules
 
-The proofs stop at a full-size gray picture and a verdict. All that comes after is only tested: see
-"What the page shows".
+The proofs stop at a full-size gray picture, a verdict and the figures that come from them. All that
+comes after is only tested: see "What the page shows".
 
 **Each animal is the fine layer and the coarse layer equally often.**
 
@@ -68,6 +68,10 @@ since that one has packed the same contrast into the least room, and tells her t
 describes the blend that's on the screen, so a slider can bring it or take it away. A screen reader
 announces it, it moves nothing, and she can still show and download the blend.
 
+- Proved: a blend comes with a pad to name exactly when its own fine layer is under that contrast.
+- Only tested: which pad that is, and the notice itself. It's marked as a status for screen readers,
+  but none has been tried.
+
 **A flipping size is reported only if both answers were given within the tested range.**
 
 - Proved: a size is found only if she saw the coarse animal at some smaller size and the fine one at
@@ -79,22 +83,37 @@ announces it, it moves nothing, and she can still show and download the blend.
   Guessing seldom gets a size, and going by the animal or by one button never does.
 
 **Her flip belongs to her screen.** A result with a size says that it holds for this screen, from where
-she sat.
+she sat. That's only tested.
 
 **Once she has a flip, playing again never takes her back to a guess.** Her blend is tuned by her most
 recent run that found a size, however many runs without one follow, and across reloads. The tuner says
 when that's an earlier run. The result screen shows her latest run alone. Any size that's shown or
 tuned by as hers comes from one whole, balanced run in which she gave both answers.
 
+- Proved: given her latest run and the kept one, the size to go by is the latest's if it found one,
+  and otherwise the kept one's. It's from one whole run with both answers, and there's none only if
+  neither run found a size.
+- Checked when it's loaded: that the kept run is still balanced. If it isn't, it's ignored, and damage
+  to one of the two runs spares the other.
+- Only tested: saving and loading the two, also from older versions of the page and from other tabs,
+  and that the tuner uses that size. If storage has no room to keep her flip, a run without one is
+  shown but isn't saved over it, which slow/nearly_full.py checks.
+
 **The width and the distance outlast a reload.** A slider that she hasn't moved, or whose saved value
 is damaged or out of range, has its default: 18 cm and 3.0 m, or 7 cm and 1.5 m in a window under 600
-pixels wide. Moving one isn't a step for Undo. A half-played run ends at a reload.
+pixels wide. Moving one isn't a step for Undo. A half-played run ends at a reload. All of that is only
+tested.
 
 **The tuner, the poster and the download agree on the width, the distance and whether it's a guess.**
 The download has her width as its printed size, so printing it at actual size gives that width. When
 the tuning is a guess, the poster says so, and the file's name ends in "-guess.png". The poster fills
 the window whatever width she chose, since a page can't know how large a screen is, so there she has
 to measure. Its background covers the window, with no scroll bar beside it.
+
+- Proved: the pixels to the meter that are worked out for a width are the nearest whole number, which
+  is all that a PNG can hold.
+- Only tested: writing that into the file, and all the rest. slow/scroll_bar.py checks the scroll bar.
+  Nothing has been put through a printer.
 
 **What she makes isn't lost.**
 
@@ -153,12 +172,12 @@ doesn't allow for it.
 
 | In site/src | What's there |
 |-|-|
-| rules/ | The animals, a run of glimpses, finding the flip, and tuning |
-| picture/ | Drawings, their alignment, the rasterizer, the filters and the blend |
+| rules/ | The animals, a run of glimpses, finding the flip, which run to tune by, and tuning |
+| picture/ | Drawings, their alignment, the rasterizer, the filters, the blend and its printed size |
 | creatures/ | An engraver's tools, and the six portraits that are made with them |
 | studio/ | The player's sketches, the changes that she can make to them, and the state of their blend |
 | views/ | The three screens and their parts, each with its style sheet |
-| session.stet, menagerie.stet | The state of a run, and of the creatures' pictures |
+| session.stet, menagerie.stet | The state of a run, her saved runs, and the creatures' pictures |
 | press.stet | The heavy work, which is built as Wasm |
 | looking.tests, picture/measuring.tests, views/png.tests | The tests' helpers, which read a canvas, measure a blend and read a download |
 
