@@ -58,6 +58,23 @@ comes after is only tested: see "What the page shows".
 The balance is that of the full-size picture, since fading the fine layer is just what shrinking is
 meant to do.
 
+**A pad can have one backing under her strokes.** It's a creature or a photo. A new one replaces the
+old, keeps her strokes, puts that pad's pins back at their start and turns pins on. They can't go off
+while either pad has a backing. A photo appears whole, centered, gray and upright, with paper where it
+was transparent. A file that can't be read gets a notice, and changes nothing.
+
+**With pins on, what's under each pin meets at one spot in the blend.** Each pad's whole picture is
+slid, turned and scaled until its pins land on their starting places, and is never mirrored or
+stretched. The pins stay on the pad, at least 5% of its width apart. Where a backing doesn't fill the
+blend, it fades out. If a picture has nothing left to show, there's no blend, and the page names that
+pad.
+
+**Enlarging makes a pen line on the near pad at most one and a half times as thick,** with pins on or
+off.
+
+**A photo never leaves her browser, and leaves the pads only by Clear, Undo, Redo or a new backing.**
+Backings, pins and the switch are saved, shared between tabs and undone as strokes are.
+
 **Balance comes before visibility, but she's told.** A sparse sketch can't have much contrast, so the
 other layer is paled to match it. With only a few dots on one pad, the other picture all but
 disappears, and is too faint for a canvas's 256 levels to keep the balance exactly.
