@@ -104,6 +104,20 @@ pub fn draw_on(tab: BrowserTab, pad: Str, places: [(F64, F64)]) {
   tab.pointer_up()
 }
 
+// Expects every control of the pads and the blend to be inside its own column.
+pub fn expect_tidy_columns(tab: BrowserTab) {
+  expect not tab.overflows_horizontally(css("html"))
+  for number in 1..=3 {
+    sheet = ".sheet:nth-child({number})"
+    column = tab.bounding_box(css(sheet))
+    controls = tab.bounding_boxes(css("{sheet} :is(h3, button, .segmented, [tabindex])"))
+    expect controls.size > 1
+    for box in controls {
+      expect box.x > column.x - 0.5 and box.x + box.width < column.x + column.width + 0.5
+    }
+  }
+}
+
 pub data Seen { coarse: Animal, size: Int }
 
 // Says what's really on the screen during a glimpse.

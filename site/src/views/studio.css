@@ -2,7 +2,7 @@
 hgroup { display: grid; gap: 0.25rem; }
 hgroup p { color: var(--muted-foreground); }
 .bench { display: grid; grid-template-columns: repeat(3, minmax(0, 1fr)); gap: 1.25rem 1.5rem; align-items: start; }
-.sheet { position: relative; display: grid; grid-template-columns: minmax(0, 1fr); gap: 0.5rem; }
+.sheet { container-type: inline-size; position: relative; display: grid; grid-template-columns: minmax(0, 1fr); gap: 0.5rem; }
 .sheet header { display: flex; align-items: center; justify-content: space-between; height: 2rem; }
 .sheet .segmented { justify-self: start; margin-top: 0.5rem; }
 .paper { position: relative; }
@@ -19,6 +19,9 @@ h3 { margin: 0; font: 1.25rem var(--font-heading); }
   text-align: center;
 }
 .waiting button { background: var(--card); }
+
+/* A narrow column has room for the tools' names, but not for their icons too. */
+@container (width < 18rem) { .segmented :global(svg) { display: none; } }
 
 /* This notice's room is kept for it, so that nothing moves as it comes and goes. */
 .paleness { min-height: 3lh; font-size: 0.875rem; font-weight: 600; line-height: 1.3; }

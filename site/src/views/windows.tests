@@ -1,7 +1,9 @@
 // What she has to see is really in the window, whatever the window's shape.
 import test_tabs { BoundingBox, BrowserTab, css, role, wait }
 import ../creatures/creatures
-import ../looking { blend_with, expect_to_show, left_answer, open_after_run }
+import ../looking {
+  blend_with, expect_tidy_columns, expect_to_show, left_answer, open_after_run, open_page,
+}
 
 with test_tabs
 
@@ -95,5 +97,17 @@ test "when she zooms, every picture is printed again in the pixels that it now h
     for (canvas, picture, width) in pictures {
       expect_to_show(tab, canvas, picture, min(zoom * width, picture.width))
     }
+  }
+}
+
+test "each pad's controls stay inside its column" {
+  set_time_limit(120s)
+  tab = open_page()
+  tab.click("Draw your own")
+  tab.click("Try an example")
+  wait(300ms)
+  for width in [320, 538, 545, 830, 896, 1280] {
+    tab.resize(width, 800)
+    expect_tidy_columns(tab)
   }
 }
