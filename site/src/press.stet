@@ -4,9 +4,8 @@ import ./picture/blend { Layers, Recipe }
 import ./picture/ink
 import ./picture/plane { Plane }
 import ./rules/animals { Animal }
-import ./studio/change { Side }
 import ./studio/paleness
-import ./studio/sketch { Sketches }
+import ./studio/sketch { Side, Sketches }
 
 const blend_side = 720
 const own_blend_side = 900
@@ -40,8 +39,8 @@ export fn blend_of(sketches: Sketches, cutoff: F64) -> OwnBlend? {
   // Her blend is divided at this cutoff, with the near sketch in its lines.
   claim before blend.separate(_, _, recipe) { identical(recipe.cutoff, cutoff) }
   claim before blend.separate(lines, blur, _) {
-    identical(some(lines), sketches.near.drawing())
-      and identical(some(blur), sketches.far.drawing())
+    identical(some(lines), sketches.near.drawing(:near))
+      and identical(some(blur), sketches.far.drawing(:far))
   }
 
   claim if result is some(made) {
@@ -58,7 +57,7 @@ export fn blend_of(sketches: Sketches, cutoff: F64) -> OwnBlend? {
 fn own_layers(sketches: Sketches, cutoff: F64) -> Layers? {
   // A sketch has no fur or feathers to hide the other's blur, so its layers are kept farther apart.
   recipe = Recipe { anchors: sketch.common_anchors, cutoff, side: own_blend_side, band_gap: 1.9 }
-  blend.separate(try sketches.near.drawing(), try sketches.far.drawing(), recipe)
+  blend.separate(try sketches.near.drawing(:near), try sketches.far.drawing(:far), recipe)
 }
 
 // A canvas's bytes for the picture, shrunk to `side` pixels. The browser could shrink it, but may

@@ -15,12 +15,14 @@ pub fn Point.toward(self, other: Point, share: F64) -> Point { self + (other - s
 pub type Shape = area | line(width: F64) | cut(width: F64)
 
 // A `tone` runs from 0 for ink to 1 for paper, and `softness` is how far the edge is blurred.
+// However much it's enlarged, a `line` gets at most `most_growth` times as wide.
 pub data Mark {
   shape: Shape,
   points: List<Point>,
   tone: F64 = 0.0,
   opacity: F64 = 1.0,
   softness: F64 = 0.0,
+  most_growth: F64? = none,
 }
 
 // Two level points that a drawing is lined up by. In a creature, they're the pupils.
@@ -46,12 +48,12 @@ fn Mark.carried(self, from: Anchors, to: Anchors) -> Mark {
   scale = to.gap / from.gap
   shape: Shape = match @shape {
     :area => :area
-    :line(width) => :line(width * scale)
+    :line(width) => :line(width * min(scale, @most_growth else scale))
     :cut(width) => :cut(width * scale)
   }
 
   points = @points.map(point => carry(point, from, to))
-  Mark { shape, points, tone: @tone, opacity: @opacity, softness: @softness * scale }
+  Mark { ..self, shape, points, softness: @softness * scale }
 }
 
 fn carry(point: Point, from: Anchors, to: Anchors) -> Point {

@@ -1,8 +1,6 @@
 // The changes that the player can make to her sketches.
 import ./example
-import ./sketch { Sketch, Sketches, Stroke }
-
-pub type Side = near | far
+import ./sketch { Side, Sketch, Sketches, Stroke }
 
 pub type Change = add(side: Side, stroke: Stroke) | clear(Side) | swap | try_example
 
@@ -30,7 +28,7 @@ pub fn Change.applied_to(self, sketches: Sketches) -> Sketches {
 
 // A sketch with no ink showing has nothing to lose.
 spec fn is_kept(sketch: Sketch, after: Sketches) -> Bool {
-  sketch.drawing() is none or begins_with(after.near, sketch) or begins_with(after.far, sketch)
+  not sketch.shows_ink() or begins_with(after.near, sketch) or begins_with(after.far, sketch)
 }
 
 spec fn begins_with(later: Sketch, earlier: Sketch) -> Bool {
@@ -46,5 +44,5 @@ fn put(sketches: Sketches, side: Side, sketch: Sketch) -> Sketches {
 }
 
 fn unless_blank(hers: Sketch, stand_in: Sketch) -> Sketch {
-  if hers.drawing() is none { stand_in } else { hers }
+  if hers.shows_ink() { hers } else { stand_in }
 }

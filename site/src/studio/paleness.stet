@@ -1,7 +1,7 @@
 // Whether balancing has left her blend too pale, and which pad is the cause.
 import ../picture/blend { Layers }
 import ../picture/plane { Plane }
-import ./change { Side }
+import ./sketch { Side }
 
 // With the usual tuning, two dots of the pen give 0.01 as the lines and 0.03 as the blur, and a
 // circle gives 0.07.

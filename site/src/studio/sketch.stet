@@ -9,6 +9,11 @@ pub table Tool | title: Str | width: F64 | tone: F64 {
   eraser       | "Eraser"   | 18.0       | 1.0
 }
 
+pub type Side = near | far
+
+// Only a thick line's edges are fine detail, so on the near pad it would turn into two hollow ones.
+const most_pen_growth = 1.5
+
 // A stroke may wander this far off the pad.
 const reach = 500.0
 
@@ -39,9 +44,9 @@ fn square(half: F64) -> Bounds {
 }
 
 // Returns none if no ink shows, as when it has all been erased.
-pub fn Sketch.drawing(self) -> Drawing? {
+pub fn Sketch.drawing(self, side: Side) -> Drawing? {
   // Ink that strayed off the pad would otherwise come into view when the sketch is aligned.
-  marks = @strokes.map(stroke => stroke.mark()) + [paper_around(square(frame_size / 2.0))]
+  marks = @strokes.map(stroke => stroke.mark(side)) + [paper_around(square(frame_size / 2.0))]
   ink = try bounds_of_ink(Drawing { marks, anchors: common_anchors, background: 1.0 })
   gap = max(ink.right - ink.left, ink.bottom - ink.top)
   anchors = Anchors {
@@ -54,9 +59,13 @@ pub fn Sketch.drawing(self) -> Drawing? {
   Drawing { marks: marks + [paper_around(ink.widened(1.0))], anchors, background: 1.0 }
 }
 
-fn Stroke.mark(self) -> Mark {
+// The side makes no difference until a drawing is enlarged.
+pub fn Sketch.shows_ink(self) -> Bool { @drawing(:far) is not none }
+
+fn Stroke.mark(self, side: Side) -> Mark {
   points = @spots.map(spot => Point { x: spot.x, y: spot.y })
-  Mark { shape: :line(@tool.width), points, tone: @tool.tone }
+  most_growth = if @tool == :pen and side == :near { some(most_pen_growth) } else { none }
+  Mark { shape: :line(@tool.width), points, tone: @tool.tone, most_growth }
 }
 
 fn paper_around(hole: Bounds) -> Mark {

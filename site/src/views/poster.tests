@@ -1,10 +1,13 @@
+import crc
+import json { Json }
 import test_tabs { BrowserTab, css, role, wait }
 import ../looking {
-  animal_in_blur, blend_at, blend_to_flip, blend_with, brightness, expect_to_show, open_page,
-  play_run,
+  animal_in_blur, blend_at, blend_to_flip, blend_with, brightness, draw_on, expect_to_show,
+  open_page, play_run,
 }
 import ../picture/ink
 import ../studio/example
+import ../studio/sketch { Stroke }
 import ./png
 
 with test_tabs
@@ -117,4 +120,40 @@ test "with a flip, from her latest run or an earlier one, they say nothing of a 
     play_run(tab, limit)
     expect_handover(tab, promise, "blend-18cm-flips-at-3.0m.png", 5000)
   }
+}
+
+// A sketch as the page saved it before there were pins.
+data OldSketch { strokes: List<Stroke> }
+OldSketch is Json
+
+fn downloaded_pixels(tab: BrowserTab) -> List<u8> {
+  tab.click("Download")
+  wait(1s)
+  png.pixels_in((tab.downloads().last() else panic("there was no download")).body)
+}
+
+test "sketches from before pins give the same download, but a small circle's line stays thin" {
+  set_time_limit(60s)
+  tab = open_page()
+  near = OldSketch { strokes: example.sketches().near.strokes }
+  far = OldSketch { strokes: example.sketches().far.strokes }
+  tab.store(:unsent, "eagle-lion-sketches", json.fill(`{"near": ?, "far": ?}`, near, far))
+  tab.reload()
+  tab.click("Draw your own")
+  wait(300ms)
+
+  // The page of that time gave this checksum.
+  expect crc.crc32(0, downloaded_pixels(tab)) == 1_140_221_666
+
+  tab.click("Clear the near picture")
+  angles = List.filled_by(33, i => F64(i) / 5.0)
+  circle = angles.map(it => (0.5 + 0.075 * it.cos(), 0.5 + 0.075 * it.sin()))
+  draw_on(tab, role(:img, "The near picture"), circle)
+  wait(300ms)
+
+  // The circle's left side crosses the middle row here, and its line has a pale rim on each side.
+  pixels = downloaded_pixels(tab)
+  reds = List.filled_by(100, x => Int(pixels[4 * (450 * 900 + 60 + x)]))
+  steps = List.filled_by(98, x => x).sorted_by(x => reds[x + 2] - reds[x])
+  expect 11 <= steps[97] - steps[0] <= 13
 }

@@ -1,9 +1,9 @@
 // The screen where the player draws two pictures of her own.
 import icons { Icon }
-import ../studio/change { Side }
+import ../studio/change
 import ../studio/darkroom
 import ../studio/desk
-import ../studio/sketch { Tool }
+import ../studio/sketch { Side, Tool }
 import ./key_pen { KeyPen }
 import ./pad { Pad }
 import ./tuner { Handover, Tuner }
