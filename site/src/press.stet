@@ -38,9 +38,10 @@ pub data OwnBlend { picture: Frozen<Plane>, sparse_side: Side? }
 export fn blend_of(sketches: Sketches, cutoff: F64) -> OwnBlend? {
   // Her blend is divided at this cutoff, with the near sketch in its lines.
   claim before blend.separate(_, _, recipe) { identical(recipe.cutoff, cutoff) }
-  claim before blend.separate(lines, blur, _) {
-    identical(some(lines), sketches.near.drawing(:near))
-      and identical(some(blur), sketches.far.drawing(:far))
+  claim before blend.separate(lines, blur, recipe) {
+    identical(some(lines), sketches.drawing(:near))
+      and identical(some(blur), sketches.drawing(:far))
+      and identical(recipe.anchors, sketches.meeting_place())
   }
 
   claim if result is some(made) {
@@ -56,8 +57,8 @@ export fn blend_of(sketches: Sketches, cutoff: F64) -> OwnBlend? {
 
 fn own_layers(sketches: Sketches, cutoff: F64) -> Layers? {
   // A sketch has no fur or feathers to hide the other's blur, so its layers are kept farther apart.
-  recipe = Recipe { anchors: sketch.common_anchors, cutoff, side: own_blend_side, band_gap: 1.9 }
-  blend.separate(try sketches.near.drawing(:near), try sketches.far.drawing(:far), recipe)
+  recipe = Recipe { anchors: sketches.meeting_place(), cutoff, side: own_blend_side, band_gap: 1.9 }
+  blend.separate(try sketches.drawing(:near), try sketches.drawing(:far), recipe)
 }
 
 // A canvas's bytes for the picture, shrunk to `side` pixels. The browser could shrink it, but may

@@ -61,6 +61,34 @@ fn carry(point: Point, from: Anchors, to: Anchors) -> Point {
   Point { x: to.left_x + (point.x - from.left_x) * scale, y: to.y + (point.y - from.y) * scale }
 }
 
+// Turns the drawing about `first` until `second` is level with it, on its right, and anchors it by
+// those two.
+pub fn Drawing.anchored_at(self, first: Point, second: Point) -> Drawing {
+  claim identical(result.anchors, level(first, second)) and result.marks.size == @marks.size
+  claim every i, mark in @marks {
+    identical(result.marks[i].points, mark.points.map(point => turn(point, first, second)))
+  }
+
+  marks = @marks.map(mark => {
+    Mark { ..mark, points: mark.points.map(point => turn(point, first, second)) }
+  })
+
+  Drawing { ..self, marks, anchors: level(first, second) }
+}
+
+fn level(first: Point, second: Point) -> Anchors {
+  Anchors { left_x: first.x, y: first.y, gap: (second - first).length() }
+}
+
+fn turn(point: Point, first: Point, second: Point) -> Point {
+  along = (second - first) / (second - first).length()
+  offset = point - first
+  Point {
+    x: first.x + (offset.x * along.x + offset.y * along.y),
+    y: first.y + (offset.y * along.x - offset.x * along.y),
+  }
+}
+
 spec fn coincide(a: Point, b: Point) -> Bool {
   (a.x - b.x).abs() <= 1e-6 and (a.y - b.y).abs() <= 1e-6
 }

@@ -26,6 +26,35 @@ pub fn tones_of(pixels: [u8], side: Int) -> Plane {
   Plane { width: side, height: side, tones }
 }
 
+// The middle of what's darker than `limit` `within` a place. Places are across and down, in
+// hundredths of the picture.
+pub fn dark_spot_near(
+  picture: Plane,
+  place: (F64, F64),
+  limit: F64,
+  within: F64 = 9.0,
+) -> (F64, F64)? {
+  pixel = 100.0 / F64(picture.width)
+  var across = 0.0, down = 0.0, count = 0.0
+  for i, tone in picture.tones {
+    if tone >= limit { continue }
+    (x, y) = ((F64(i % picture.width) + 0.5) * pixel, (F64(i / picture.width) + 0.5) * pixel)
+    if (x - place.0).abs() < within and (y - place.1).abs() < within {
+      across += x
+      down += y
+      count += 1.0
+    }
+  }
+
+  if count == 0.0 { none } else { (across / count, down / count) }
+}
+
+pub fn expect_dark_spot(picture: Plane, place: (F64, F64), limit: F64, within: F64 = 9.0) {
+  (x, y) = dark_spot_near(picture, place, limit, within: within)
+    else panic("nothing is dark at {place.0}, {place.1}")
+  expect x.is_near(place.0, 0.5) and y.is_near(place.1, 0.5)
+}
+
 // The cycles across a picture at which its blur has faded to half, and at which its lines begin.
 pub data Bands { blur: F64, lines: F64 }
 

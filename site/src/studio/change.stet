@@ -1,12 +1,16 @@
 // The changes that the player can make to her sketches.
+import ../picture/drawing { Point }
 import ./example
+import ./pins { Pin }
 import ./sketch { Side, Sketch, Sketches, Stroke }
 
-pub type Change = add(side: Side, stroke: Stroke) | clear(Side) | swap | try_example
-
-pub fn sketch_on(sketches: Sketches, side: Side) -> Sketch {
-  if side == :near { sketches.near } else { sketches.far }
-}
+pub type Change =
+  | add(side: Side, stroke: Stroke)
+  | clear(Side)
+  | swap
+  | try_example
+  | move_pin(side: Side, pin: Pin, goal: Point)
+  | set_pinned(Bool)
 
 pub fn Change.applied_to(self, sketches: Sketches) -> Sketches {
   // A picture keeps every stroke, on one pad or the other, unless she clears its pad.
@@ -15,14 +19,21 @@ pub fn Change.applied_to(self, sketches: Sketches) -> Sketches {
 
   match self {
     :add(side, stroke) => {
-      put(sketches, side, Sketch { strokes: sketch_on(sketches, side).strokes + [stroke] })
+      hers = sketches.on(side)
+      put(sketches, side, Sketch { ..hers, strokes: hers.strokes + [stroke] })
     }
     :clear(side) => put(sketches, side, Sketch {})
-    :swap => Sketches { near: sketches.far, far: sketches.near }
+    :swap => Sketches { ..sketches, near: sketches.far, far: sketches.near }
     :try_example => Sketches {
+      ..sketches,
       near: unless_blank(sketches.near, example.sketches().near),
       far: unless_blank(sketches.far, example.sketches().far),
     }
+    :move_pin(side, pin, goal) => {
+      hers = sketches.on(side)
+      put(sketches, side, Sketch { ..hers, pins: hers.pins.moved(pin, goal) })
+    }
+    :set_pinned(is_pinned) => Sketches { ..sketches, is_pinned }
   }
 }
 

@@ -1,3 +1,4 @@
+import ./pins { Pins }
 import ./sketch { Spot, Tool }
 
 fn dab(tool: Tool) -> Stroke { Stroke { tool, spots: [Spot { x: 0.0, y: 0.0 }] } }
@@ -14,4 +15,22 @@ test "the example fills just the pads that show no ink" {
   ] {
     expect Change.try_example.applied_to(Sketches { near, far }) == expected
   }
+}
+
+test "pins go with their picture, outlast the switch, and are reset by Clear" {
+  var sketches = Sketches {}
+  for change in [
+    Change.set_pinned(true),
+    :move_pin(:near, :first, Point { x: 5.0, y: 60.0 }),
+    :add(:near, dab(:pen)),
+    :swap,
+    :try_example,
+  ] {
+    sketches = change.applied_to(sketches)
+  }
+
+  hers = Sketch { strokes: [dab(:pen)], pins: Pins { first: Spot { x: 5.0, y: 60.0 } } }
+  expect sketches == Sketches { near: example.sketches().near, far: hers, is_pinned: true }
+  expect Change.set_pinned(false).applied_to(sketches) == Sketches { ..sketches, is_pinned: false }
+  expect Change.clear(:far).applied_to(sketches) == Sketches { ..sketches, far: Sketch {} }
 }

@@ -2,6 +2,7 @@
 import math { tau }
 import ../creatures/curve
 import ../picture/drawing { Point }
+import ./pins { Pins }
 import ./sketch { Sketch, Sketches, Spot, Stroke, Tool }
 
 pub fn sketches() -> Sketches { Sketches { near: sun(), far: skull() } }
@@ -19,7 +20,8 @@ fn sun() -> Sketch {
     "-28,17! 0,24 28,17! 15,34 0,39 -15,34 -28,17",
   ]
 
-  Sketch { strokes: face.map(path => stroke(:pen, curve.open(path))) + List.filled_by(32, ray) }
+  strokes = face.map(path => stroke(:pen, curve.open(path))) + List.filled_by(32, ray)
+  Sketch { strokes, pins: on_eyes(23.0, -11.0) }
 }
 
 fn ray(number: Int) -> Stroke {
@@ -40,7 +42,12 @@ fn skull() -> Sketch {
     "12,54 12,74",
   ]
 
-  Sketch { strokes: paths.map(path => stroke(:brush, curve.open(path))) }
+  Sketch {
+    strokes: paths.map(path => stroke(:brush, curve.open(path))),
+    pins: on_eyes(27.0, -10.5),
+  }
 }
+
+fn on_eyes(x: F64, y: F64) -> Pins { Pins { first: Spot { x: -x, y }, second: Spot { x, y } } }
 
 fn stroke(tool: Tool, points: [Point]) -> Stroke { Stroke { tool, spots: points.map(Spot.near) } }

@@ -1,7 +1,9 @@
 // A picture that the player has drawn, and how it's lined up with another.
 import json { Json }
+import ../creatures/plate { eye_line }
 import ../picture/drawing { Anchors, Drawing, Mark, Point, frame_size }
 import ../picture/raster
+import ./pins { Pins }
 
 pub table Tool | title: Str | width: F64 | tone: F64 {
   pen          | "Pen"      | 1.8        | 0.0
@@ -21,10 +23,10 @@ pub type Coordinate = F64 where -reach <= it <= reach
 
 pub data Spot { x: Coordinate, y: Coordinate }
 pub data Stroke { tool: Tool, spots: List<Spot> }
-pub data Sketch { strokes: List<Stroke> = [] }
+pub data Sketch { strokes: List<Stroke> = [], pins: Pins = Pins {} }
 
 // `near` gives a blend its fine lines, and `far` gives it its blur.
-pub data Sketches { near: Sketch = Sketch {}, far: Sketch = Sketch {} }
+pub data Sketches { near: Sketch = Sketch {}, far: Sketch = Sketch {}, is_pinned: Bool = false }
 
 pub Sketches is Json
 
@@ -33,8 +35,35 @@ pub fn Spot.near(point: Point) -> Spot {
   Spot { x: point.x.round_to(1).clamp(-reach, reach), y: point.y.round_to(1).clamp(-reach, reach) }
 }
 
-// A sketch has no eyes to go by. So its anchors are the left and right of the smallest square that
-// holds its ink, and aligning two sketches gives them the same center and the same size.
+pub fn Spot.point(self) -> Point { Point { x: @x, y: @y } }
+
+pub fn Sketches.on(self, side: Side) -> read Sketch {
+  if side == :near { @near } else { @far }
+}
+
+// Where the two pictures' anchors are brought to.
+pub fn Sketches.meeting_place(self) -> Anchors {
+  if @is_pinned { eye_line } else { common_anchors }
+}
+
+// Returns none if it has no anchors, which takes pins off and no ink.
+pub fn Sketches.drawing(self, side: Side) -> Drawing? {
+  if @is_pinned { @on(side).pinned_drawing(side) } else { @on(side).drawing(side) }
+}
+
+fn Sketch.pinned_drawing(self, side: Side) -> Drawing {
+  @on_pad(side).anchored_at(@pins.first.point(), @pins.second.point())
+}
+
+fn Sketch.on_pad(self, side: Side) -> Drawing {
+  // Ink that strayed off the pad would otherwise come into view when the sketch is aligned.
+  marks = @strokes.map(stroke => stroke.mark(side)) + [paper_around(square(frame_size / 2.0))]
+  Drawing { marks, anchors: common_anchors, background: 1.0 }
+}
+
+// Without pins, a sketch has no eyes to go by. So its anchors are the left and right of the
+// smallest square that holds its ink, and aligning two sketches gives them the same center and the
+// same size.
 pub const common_anchors = Anchors { left_x: -80.0, y: 0.0, gap: 160.0 }
 
 type Bounds { left: F64, right: F64, top: F64, bottom: F64 }
@@ -45,9 +74,8 @@ fn square(half: F64) -> Bounds {
 
 // Returns none if no ink shows, as when it has all been erased.
 pub fn Sketch.drawing(self, side: Side) -> Drawing? {
-  // Ink that strayed off the pad would otherwise come into view when the sketch is aligned.
-  marks = @strokes.map(stroke => stroke.mark(side)) + [paper_around(square(frame_size / 2.0))]
-  ink = try bounds_of_ink(Drawing { marks, anchors: common_anchors, background: 1.0 })
+  drawn = @on_pad(side)
+  ink = try bounds_of_ink(drawn)
   gap = max(ink.right - ink.left, ink.bottom - ink.top)
   anchors = Anchors {
     left_x: (ink.left + ink.right - gap) / 2.0,
@@ -56,14 +84,14 @@ pub fn Sketch.drawing(self, side: Side) -> Drawing? {
   }
 
   // A sliver that's too thin to be measured is trimmed, or it could stick out of the square.
-  Drawing { marks: marks + [paper_around(ink.widened(1.0))], anchors, background: 1.0 }
+  Drawing { ..drawn, marks: drawn.marks + [paper_around(ink.widened(1.0))], anchors }
 }
 
 // The side makes no difference until a drawing is enlarged.
 pub fn Sketch.shows_ink(self) -> Bool { @drawing(:far) is not none }
 
 fn Stroke.mark(self, side: Side) -> Mark {
-  points = @spots.map(spot => Point { x: spot.x, y: spot.y })
+  points = @spots.map(spot => spot.point())
   most_growth = if @tool == :pen and side == :near { some(most_pen_growth) } else { none }
   Mark { shape: :line(@tool.width), points, tone: @tool.tone, most_growth }
 }

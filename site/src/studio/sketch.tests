@@ -1,4 +1,7 @@
 import math
+import ../picture/measuring { dark_spot_near, expect_dark_spot }
+import ../picture/plane { Plane }
+import ./example
 
 fn stroke(tool: Tool, spots: [(F64, F64)]) -> Stroke {
   Stroke { tool, spots: spots.map(((x, y)) => Spot.near(Point { x, y })) }
@@ -78,4 +81,44 @@ test "only a pen line on the near pad stops thickening as it's enlarged" {
   expect growth(:pen, :near, 198.0).is_near(0.8, 0.02)
   expect growth(:pen, :far, 38.0).is_near(4.0, 0.02)
   expect growth(:brush, :near, 28.0).is_near(4.0, 0.02)
+}
+
+fn lined_up(sketches: Sketches, side: Side, pixels: Int) -> Plane {
+  drawing = sketches.drawing(side) else panic("it has no anchors")
+  raster.render(drawing.aligned(sketches.meeting_place()), pixels)
+}
+
+test "pins at any slant and gap bring an L to the same place, the same way round" {
+  angle = F64(each(0..12)) * 0.55
+  gap = each(25.0, 40.0, 60.0)
+  (x, y) = (gap * angle.cos(), gap * angle.sin())
+
+  // The third dot is a quarter turn clockwise from the second, as seen from the first.
+  dots = [(9.0, -7.0), (9.0 + x, -7.0 + y), (9.0 - y, -7.0 + x)].map(it => stroke(:brush, [it]))
+  near = Sketch { strokes: dots, pins: Pins { first: dots[0].spots[0], second: dots[1].spots[0] } }
+  picture = lined_up(Sketches { near, is_pinned: true }, :near, 200)
+  for place in [(40.0, 44.0), (60.0, 44.0), (40.0, 64.0)] { expect_dark_spot(picture, place, 0.5) }
+  expect dark_spot_near(picture, (40.0, 24.0), 0.99) is none
+
+  // Each dot's radius is 6 on the pad.
+  area = (1.0 - picture.mean()) * 200.0 * 200.0
+  expect (area / (3.0 * math.pi * (6.0 * 40.0 / gap).powi(2))).is_near(1.0, 0.02)
+}
+
+test "with pins on too, a near pen line stops thickening, and ink off the pad stays out of sight" {
+  across = stroke(:pen, [(-400.0, 0.0), (400.0, 0.0)])
+  (half_gap, thickness, length) = each((5.0, 1.5 * 1.8, 200.0), (80.0, 1.8 / 4.0, 50.0))
+  close = Pins { first: Spot { x: -half_gap, y: 0.0 }, second: Spot { x: half_gap, y: 0.0 } }
+  sketches = Sketches { near: Sketch { strokes: [across], pins: close }, is_pinned: true }
+  area = (1.0 - lined_up(sketches, :near, 900).mean()) * 200.0 * 200.0
+  expect (area / (thickness * length)).is_near(1.0, 0.02)
+}
+
+test "the example's pins are on its eyes" {
+  sketches = Sketches { ..example.sketches(), is_pinned: true }
+  (sun, skull) = (lined_up(sketches, :near, 400), lined_up(sketches, :far, 400))
+  for x in [40.0, 60.0] {
+    expect_dark_spot(skull, (x, 44.0), 0.5, within: 6.5)
+    expect_dark_spot(sun, (x, 44.0), 0.5, within: 1.8)
+  }
 }

@@ -1,6 +1,5 @@
 // The screen where the player draws two pictures of her own.
 import icons { Icon }
-import ../studio/change
 import ../studio/darkroom
 import ../studio/desk
 import ../studio/sketch { Side, Tool }
@@ -58,7 +57,7 @@ view Toolbar() {
 }
 
 view Sheet(side: Side, edit tool: Tool, title: Str, hint: Str) {
-  live sketch = change.sketch_on(desk.sketches, side)
+  live sketch = desk.sketches.on(side)
 
   <div class="sheet">
     <header>
