@@ -22,11 +22,12 @@ pub live can_undo = @history.can_undo()
 pub live can_redo = @history.can_redo()
 
 // Each of these first reads the slot again, in case this tab has missed another's save.
-pub fn make(change: Change) {
+// A change that `extends_step` is undone together with the one before it.
+pub fn make(change: Change, extends_step: Bool = false) {
   @saved.read_again()
   next = change.applied_to(@sketches)
   if next == @sketches { return }
-  @history.record(@sketches)
+  if not (extends_step and @can_undo and not @can_redo) { @history.record(@sketches) }
   @saved.set(next)
 }
 

@@ -8,8 +8,8 @@ pub view KeyPen(tool: Tool, on.stroke: Stroke, ...div) {
   var tip = Point {}
   var last_mark: Point? = none
 
-  fn move(x: F64, y: F64) {
-    @tip = Point { x: (@tip.x + x).clamp(-edge, edge), y: (@tip.y + y).clamp(-edge, edge) }
+  fn move(step: Point) {
+    @tip = Point { x: (@tip.x + step.x).clamp(-edge, edge), y: (@tip.y + step.y).clamp(-edge, edge) }
   }
 
   // Each mark is a whole stroke, so none is ever left unsaved.
@@ -20,15 +20,10 @@ pub view KeyPen(tool: Tool, on.stroke: Stroke, ...div) {
 
   fn press(event: KeyEvent) {
     if event.ctrl or event.alt or event.meta { return }
-    step = if event.shift { 1.0 } else { 5.0 }
     match event.key {
-      "ArrowLeft" => move(-step, 0.0)
-      "ArrowRight" => move(step, 0.0)
-      "ArrowUp" => move(0.0, -step)
-      "ArrowDown" => move(0.0, step)
       " " => if not event.repeat { mark(@tip) }
       "Enter" => if not event.repeat { mark(@last_mark else @tip) }
-      else => return
+      else => move(arrow_step(event) else return)
     }
 
     event.prevent_default()
@@ -45,4 +40,17 @@ pub view KeyPen(tool: Tool, on.stroke: Stroke, ...div) {
       "Arrows move, or creep with Shift. Space makes a dot, and Enter a line from the last mark."
     </p>
   </div>
+}
+
+// How far a key moves the pen or a pin, or none if it isn't an arrow.
+pub fn arrow_step(event: KeyEvent) -> Point? {
+  if event.ctrl or event.alt or event.meta { return none }
+  step = if event.shift { 1.0 } else { 5.0 }
+  match event.key {
+    "ArrowLeft" => Point { x: -step }
+    "ArrowRight" => Point { x: step }
+    "ArrowUp" => Point { y: -step }
+    "ArrowDown" => Point { y: step }
+    else => none
+  }
 }

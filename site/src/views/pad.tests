@@ -1,6 +1,6 @@
 import json
 import test_tabs { BrowserTab, role, wait }
-import ../looking { brightness, draw_on, open_page }
+import ../looking { brightness, draw_on, open_page, pins_switch }
 import ../studio/sketch { Sketch, Sketches, Spot, Stroke }
 
 with test_tabs
@@ -115,7 +115,7 @@ test "both pictures can be drawn with the keys alone" {
   tab = open_studio()
 
   // Each pad comes after the tools above it. The pen starts in its middle, and moves by fortieths.
-  tab.focus("Swap")
+  tab.focus(pins_switch)
   press_all(tab, [("tab", 1), ("left", 12), ("up", 8), ("space", 1), ("right", 16), ("down", 16)])
   expect is_inked(tab, near, 0.2, 0.3) and not is_inked(tab, near, 0.4, 0.5)
   press_all(tab, [("enter", 1), ("right", 8), ("enter", 1)])

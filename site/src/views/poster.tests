@@ -2,8 +2,8 @@ import crc
 import json { Json }
 import test_tabs { BrowserTab, css, role, wait }
 import ../looking {
-  animal_in_blur, blend_at, blend_to_flip, blend_with, brightness, draw_on, expect_to_show,
-  open_page, play_run,
+  animal_in_blur, blend_at, blend_to_flip, blend_with, brightness, downloaded_pixels, draw_on,
+  expect_to_show, open_page, pins_switch, play_run,
 }
 import ../picture/ink
 import ../studio/example
@@ -126,12 +126,6 @@ test "with a flip, from her latest run or an earlier one, they say nothing of a 
 data OldSketch { strokes: List<Stroke> }
 OldSketch is Json
 
-fn downloaded_pixels(tab: BrowserTab) -> List<u8> {
-  tab.click("Download")
-  wait(1s)
-  png.pixels_in((tab.downloads().last() else panic("there was no download")).body)
-}
-
 test "sketches from before pins give the same download, but a small circle's line stays thin" {
   set_time_limit(60s)
   tab = open_page()
@@ -140,7 +134,7 @@ test "sketches from before pins give the same download, but a small circle's lin
   tab.store(:unsent, "eagle-lion-sketches", json.fill(`{"near": ?, "far": ?}`, near, far))
   tab.reload()
   tab.click("Draw your own")
-  wait(300ms)
+  expect not tab.is_checked(pins_switch)
 
   // The page of that time gave this checksum.
   expect crc.crc32(0, downloaded_pixels(tab)) == 1_140_221_666
@@ -149,7 +143,6 @@ test "sketches from before pins give the same download, but a small circle's lin
   angles = List.filled_by(33, i => F64(i) / 5.0)
   circle = angles.map(it => (0.5 + 0.075 * it.cos(), 0.5 + 0.075 * it.sin()))
   draw_on(tab, role(:img, "The near picture"), circle)
-  wait(300ms)
 
   // The circle's left side crosses the middle row here, and its line has a pale rim on each side.
   pixels = downloaded_pixels(tab)

@@ -1,6 +1,13 @@
 .studio { display: grid; grid-template-columns: minmax(0, 1fr); gap: 1rem; }
 hgroup { display: grid; gap: 0.25rem; }
-hgroup p { color: var(--muted-foreground); }
+
+/* The two hints share one place, so that the switch moves nothing. */
+hgroup p { grid-area: 2 / 1; color: var(--muted-foreground); }
+hgroup .pin-hint { color: var(--fine); }
+.unsaid { visibility: hidden; }
+
+.bar { display: flex; align-items: center; gap: 1.5rem; }
+.pin-switch { justify-self: start; margin: 0; }
 .bench { display: grid; grid-template-columns: repeat(3, minmax(0, 1fr)); gap: 1.25rem 1.5rem; align-items: start; }
 .sheet { container-type: inline-size; position: relative; display: grid; grid-template-columns: minmax(0, 1fr); gap: 0.5rem; }
 .sheet header { display: flex; align-items: center; justify-content: space-between; height: 2rem; }
@@ -39,5 +46,6 @@ h3 { margin: 0; font: 1.25rem var(--font-heading); }
 
 /* On a phone the pads are stacked, so Undo follows you down the page. */
 @media (width < 36rem) {
-  .toolbar { position: sticky; top: 0; z-index: 1; margin-inline: -2px; padding-block: 0.25rem; background: var(--background); }
+  .bar { display: contents; }
+  .toolbar { position: sticky; top: 0; z-index: 2; margin-inline: -2px; padding-block: 0.25rem; background: var(--background); }
 }

@@ -2,9 +2,10 @@
 import icons { Icon }
 import ../studio/darkroom
 import ../studio/desk
-import ../studio/sketch { Side, Tool }
+import ../studio/sketch { Side, Sketch, Tool }
 import ./key_pen { KeyPen }
 import ./pad { Pad }
+import ./pinheads { Pinheads }
 import ./tuner { Handover, Tuner }
 import ./walk { Walk }
 
@@ -16,9 +17,17 @@ pub view Studio(on.measure) {
   <section class="studio">
     <hgroup>
       <h2>"Hide one picture in another"</h2>
-      <p>"Draw anywhere on each pad. The two are centered and brought to one size for you."</p>
+      <p class.unsaid={desk.sketches.is_pinned}>
+        "Draw anywhere on each pad. The two are centered and brought to one size for you."
+      </p>
+      <p class="pin-hint" class.unsaid={not desk.sketches.is_pinned}>
+        "Drag the pins by their numbers onto the eyes, with 1 on the left and 2 on the right."
+      </p>
     </hgroup>
-    <Toolbar/>
+    <div class="bar">
+      <Toolbar/>
+      <PinSwitch/>
+    </div>
     <div class="bench">
       <Sheet
         side={:near}
@@ -56,6 +65,18 @@ view Toolbar() {
   </div>
 }
 
+view PinSwitch() {
+  <label class="pin-switch">
+    <input
+      type="checkbox"
+      role="switch"
+      checked={desk.sketches.is_pinned}
+      on.change={desk.make(:set_pinned(checked))}
+    />
+    "Line up by pins"
+  </label>
+}
+
 view Sheet(side: Side, edit tool: Tool, title: Str, hint: Str) {
   live sketch = desk.sketches.on(side)
 
@@ -67,7 +88,7 @@ view Sheet(side: Side, edit tool: Tool, title: Str, hint: Str) {
       <button
         class="ghost small"
         aria-label="Clear the {side.name} picture"
-        disabled={@sketch.strokes.is_empty()}
+        disabled={@sketch == Sketch {}}
         on.click={desk.make(:clear(side))}
       >
         "Clear"
@@ -85,6 +106,13 @@ view Sheet(side: Side, edit tool: Tool, title: Str, hint: Str) {
         tool={@tool}
         on.stroke={desk.make(:add(side, value))}
       />
+      if desk.sketches.is_pinned {
+        <Pinheads
+          side={side}
+          pins={@sketch.pins}
+          on.move={desk.make(:move_pin(side, value.pin, value.goal), extends_step: value.is_repeat)}
+        />
+      }
     </div>
     if @sketch.strokes.is_empty() { <p class="hint">{hint}</p> }
     <ToolPicker side={side} tool={edit @tool}/>
