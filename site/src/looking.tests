@@ -71,7 +71,7 @@ pub fn blend_to_flip(sketches: Sketches, flip_size: F64, centimeters: F64, meter
 }
 
 pub fn blend_at(sketches: Sketches, cutoff: F64) -> Plane {
-  made = press.blend_of(sketches, cutoff) else panic("a sketch is blank")
+  made = press.blend_of(sketches, cutoff).blend() else panic("a sketch is blank")
   made.picture.value
 }
 
@@ -152,6 +152,14 @@ pub fn downloaded_pixels(tab: BrowserTab) -> List<u8> {
 }
 
 pub fn downloaded_blend(tab: BrowserTab) -> Plane { tones_of(downloaded_pixels(tab), 900) }
+
+// What's shown in place of a blend, which a screen reader is told too.
+pub fn lack(tab: BrowserTab) -> Text {
+  wait(300ms)
+  expect tab.is_disabled("Download") and not tab.is_visible(role(:img, "Your blend"))
+  expect tab.texts(css(".waiting p")) == tab.texts(css(".bench [role=status]"))
+  tab.texts(css(".waiting p")).join("")
+}
 
 // Expects every control of the pads and the blend to be inside its own column.
 pub fn expect_tidy_columns(tab: BrowserTab) {

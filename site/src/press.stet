@@ -34,8 +34,14 @@ export fn prints_of(animal: Animal) -> Prints {
 // Her blend, and the pad that has paled it by having too little on it, if one has.
 pub data OwnBlend { picture: Frozen<Plane>, sparse_side: Side? }
 
-// Returns none if either sketch is blank.
-export fn blend_of(sketches: Sketches, cutoff: F64) -> OwnBlend? {
+// With pins off, a pad with no ink is only waiting to be drawn on, and isn't counted as blank.
+pub type Attempt = made(OwnBlend) | unmade(blank_sides: List<Side>)
+
+pub fn Attempt.blend(self) -> OwnBlend? {
+  if self is :made(it) { it } else { none }
+}
+
+export fn blend_of(sketches: Sketches, cutoff: F64) -> Attempt {
   // Her blend is divided at this cutoff, with the near sketch in its lines.
   claim before blend.separate(_, _, recipe) { identical(recipe.cutoff, cutoff) }
   claim before blend.separate(lines, blur, recipe) {
@@ -44,15 +50,23 @@ export fn blend_of(sketches: Sketches, cutoff: F64) -> OwnBlend? {
       and identical(recipe.anchors, sketches.meeting_place())
   }
 
-  claim if result is some(made) {
-    any blend.separate returned some(layers) {
+  claim if result is :made(made) {
+    any blend.separate returned layers {
       identical(made.picture.value, layers.blend())
         and made.sparse_side == paleness.sparse_side(layers)
     }
   }
 
-  layers = try own_layers(sketches, cutoff)
-  OwnBlend { picture: Frozen.of(layers.blend()), sparse_side: paleness.sparse_side(layers) }
+  separated = own_layers(sketches, cutoff) catch blank {
+    return :unmade(Side.all.filter(side => if side == :near {
+      blank.is_fine
+    } else {
+      blank.is_coarse
+    }))
+  }
+
+  layers = separated else return :unmade([])
+  :made(OwnBlend { picture: Frozen.of(layers.blend()), sparse_side: paleness.sparse_side(layers) })
 }
 
 fn own_layers(sketches: Sketches, cutoff: F64) -> Layers? {

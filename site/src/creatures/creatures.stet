@@ -38,9 +38,8 @@ pub fn layers(fine: Animal, side: Int) -> Layers {
       and identical(recipe.anchors, eye_line)
   }
 
-  claim any blend.separate returned some(separated) { identical(result, separated) }
+  claim any blend.separate returned separated { identical(result, separated) }
 
   recipe = Recipe { anchors: eye_line, cutoff: tuning.tested_cutoff, side }
-  blend.separate(drawing_of(fine), drawing_of(fine.partner()), recipe)
-    else panic("a creature is blank")
+  blend.separate(drawing_of(fine), drawing_of(fine.partner()), recipe) catch _ { panic("a creature is blank") }
 }

@@ -34,8 +34,11 @@ pub type Layers { pub readonly fine: Plane, pub readonly coarse: Plane }
 
 fn is_balanced(a: F64, b: F64) -> Bool { a > 0.0 and b > 0.0 and a <= 1.001 * b and b <= 1.001 * a }
 
-// Returns none if either drawing leaves its layer blank, since there's then nothing to balance.
-pub fn separate(fine_drawing: Drawing, coarse_drawing: Drawing, recipe: Recipe) -> Layers? {
+// Which of the two layers have nothing in them.
+pub data Blank { is_fine: Bool, is_coarse: Bool }
+
+// Fails if either drawing leaves its layer blank, since there's then nothing to balance.
+pub fn separate(fine_drawing: Drawing, coarse_drawing: Drawing, recipe: Recipe) -> Layers {
   // A drawing becomes pixels only after it has been aligned to the anchors that both share.
   claim before raster.render(drawing, _) { identical(drawing.anchors, recipe.anchors) }
 
@@ -65,23 +68,25 @@ fn high_pass(picture: Plane, cycles: F64) -> Plane {
   detail
 }
 
-fn balance(fine_band: Plane, coarse_band: Plane) -> Layers? {
-  unit_fine = try with_contrast(fine_band, 1.0)
-  unit_coarse = try with_contrast(coarse_band, 1.0)
+fn balance(fine_band: Plane, coarse_band: Plane) -> Layers {
+  blank = Blank { is_fine: is_blank(fine_band), is_coarse: is_blank(coarse_band) }
+  if blank.is_fine or blank.is_coarse { fail blank }
+  unit_fine = with_contrast(fine_band, 1.0)
+  unit_coarse = with_contrast(coarse_band, 1.0)
   contrast = contrast_that_fits(unit_fine, unit_coarse)
-  fine = try with_contrast(unit_fine, contrast)
-  coarse = try with_contrast(unit_coarse, contrast)
+  fine = with_contrast(unit_fine, contrast)
+  coarse = with_contrast(unit_coarse, contrast)
   if not is_balanced(fine.contrast(), coarse.contrast()) { panic("the layers are out of balance") }
   if not (clipping(fine, coarse).lost_share <= 0.05) { panic("too much of a layer is clipped") }
   Layers { fine, coarse }
 }
 
-// The same picture about a mean of zero, or none if it's blank.
-fn with_contrast(picture: Plane, contrast: F64) -> Plane? {
+fn is_blank(band: Plane) -> Bool { band.contrast() < blank_contrast }
+
+// The same picture about a mean of zero.
+fn with_contrast(picture: Plane, contrast: F64) -> Plane {
   mean = picture.mean()
-  present = picture.contrast()
-  if present < blank_contrast { return none }
-  gain = contrast / present
+  gain = contrast / picture.contrast()
   tones = picture.tones.map(tone => (tone - mean) * gain)
   Plane { width: picture.width, height: picture.height, tones }
 }

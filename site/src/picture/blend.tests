@@ -10,9 +10,7 @@ fn two_dots(at: Anchors, width: F64, tone: F64 = 0.0) -> Drawing {
   Drawing { marks, anchors: at, background: 1.0 }
 }
 
-fn layers_of(fine: Drawing, coarse: Drawing) -> Layers {
-  separate(fine, coarse, recipe) else panic("a layer is blank")
-}
+fn layers_of(fine: Drawing, coarse: Drawing) -> Layers { separate(fine, coarse, recipe) }
 
 test "a faint drawing and a bold one come out with the same contrast" {
   layers = layers_of(two_dots(anchors, 60.0, tone: 0.98), two_dots(anchors, 60.0))
@@ -67,8 +65,15 @@ test "the fine layer has a disc's edge, and the coarse layer has its mass" {
 
 test "a blank drawing can't be blended" {
   blank = Drawing { marks: [], anchors, background: 1.0 }
-  expect separate(blank, two_dots(anchors, 9.0), recipe) is none
-  expect separate(two_dots(anchors, 9.0), blank, recipe) is none
+  expect separate(blank, two_dots(anchors, 9.0), recipe) fails Blank {
+    is_fine: true,
+    is_coarse: false,
+  }
+
+  expect separate(two_dots(anchors, 9.0), blank, recipe) fails Blank {
+    is_fine: false,
+    is_coarse: true,
+  }
 }
 
 fn scribble(points: [(i8, i8)], width: u8) -> Drawing {
@@ -83,7 +88,7 @@ test "any two scribbles are balanced, and hardly clipped" (
   b_width: u8,
 ) {
   small = Recipe { ..recipe, side: 40 }
-  layers = separate(scribble(a, a_width), scribble(b, b_width), small) else return
+  layers = separate(scribble(a, a_width), scribble(b, b_width), small) catch Blank(_) { return }
   expect layers.fine.contrast().is_near(layers.coarse.contrast(), 1e-9)
   expect layers.blend().tones.count(tone => tone <= 0.0 or tone >= 1.0) <= 16
   expect balance_in(layers.blend(), layers).is_near(1.0, 0.05)
@@ -91,6 +96,6 @@ test "any two scribbles are balanced, and hardly clipped" (
 
 test "clipping that strengthens one layer as it weakens the other counts twice" {
   (bar, dot) = (scribble([(2, 1), (25, 2)], 15), scribble([(5, 13)], 10))
-  layers = separate(bar, dot, Recipe { ..recipe, side: 40 }) else panic("a layer is blank")
+  layers = separate(bar, dot, Recipe { ..recipe, side: 40 })
   expect balance_in(layers.blend(), layers).is_near(1.0, 0.05)
 }

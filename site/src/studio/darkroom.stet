@@ -1,11 +1,11 @@
 // The blend of the player's sketches, which is made again whenever they or its tuning change.
 import storage
 import worker
-import ../press { OwnBlend }
+import ../press { Attempt }
 import ../rules/tuning { Centimeters, Meters, Tuning }
 import ../session
 import ./desk
-import ./sketch { Sketches }
+import ./sketch { Side, Sketches }
 
 // A slider that's being dragged gets this long to settle.
 const settling_time = 120ms
@@ -27,7 +27,9 @@ pub live is_from_earlier_run = @measured_size != session.verdict?.size()
 pub live tuned = tuning.tune(@measured_size else tuning.guessed_flip_size, @width, @distance)
 
 // While a new blend is being made, this is still the one before.
-pub var blend: OwnBlend? = none
+var attempt = Attempt.unmade([])
+pub live blend = @attempt.blend()
+pub live blank_sides: List<Side> = if @attempt is :unmade(sides) { sides } else { [] }
 pub var is_up_to_date = false
 
 pub fn set_width(centimeters: Int) { @saved_width.set(Centimeters.of(centimeters) else return) }
@@ -42,12 +44,12 @@ task develop {
   await sleep(settling_time)
   sketches = desk.sketches
   wanted = @tuned
-  @blend = await worker.run(() => tuned_blend(sketches, wanted)) else tuned_blend(sketches, wanted)
+  @attempt = await worker.run(() => tuned_blend(sketches, wanted)) else tuned_blend(sketches, wanted)
   @is_up_to_date = true
 }
 
 // A Tuning also has the distance that she's promised, so the two can't come apart here.
-fn tuned_blend(sketches: Sketches, wanted: Tuning) -> OwnBlend? {
+fn tuned_blend(sketches: Sketches, wanted: Tuning) -> Attempt {
   claim before press.blend_of(_, cutoff) { cutoff == wanted.cutoff }
 
   press.blend_of(sketches, wanted.cutoff)

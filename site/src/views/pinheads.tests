@@ -1,6 +1,6 @@
-import test_tabs { BrowserTab, css, role }
+import test_tabs { BrowserTab, css, role, wait }
 import ../looking {
-  downloaded_blend, drag_pin, draw_on, expect_pins, open_page, pin_head, pins_switch,
+  downloaded_blend, drag_pin, draw_on, expect_pins, lack, open_page, pin_head, pins_switch,
 }
 import ../picture/measuring { dark_spot_near, expect_dark_spot }
 
@@ -136,4 +136,19 @@ test "a head stays on the pad, and leaves the other head in reach" {
 
   // In a corner they have to lean the same way, and are then as far apart as their points.
   expect (heads[0] - heads[1]).length() > 9.99
+}
+
+test "a picture that's cropped away gives no blend, and its pad is named" {
+  set_time_limit(60s)
+  tab = open_with_pins()
+  expect lack(tab) == "The near pad and the far pad have nothing to show in the blend."
+  draw_on(tab, near, [(0.95, 0.95)])
+  expect lack(tab) == "The far pad has nothing to show in the blend."
+  tab.click("Try an example")
+  wait(300ms)
+  expect tab.is_enabled("Download")
+  drag_pin(tab, :near, :second, (50.0, 44.0))
+  expect lack(tab) == "The near pad has nothing to show in the blend."
+  tab.click("Swap")
+  expect lack(tab) == "The far pad has nothing to show in the blend."
 }

@@ -139,13 +139,19 @@ view ToolPicker(side: Side, edit tool: Tool) {
 }
 
 view Outcome() {
+  live lack: Text? = match darkroom.blank_sides {
+    [] => none
+    [side] => "The {side.name} pad has nothing to show in the blend."
+    else => "The near pad and the far pad have nothing to show in the blend."
+  }
+
   <div class="sheet">
     <header><h3>"Your blend"</h3></header>
     if darkroom.blend is not none {
       <Walk picture={darkroom.blend?.picture} label="Your blend"/>
     } else {
       <div class="waiting">
-        <p>"Draw on both pads, and your blend appears here."</p>
+        <p>{@lack else "Draw on both pads, and your blend appears here."}</p>
         <button on.click={desk.make(:try_example)}>"Try an example"</button>
       </div>
     }
@@ -153,6 +159,8 @@ view Outcome() {
     <p class="paleness warning" role="status">
       if darkroom.blend?.sparse_side is some(side) {
         "Your blend is pale because the {side.name} pad has too little on it. Draw more there."
+      } else if @lack is some(lack) {
+        <span class="sr-only">{lack}</span>
       }
     </p>
   </div>
