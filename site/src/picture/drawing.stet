@@ -1,4 +1,5 @@
 // A drawing is a list of marks, which can be moved and scaled before it's turned into pixels.
+import ./backdrop { Backdrop }
 
 // A picture's frame runs from -100 to 100 each way, with y pointing down.
 pub const frame_size = 200.0
@@ -32,7 +33,7 @@ pub data Anchors { left_x: F64, y: F64, gap: F64 }
 pub fn Anchors.left(self) -> Point { Point { x: @left_x, y: @y } }
 pub fn Anchors.right(self) -> Point { Point { x: @left_x + @gap, y: @y } }
 
-pub data Drawing { marks: List<Mark>, anchors: Anchors, background: F64 }
+pub data Drawing { marks: List<Mark>, anchors: Anchors, background: F64, backdrop: Backdrop? = none }
 
 // Slides and scales the drawing until its anchors lie on `target`.
 pub fn Drawing.aligned(self, target: Anchors) -> Drawing {
@@ -41,7 +42,9 @@ pub fn Drawing.aligned(self, target: Anchors) -> Drawing {
     identical(result.marks[i].points, mark.points.map(point => carry(point, @anchors, target)))
   }
 
-  Drawing { ..self, marks: @marks.map(mark => mark.carried(@anchors, target)), anchors: target }
+  marks = @marks.map(mark => mark.carried(@anchors, target))
+  under = @backdrop?.moved(point => carry(point, @anchors, target))
+  Drawing { ..self, marks, anchors: target, backdrop: under }
 }
 
 fn Mark.carried(self, from: Anchors, to: Anchors) -> Mark {
@@ -73,7 +76,8 @@ pub fn Drawing.anchored_at(self, first: Point, second: Point) -> Drawing {
     Mark { ..mark, points: mark.points.map(point => turn(point, first, second)) }
   })
 
-  Drawing { ..self, marks, anchors: level(first, second) }
+  under = @backdrop?.moved(point => turn(point, first, second))
+  Drawing { ..self, marks, anchors: level(first, second), backdrop: under }
 }
 
 fn level(first: Point, second: Point) -> Anchors {

@@ -8,8 +8,13 @@ import ./plane { Plane }
 const scans_per_row = 4
 
 pub fn render(drawing: Drawing, side: Int) -> Plane {
-  var picture = Plane.filled(side, side, drawing.background)
-  for mark in drawing.marks { paint(edit picture, mark) }
+  on_paper = painted(Plane.filled(side, side, drawing.background), drawing.marks)
+  backdrop = drawing.backdrop else return on_paper
+  backdrop.faded(painted(backdrop.sampled(side), drawing.marks), on_paper)
+}
+
+fn painted(take picture: Plane, marks: [Mark]) -> Plane {
+  for mark in marks { paint(edit picture, mark) }
 
   picture
 }
