@@ -1,6 +1,7 @@
 // Helpers that read a canvas as a person would, from its pixels alone.
 import json
 import test_tabs { BrowserTab, css, open_tab, role, wait }
+import ./picture/backdrop { Gray }
 import ./picture/ink
 import ./picture/measuring { tones_of }
 import ./picture/plane { Plane }
@@ -8,7 +9,7 @@ import ./press
 import ./rules/animals { Animal, Pair }
 import ./rules/run { Run, sizes }
 import ./studio/pins { Pin }
-import ./studio/sketch { Side, Sketches }
+import ./studio/sketch { BackingPixels, Side, Sketch, Sketches }
 import ./views/png
 
 pub const left_answer = css(".answers button:first-child")
@@ -71,8 +72,13 @@ pub fn blend_to_flip(sketches: Sketches, flip_size: F64, centimeters: F64, meter
 }
 
 pub fn blend_at(sketches: Sketches, cutoff: F64) -> Plane {
-  made = press.blend_of(sketches, cutoff).blend() else panic("a sketch is blank")
+  pixels = BackingPixels { near: creature_under(sketches.near), far: creature_under(sketches.far) }
+  made = press.blend_of(sketches, pixels, cutoff).blend() else panic("a sketch is blank")
   made.picture.value
+}
+
+fn creature_under(drawn: Sketch) -> Frozen<Gray>? {
+  if drawn.backing is some(:creature(animal)) { Frozen.of(press.backing_of(animal)) } else { none }
 }
 
 // Expects a canvas to be `side` of the screen's pixels wide, and to hold this very picture, which
@@ -105,6 +111,12 @@ pub fn draw_on(tab: BrowserTab, pad: Str, places: [(F64, F64)]) {
   }
 
   tab.pointer_up()
+}
+
+pub fn put_creature(tab: BrowserTab, side: Side, animal: Animal) {
+  tab.click("Creature for the {side.name} picture")
+  tab.click(role(:menuitem, animal.title))
+  wait(400ms)
 }
 
 pub const pins_switch = role(:switch, "Line up by pins")

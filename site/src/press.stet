@@ -1,11 +1,12 @@
 // The heavy work of making pictures, which app.stet has built as Wasm.
 import ./creatures/creatures
+import ./picture/backdrop { Gray }
 import ./picture/blend { Layers, Recipe }
 import ./picture/ink
 import ./picture/plane { Plane }
 import ./rules/animals { Animal }
 import ./studio/paleness
-import ./studio/sketch { Side, Sketches }
+import ./studio/sketch { BackingPixels, Side, Sketches }
 
 const blend_side = 720
 const own_blend_side = 900
@@ -31,6 +32,8 @@ export fn prints_of(animal: Animal) -> Prints {
   }
 }
 
+export fn backing_of(animal: Animal) -> Gray { Gray.of(creatures.portrait(animal, own_blend_side)) }
+
 // Her blend, and the pad that has paled it by having too little on it, if one has.
 pub data OwnBlend { picture: Frozen<Plane>, sparse_side: Side? }
 
@@ -41,12 +44,12 @@ pub fn Attempt.blend(self) -> OwnBlend? {
   if self is :made(it) { it } else { none }
 }
 
-export fn blend_of(sketches: Sketches, cutoff: F64) -> Attempt {
+export fn blend_of(sketches: Sketches, pixels: BackingPixels, cutoff: F64) -> Attempt {
   // Her blend is divided at this cutoff, with the near sketch in its lines.
   claim before blend.separate(_, _, recipe) { identical(recipe.cutoff, cutoff) }
   claim before blend.separate(lines, blur, recipe) {
-    identical(some(lines), sketches.drawing(:near))
-      and identical(some(blur), sketches.drawing(:far))
+    identical(some(lines), sketches.drawing(:near, pixels))
+      and identical(some(blur), sketches.drawing(:far, pixels))
       and identical(recipe.anchors, sketches.meeting_place())
   }
 
@@ -57,7 +60,7 @@ export fn blend_of(sketches: Sketches, cutoff: F64) -> Attempt {
     }
   }
 
-  separated = own_layers(sketches, cutoff) catch blank {
+  separated = own_layers(sketches, pixels, cutoff) catch blank {
     return :unmade(Side.all.filter(side => if side == :near {
       blank.is_fine
     } else {
@@ -69,12 +72,16 @@ export fn blend_of(sketches: Sketches, cutoff: F64) -> Attempt {
   :made(OwnBlend { picture: Frozen.of(layers.blend()), sparse_side: paleness.sparse_side(layers) })
 }
 
-fn own_layers(sketches: Sketches, cutoff: F64) -> Layers? {
+fn own_layers(sketches: Sketches, pixels: BackingPixels, cutoff: F64) -> Layers? {
   // A sketch has no fur or feathers to hide the other's blur, so its layers are kept farther apart.
   recipe = Recipe { anchors: sketches.meeting_place(), cutoff, side: own_blend_side, band_gap: 1.9 }
-  blend.separate(try sketches.drawing(:near), try sketches.drawing(:far), recipe)
+  blend.separate(try sketches.drawing(:near, pixels), try sketches.drawing(:far, pixels), recipe)
 }
 
 // A canvas's bytes for the picture, shrunk to `side` pixels. The browser could shrink it, but may
 // skip pixels to be quick.
 export fn pixels_of(picture: Plane, side: Int) -> List<u8> { ink.print(picture.shrunk(side)) }
+
+export fn pad_pixels_of(picture: Gray) -> List<u8> {
+  ink.print(picture.plane(), paper: ink.pad_paper)
+}

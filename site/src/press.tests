@@ -27,7 +27,7 @@ fn aligned_picture(drawn: Sketch, side: Side) -> Plane {
 test "her own blend is divided at the cutoff that's asked for" {
   cutoff = each(8.0, 14.0, 23.0, 36.0)
   sketches = example.sketches()
-  made = blend_of(sketches, cutoff).blend() else panic("a sketch is blank")
+  made = blend_of(sketches, BackingPixels {}, cutoff).blend() else panic("a sketch is blank")
   bands = bands_in(
     made.picture.value,
     aligned_picture(sketches.near, :near),
@@ -49,8 +49,10 @@ test "her own layers are still balanced on the canvas, and no paler than they ha
   smile = in_pen([[(-40.0, -50.0)], [(40.0, -50.0)], [(-60.0, 20.0), (0.0, 60.0), (60.0, 20.0)]])
   (near, least_contrast) = each((sun, 0.08), (smile, 0.035))
   cutoff = each(8.0, 36.0)
-  made = blend_of(Sketches { near, far: skull }, cutoff).blend() else panic("a sketch is blank")
-  layers = own_layers(Sketches { near, far: skull }, cutoff) else panic("a sketch is blank")
+  made = blend_of(Sketches { near, far: skull }, BackingPixels {}, cutoff).blend()
+    else panic("a sketch is blank")
+  layers = own_layers(Sketches { near, far: skull }, BackingPixels {}, cutoff)
+    else panic("a sketch is blank")
   expect balance_in(tones_of(pixels_of(made.picture.value, 900), 900), layers).is_near(1.0, 0.05)
   expect layers.fine.contrast() > least_contrast
 }
@@ -64,12 +66,13 @@ test "even two dots are balanced, on either pad" {
     Sketches { ..example.sketches(), far: dots },
   )
 
-  layers = own_layers(sketches, each(8.0, 36.0)) else panic("a sketch is blank")
+  layers = own_layers(sketches, BackingPixels {}, each(8.0, 36.0)) else panic("a sketch is blank")
   expect balance_in(layers.blend(), layers).is_near(1.0, 0.05)
 }
 
 fn sparse_side_of(near: Sketch, far: Sketch, cutoff: F64) -> Side? {
-  made = blend_of(Sketches { near, far }, cutoff).blend() else panic("a sketch is blank")
+  made = blend_of(Sketches { near, far }, BackingPixels {}, cutoff).blend()
+    else panic("a sketch is blank")
   made.sparse_side
 }
 

@@ -41,5 +41,7 @@ pub fn layers(fine: Animal, side: Int) -> Layers {
   claim any blend.separate returned separated { identical(result, separated) }
 
   recipe = Recipe { anchors: eye_line, cutoff: tuning.tested_cutoff, side }
-  blend.separate(drawing_of(fine), drawing_of(fine.partner()), recipe) catch _ { panic("a creature is blank") }
+  blend.separate(drawing_of(fine), drawing_of(fine.partner()), recipe) catch _ {
+    panic("a creature is blank")
+  }
 }

@@ -28,9 +28,13 @@ pub fn Backdrop.moved(self, move: fn(Point) -> Point) -> Backdrop {
 
 // The picture whole, in the middle of the frame, and as large as it fits.
 pub fn centered(picture: Frozen<Gray>) -> Backdrop {
-  half = frame_size / 2.0 / F64(max(picture.width, picture.height))
-  (x, y) = (half * F64(picture.width), half * F64(picture.height))
+  Point { x, y } = centered_corner(picture.width, picture.height)
   Backdrop { picture, top_left: Point { x: -x, y: -y }, top_right: Point { x, y: -y } }
+}
+
+// Where that puts its bottom right corner.
+pub fn centered_corner(width: Int, height: Int) -> Point {
+  Point { x: F64(width), y: F64(height) } * (frame_size / 2.0 / F64(max(width, height)))
 }
 
 // How a frame's pixels lie on the picture, in the picture's own pixels.

@@ -33,7 +33,12 @@ pub data Anchors { left_x: F64, y: F64, gap: F64 }
 pub fn Anchors.left(self) -> Point { Point { x: @left_x, y: @y } }
 pub fn Anchors.right(self) -> Point { Point { x: @left_x + @gap, y: @y } }
 
-pub data Drawing { marks: List<Mark>, anchors: Anchors, background: F64, backdrop: Backdrop? = none }
+pub data Drawing {
+  marks: List<Mark>,
+  anchors: Anchors,
+  background: F64,
+  backdrop: Backdrop? = none,
+}
 
 // Slides and scales the drawing until its anchors lie on `target`.
 pub fn Drawing.aligned(self, target: Anchors) -> Drawing {

@@ -3,10 +3,12 @@ import ./plane { Plane }
 
 // Both layers get the same colors, so that color can't give either of them away.
 const ink = [14.0, 14.0, 22.0]
-const paper = [255.0, 247.0, 226.0]
+const cream = [255.0, 247.0, 226.0]
+
+pub const pad_paper = [255.0, 252.0, 244.0]
 
 // Four bytes for each pixel, which are red, green, blue and opacity.
-pub fn print(picture: Plane) -> List<u8> {
+pub fn print(picture: Plane, paper: [F64; 3] = cream) -> List<u8> {
   var bytes = List.filled(4 * picture.tones.size, u8(255))
   for i, tone in picture.tones {
     for channel in 0..3 {

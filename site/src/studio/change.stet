@@ -1,8 +1,8 @@
 // The changes that the player can make to her sketches.
 import ../picture/drawing { Point }
 import ./example
-import ./pins { Pin }
-import ./sketch { Side, Sketch, Sketches, Stroke }
+import ./pins { Pin, Pins }
+import ./sketch { Backing, Side, Sketch, Sketches, Stroke }
 
 pub type Change =
   | add(side: Side, stroke: Stroke)
@@ -11,6 +11,7 @@ pub type Change =
   | try_example
   | move_pin(side: Side, pin: Pin, goal: Point)
   | set_pinned(Bool)
+  | back(side: Side, backing: Backing)
 
 pub fn Change.applied_to(self, sketches: Sketches) -> Sketches {
   // A picture keeps every stroke, on one pad or the other, unless she clears its pad.
@@ -33,7 +34,11 @@ pub fn Change.applied_to(self, sketches: Sketches) -> Sketches {
       hers = sketches.on(side)
       put(sketches, side, Sketch { ..hers, pins: hers.pins.moved(pin, goal) })
     }
-    :set_pinned(is_pinned) => Sketches { ..sketches, is_pinned }
+    :set_pinned(is_on) => Sketches { ..sketches, is_pinned: is_on or sketches.has_backing() }
+    :back(side, backing) => {
+      backed = Sketch { ..sketches.on(side), pins: Pins {}, backing }
+      put(Sketches { ..sketches, is_pinned: true }, side, backed)
+    }
   }
 }
 
@@ -55,5 +60,5 @@ fn put(sketches: Sketches, side: Side, sketch: Sketch) -> Sketches {
 }
 
 fn unless_blank(hers: Sketch, stand_in: Sketch) -> Sketch {
-  if hers.shows_ink() { hers } else { stand_in }
+  if hers.backing is not none or hers.shows_ink() { hers } else { stand_in }
 }

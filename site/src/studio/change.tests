@@ -34,3 +34,17 @@ test "pins go with their picture, outlast the switch, and are reset by Clear" {
   expect Change.set_pinned(false).applied_to(sketches) == Sketches { ..sketches, is_pinned: false }
   expect Change.clear(:far).applied_to(sketches) == Sketches { ..sketches, far: Sketch {} }
 }
+
+test "a new backing keeps her strokes, resets that pad's pins, and holds the switch on" {
+  moved = Pins { first: Spot { x: 5.0, y: 60.0 } }
+  hers = Sketch { strokes: [dab(:pen)], pins: moved }
+  var sketches = Sketches { near: hers, far: hers }
+  for change in [
+    Change.back(:far, :creature(:owl)), :back(:far, :creature(:ram)), :set_pinned(false),
+  ] {
+    sketches = change.applied_to(sketches)
+  }
+
+  backed = Sketch { strokes: [dab(:pen)], backing: :creature(:ram) }
+  expect sketches == Sketches { near: hers, far: backed, is_pinned: true }
+}

@@ -5,7 +5,8 @@ import ../press { Attempt }
 import ../rules/tuning { Centimeters, Meters, Tuning }
 import ../session
 import ./desk
-import ./sketch { Side, Sketches }
+import ./easel
+import ./sketch { BackingPixels, Side, Sketches }
 
 // A slider that's being dragged gets this long to settle.
 const settling_time = 120ms
@@ -42,15 +43,18 @@ task develop {
 
   @is_up_to_date = false
   await sleep(settling_time)
+  await until easel.is_ready
   sketches = desk.sketches
+  pixels = easel.pixels
   wanted = @tuned
-  @attempt = await worker.run(() => tuned_blend(sketches, wanted)) else tuned_blend(sketches, wanted)
+  @attempt = await worker.run(() => tuned_blend(sketches, pixels, wanted))
+    else tuned_blend(sketches, pixels, wanted)
   @is_up_to_date = true
 }
 
 // A Tuning also has the distance that she's promised, so the two can't come apart here.
-fn tuned_blend(sketches: Sketches, wanted: Tuning) -> Attempt {
-  claim before press.blend_of(_, cutoff) { cutoff == wanted.cutoff }
+fn tuned_blend(sketches: Sketches, pixels: BackingPixels, wanted: Tuning) -> Attempt {
+  claim before press.blend_of(_, _, cutoff) { cutoff == wanted.cutoff }
 
-  press.blend_of(sketches, wanted.cutoff)
+  press.blend_of(sketches, pixels, wanted.cutoff)
 }

@@ -1,8 +1,10 @@
 // A picture that the player has drawn, and how it's lined up with another.
 import json { Json }
 import ../creatures/plate { eye_line }
+import ../picture/backdrop { Gray }
 import ../picture/drawing { Anchors, Drawing, Mark, Point, frame_size }
 import ../picture/raster
+import ../rules/animals { Animal }
 import ./pins { Pins }
 
 pub table Tool | title: Str | width: F64 | tone: F64 {
@@ -23,12 +25,21 @@ pub type Coordinate = F64 where -reach <= it <= reach
 
 pub data Spot { x: Coordinate, y: Coordinate }
 pub data Stroke { tool: Tool, spots: List<Spot> }
-pub data Sketch { strokes: List<Stroke> = [], pins: Pins = Pins {} }
+pub type Backing = creature(Animal)
+pub data Sketch { strokes: List<Stroke> = [], pins: Pins = Pins {}, backing: Backing? = none }
 
 // `near` gives a blend its fine lines, and `far` gives it its blur.
 pub data Sketches { near: Sketch = Sketch {}, far: Sketch = Sketch {}, is_pinned: Bool = false }
+  where is_pinned or (near.backing is none and far.backing is none)
 
 pub Sketches is Json
+
+// What each pad's backing looks like, if it has one.
+pub data BackingPixels { near: Frozen<Gray>? = none, far: Frozen<Gray>? = none }
+
+pub fn BackingPixels.on(self, side: Side) -> Frozen<Gray>? {
+  if side == :near { @near } else { @far }
+}
 
 // A tenth of a unit is finer than anyone can see, and keeps a saved sketch small.
 pub fn Spot.near(point: Point) -> Spot {
@@ -41,18 +52,21 @@ pub fn Sketches.on(self, side: Side) -> read Sketch {
   if side == :near { @near } else { @far }
 }
 
+pub fn Sketches.has_backing(self) -> Bool { @near.backing is not none or @far.backing is not none }
+
 // Where the two pictures' anchors are brought to.
 pub fn Sketches.meeting_place(self) -> Anchors {
   if @is_pinned { eye_line } else { common_anchors }
 }
 
 // Returns none if it has no anchors, which takes pins off and no ink.
-pub fn Sketches.drawing(self, side: Side) -> Drawing? {
-  if @is_pinned { @on(side).pinned_drawing(side) } else { @on(side).drawing(side) }
+pub fn Sketches.drawing(self, side: Side, pixels: BackingPixels) -> Drawing? {
+  if @is_pinned { @on(side).pinned_drawing(side, pixels.on(side)) } else { @on(side).drawing(side) }
 }
 
-fn Sketch.pinned_drawing(self, side: Side) -> Drawing {
-  @on_pad(side).anchored_at(@pins.first.point(), @pins.second.point())
+fn Sketch.pinned_drawing(self, side: Side, under: Frozen<Gray>?) -> Drawing {
+  whole = Drawing { ..@on_pad(side), backdrop: under.map(backdrop.centered) }
+  whole.anchored_at(@pins.first.point(), @pins.second.point())
 }
 
 fn Sketch.on_pad(self, side: Side) -> Drawing {

@@ -84,7 +84,7 @@ test "only a pen line on the near pad stops thickening as it's enlarged" {
 }
 
 fn lined_up(sketches: Sketches, side: Side, pixels: Int) -> Plane {
-  drawing = sketches.drawing(side) else panic("it has no anchors")
+  drawing = sketches.drawing(side, BackingPixels {}) else panic("it has no anchors")
   raster.render(drawing.aligned(sketches.meeting_place()), pixels)
 }
 

@@ -9,7 +9,10 @@ pub view KeyPen(tool: Tool, on.stroke: Stroke, ...div) {
   var last_mark: Point? = none
 
   fn move(step: Point) {
-    @tip = Point { x: (@tip.x + step.x).clamp(-edge, edge), y: (@tip.y + step.y).clamp(-edge, edge) }
+    @tip = Point {
+      x: (@tip.x + step.x).clamp(-edge, edge),
+      y: (@tip.y + step.y).clamp(-edge, edge),
+    }
   }
 
   // Each mark is a whole stroke, so none is ever left unsaved.

@@ -1,7 +1,9 @@
 // A square to draw on, with a mouse, a pen or a finger.
 import browser
+import ../picture/backdrop { Gray }
 import ../picture/drawing { Point, frame_size }
-import ../studio/sketch { Sketch, Spot, Stroke, Tool }
+import ../press
+import ../studio/sketch { Spot, Stroke, Tool }
 
 const canvas_side = 800
 const ink_color = "#0e0e16"
@@ -10,9 +12,16 @@ const paper_color = "#fffcf4"
 // A stroke that's still being drawn, and the pointer that's drawing it.
 data Draft { pointer: Int, stroke: Stroke }
 
-pub view Pad(sketch: Sketch, tool: Tool, on.stroke: Stroke, ...canvas) {
+pub view Pad(
+  strokes: List<Stroke>,
+  backing: Frozen<Gray>?,
+  tool: Tool,
+  on.stroke: Stroke,
+  ...canvas,
+) {
   var surface: HTMLCanvasElement? = none
   var draft: Draft? = none
+  var printed_backing: OffscreenCanvas? = none
 
   // A second finger, or a palm, is ignored while the first is down.
   fn begin(event: PointerEvent) {
@@ -34,12 +43,19 @@ pub view Pad(sketch: Sketch, tool: Tool, on.stroke: Stroke, ...canvas) {
     }
   }
 
+  task print_backing {
+    restart on backing
+
+    @printed_backing = backing.map(it => printed(it.value))
+  }
+
   task repaint {
-    restart on sketch, @surface
+    restart on strokes, @printed_backing, @surface
 
     pen = @surface?.get_context("2d") else return
     wipe(pen)
-    for stroke in sketch.strokes { draw(pen, stroke) }
+    if @printed_backing is some(it) { lay(pen, it) }
+    for stroke in strokes { draw(pen, stroke) }
   }
 
   // Only the new stroke is drawn as the pointer moves, so a crowded pad keeps up.
@@ -75,6 +91,20 @@ fn wipe(pen: CanvasRenderingContext2D) {
   pen.fill_rect(-frame_size / 2.0, -frame_size / 2.0, frame_size, frame_size)
   pen.line_cap = :round
   pen.line_join = :round
+}
+
+// The picture in the pad's own ink and paper, so that the eraser matches its white.
+fn printed(picture: Gray) -> OffscreenCanvas {
+  canvas = OffscreenCanvas(picture.width, picture.height)
+  bytes = Uint8ClampedArray(press.pad_pixels_of(picture))
+  canvas.get_context("2d")?.put_image_data(ImageData(bytes, picture.width, picture.height), 0, 0)
+  canvas
+}
+
+fn lay(pen: CanvasRenderingContext2D, picture: OffscreenCanvas) {
+  corner = backdrop.centered_corner(picture.width, picture.height)
+  pen.image_smoothing_quality = :high
+  pen.draw_image(picture, -corner.x, -corner.y, 2.0 * corner.x, 2.0 * corner.y)
 }
 
 fn draw(pen: CanvasRenderingContext2D, stroke: Stroke) {

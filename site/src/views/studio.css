@@ -10,7 +10,9 @@ hgroup .pin-hint { color: var(--fine); }
 .pin-switch { justify-self: start; margin: 0; }
 .bench { display: grid; grid-template-columns: repeat(3, minmax(0, 1fr)); gap: 1.25rem 1.5rem; align-items: start; }
 .sheet { container-type: inline-size; position: relative; display: grid; grid-template-columns: minmax(0, 1fr); gap: 0.5rem; }
-.sheet header { display: flex; align-items: center; justify-content: space-between; height: 2rem; }
+.sheet header { display: flex; align-items: center; height: 2rem; }
+.sheet header h3 { flex: 1; min-width: 0; line-height: 1; }
+.sheet header > :global(button) { flex: none; gap: 0.25rem; padding-inline: 0.375rem; }
 .sheet .segmented { justify-self: start; margin-top: 0.5rem; }
 .paper { position: relative; }
 .hint { position: absolute; inset: 3.5rem 1rem auto; color: #6b6455; text-align: center; pointer-events: none; }

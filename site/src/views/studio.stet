@@ -2,7 +2,9 @@
 import icons { Icon }
 import ../studio/darkroom
 import ../studio/desk
+import ../studio/easel
 import ../studio/sketch { Side, Sketch, Tool }
+import ./backings { BackingButtons }
 import ./key_pen { KeyPen }
 import ./pad { Pad }
 import ./pinheads { Pinheads }
@@ -66,11 +68,17 @@ view Toolbar() {
 }
 
 view PinSwitch() {
-  <label class="pin-switch">
+  live is_held = desk.sketches.has_backing()
+
+  <label
+    class="pin-switch"
+    title={if @is_held { some("A photo or a creature needs pins") } else { none }}
+  >
     <input
       type="checkbox"
       role="switch"
       checked={desk.sketches.is_pinned}
+      disabled={@is_held}
       on.change={desk.make(:set_pinned(checked))}
     />
     "Line up by pins"
@@ -85,6 +93,7 @@ view Sheet(side: Side, edit tool: Tool, title: Str, hint: Str) {
       <h3 class={if side == :near { "fine" } else { "coarse" }}>
         {title}
       </h3>
+      <BackingButtons side={side}/>
       <button
         class="ghost small"
         aria-label="Clear the {side.name} picture"
@@ -97,7 +106,8 @@ view Sheet(side: Side, edit tool: Tool, title: Str, hint: Str) {
     <div class="paper">
       <Pad
         aria-label="The {side.name} picture"
-        sketch={@sketch}
+        strokes={@sketch.strokes}
+        backing={easel.pixels.on(side)}
         tool={@tool}
         on.stroke={desk.make(:add(side, value))}
       />
@@ -114,7 +124,7 @@ view Sheet(side: Side, edit tool: Tool, title: Str, hint: Str) {
         />
       }
     </div>
-    if @sketch.strokes.is_empty() { <p class="hint">{hint}</p> }
+    if @sketch.strokes.is_empty() and @sketch.backing is none { <p class="hint">{hint}</p> }
     <ToolPicker side={side} tool={edit @tool}/>
   </div>
 }

@@ -1,0 +1,39 @@
+// The pixels of the two pads' backings, which are made once for each and not at every stroke.
+import worker
+import ../picture/backdrop { Gray }
+import ../press
+import ./desk
+import ./sketch { Backing, BackingPixels, Side }
+
+data Unpacked { backing: Backing, pixels: Frozen<Gray> }
+
+var unpacked = List<Unpacked>()
+
+live wanted = Side.all.filter_map(side => desk.sketches.on(side).backing)
+
+pub live pixels = BackingPixels {
+  near: pixels_of(desk.sketches.near.backing, @unpacked),
+  far: pixels_of(desk.sketches.far.backing, @unpacked),
+}
+
+pub live is_ready = @wanted.all(backing => pixels_of(backing, @unpacked) is not none)
+
+fn pixels_of(backing: Backing?, known: [Unpacked]) -> Frozen<Gray>? {
+  known.first_where(it => it.backing == backing)?.pixels
+}
+
+task unpack {
+  restart on @wanted
+
+  backings = copy @wanted
+  @unpacked.retain(it => backings.has(it.backing))
+  for backing in backings {
+    if pixels_of(backing, @unpacked) is not none { continue }
+    gray = match backing {
+      :creature(animal) =>
+        await worker.run(() => press.backing_of(animal)) else press.backing_of(animal)
+    }
+
+    @unpacked.push(Unpacked { backing, pixels: Frozen.of(gray) })
+  }
+}

@@ -1,0 +1,1 @@
+@container (width < 21rem) { .word { display: none; } }
