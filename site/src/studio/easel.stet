@@ -3,7 +3,11 @@ import worker
 import ../picture/backdrop { Gray }
 import ../press
 import ./desk
+import ./photo
 import ./sketch { Backing, BackingPixels, Side }
+
+// This stands in for a saved photo that's damaged, so that she's told its pad has nothing to show.
+const bare_paper = Gray { width: 1, height: 1, levels: [255] }
 
 data Unpacked { backing: Backing, pixels: Frozen<Gray> }
 
@@ -32,6 +36,7 @@ task unpack {
     gray = match backing {
       :creature(animal) =>
         await worker.run(() => press.backing_of(animal)) else press.backing_of(animal)
+      :photo(it) => await photo.pixels_of(it) else bare_paper
     }
 
     @unpacked.push(Unpacked { backing, pixels: Frozen.of(gray) })

@@ -25,7 +25,11 @@ pub type Coordinate = F64 where -reach <= it <= reach
 
 pub data Spot { x: Coordinate, y: Coordinate }
 pub data Stroke { tool: Tool, spots: List<Spot> }
-pub type Backing = creature(Animal)
+
+// Every step that Undo keeps shares the one copy.
+pub data Photo { jpeg: Frozen<List<u8>> }
+
+pub type Backing = creature(Animal) | photo(Photo)
 pub data Sketch { strokes: List<Stroke> = [], pins: Pins = Pins {}, backing: Backing? = none }
 
 // `near` gives a blend its fine lines, and `far` gives it its blur.

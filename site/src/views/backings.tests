@@ -1,12 +1,13 @@
-import test_tabs { BrowserTab, css, role }
+import test_tabs { BrowserTab, css, role, wait }
 import ../creatures/creatures
 import ../looking {
-  blend_to_flip, brightness, downloaded_blend, downloaded_pixels, draw_on, expect_pins,
-  expect_to_show, open_page, pins_switch, put_creature,
+  drag_pin, expect_tidy_columns, lack, blend_to_flip, brightness, downloaded_blend,
+  downloaded_pixels, draw_on, expect_pins, expect_to_show, open_page, pins_switch, put_creature,
 }
 import ../picture/ink
 import ../picture/measuring { expect_dark_spot }
 import ../studio/sketch { Sketch, Sketches }
+import ./photos { png_of, sideways_jpeg }
 
 with test_tabs
 
@@ -86,4 +87,117 @@ test "she draws and erases over a creature, and the switch is free once it's cle
   // The backing and the switch came on in one step.
   for _ in 0..4 { tab.click("Undo") }
   expect not tab.is_checked(pins_switch) and tab.is_disabled("Undo")
+}
+
+fn choose_file(tab: BrowserTab, side: Side, name: Str, contents: [u8]) {
+  tab.add_file(name, if name.ends_with(".png") { "image/png" } else { "image/jpeg" }, contents)
+  tab.type(css(".sheet:nth-child({Int(side) + 1}) input[type=file]"), name)
+  wait(500ms)
+}
+
+fn three_discs() -> List<u8> {
+  sideways_jpeg(3000, 4000, (x, y) => {
+    centers = [(1000, 1200), (2000, 1200), (1500, 2400)]
+    if centers.any(((a, b)) => (x - a) * (x - a) + (y - b) * (y - b) < 100 * 100) { 0 } else { 128 }
+  })
+}
+
+fn ring() -> List<u8> {
+  png_of(200, 160, (x, y) => {
+    if 50 * 50 < (x - 100) * (x - 100) + (y - 80) * (y - 80) < 60 * 60 { 0x000000FF } else { 0 }
+  })
+}
+
+fn expect_discs(tab: BrowserTab, pad: Str) {
+  for (x, y) in [(37.5, 30.0), (62.5, 30.0), (50.0, 60.0)] {
+    for (dx, dy) in [(1.0, 0.0), (-1.0, 0.0), (0.0, 1.0), (0.0, -1.0)] {
+      expect red_at(tab, pad, x + 1.8 * dx, y + 1.8 * dy) < 25
+      expect red_at(tab, pad, x + 3.2 * dx, y + 3.2 * dy) > 125
+    }
+  }
+
+  // It's whole and centered, with paper on each side.
+  expect [12.0, 13.0, 87.0, 88.0].map(x => red_at(tab, pad, x, 99.5)) == [255, 135, 135, 255]
+}
+
+fn open_with_discs() -> BrowserTab {
+  tab = open_studio()
+  choose_file(tab, :near, "discs.jpg", three_discs())
+  drag_pin(tab, :near, :first, (37.5, 30.0))
+  drag_pin(tab, :near, :second, (62.5, 30.0))
+  put_creature(tab, :far, :lion)
+  tab
+}
+
+test "a phone's photo stands upright, lines up by its pins, and has no edge in the blend" {
+  set_time_limit(120s)
+  tab = open_with_discs()
+  expect_discs(tab, near)
+  blend = downloaded_blend(tab)
+  var sharp = copy blend
+  sharp.add(blend.blurred(3.0), weight: -1.0)
+  for place in [(40.0, 44.0), (60.0, 44.0), (50.0, 68.0)] { expect_dark_spot(sharp, place, -0.05) }
+
+  // Its edges are 180 pixels from the sides and the top.
+  for along in 100..800 {
+    for across in 160..290 {
+      for (x, y) in [(across, along), (899 - across, along), (along, across)] {
+        expect sharp.at(x, y).abs() < 0.006
+      }
+    }
+  }
+}
+
+test "a file that can't be read gets a notice, and changes nothing" {
+  set_time_limit(60s)
+  tab = open_studio()
+  put_creature(tab, :far, :lion)
+  saved = tab.stored(:unsent, "eagle-lion-sketches")
+  tab.add_file("cat.jpg", "image/jpeg", each(concat(["A cat."]), [], ring()[..40]))
+  tab.drop_files(near, ["cat.jpg"])
+  wait(500ms)
+  expect tab.has_text(css(".toast"), "“cat.jpg” couldn’t be read. Choose a JPEG or a PNG.")
+  expect tab.stored(:unsent, "eagle-lion-sketches") == saved
+    and red_at(tab, near, 50.0, 50.0) == 255
+  tab.click("Undo")
+  expect tab.is_disabled("Undo") and not tab.is_checked(pins_switch)
+}
+
+test "a flat photo has nothing to show, and a transparent one is on paper" {
+  set_time_limit(120s)
+  tab = open_studio()
+  put_creature(tab, :far, :lion)
+  for (width, height, color) in [
+    (90, 90, 0x808080FF), (131, 77, 0x4D4D4DFF), (7, 1900, 0xC0402080),
+  ] {
+    choose_file(tab, :near, "flat.png", png_of(width, height, (_, _) => u32(color)))
+    expect lack(tab) == "The near pad has nothing to show in the blend."
+    drag_pin(tab, :near, :second, (90.0, 80.0))
+    expect lack(tab) == "The near pad has nothing to show in the blend."
+  }
+
+  // That last was a color, and is shown gray.
+  middle = tab.bounding_box(near).width / 2.0
+  shown = tab.color_at(near, middle, middle)
+  expect shown.r < 200 and (shown.r - shown.g).abs() < 10 and (shown.r - shown.b).abs() < 10
+
+  tab.add_file("ring.png", "image/png", ring())
+  tab.drop_files(near, ["ring.png"])
+  wait(800ms)
+  expect [5.0, 22.5, 50.0, 77.5].map(x => red_at(tab, near, x, 50.0)) == [255, 14, 255, 14]
+  expect tab.is_visible(role(:img, "Your blend"))
+}
+
+test "with a photo and a creature on the pads, every control is inside its column" {
+  set_time_limit(120s)
+  tab = open_studio()
+  choose_file(tab, :near, "ring.png", ring())
+  put_creature(tab, :far, :lion)
+  drag_pin(tab, :near, :first, (-5.0, -5.0))
+  drag_pin(tab, :far, :second, (105.0, 44.0))
+  wait(300ms)
+  for width in [320, 390, 538, 545, 896, 1280] {
+    tab.resize(width, 800)
+    expect_tidy_columns(tab)
+  }
 }

@@ -14,7 +14,8 @@ hgroup .pin-hint { color: var(--fine); }
 .sheet header h3 { flex: 1; min-width: 0; line-height: 1; }
 .sheet header > :global(button) { flex: none; gap: 0.25rem; padding-inline: 0.375rem; }
 .sheet .segmented { justify-self: start; margin-top: 0.5rem; }
-.paper { position: relative; }
+.sheet > :global(.paper) { position: relative; display: block; padding: 0; border: 0; }
+.sheet > :global(.paper.dropping) { outline: 3px dashed var(--fine); outline-offset: 3px; }
 .hint { position: absolute; inset: 3.5rem 1rem auto; color: #6b6455; text-align: center; pointer-events: none; }
 h3 { margin: 0; font: 1.25rem var(--font-heading); }
 .waiting {

@@ -1,5 +1,7 @@
 // The screen where the player draws two pictures of her own.
 import icons { Icon }
+import uploads
+import widgets/toasts
 import ../studio/darkroom
 import ../studio/desk
 import ../studio/easel
@@ -48,6 +50,7 @@ pub view Studio(on.measure) {
     <Tuner on.measure={on.measure()}/>
     <div class="handover"><Handover/></div>
   </section>
+  <toasts.ToastList/>
 }
 
 view Toolbar() {
@@ -103,7 +106,7 @@ view Sheet(side: Side, edit tool: Tool, title: Str, hint: Str) {
         "Clear"
       </button>
     </header>
-    <div class="paper">
+    <uploads.DropZone class="paper" on.files={backings.choose(side, :file(value.first() else return))}>
       <Pad
         aria-label="The {side.name} picture"
         strokes={@sketch.strokes}
@@ -123,7 +126,7 @@ view Sheet(side: Side, edit tool: Tool, title: Str, hint: Str) {
           on.move={desk.make(:move_pin(side, value.pin, value.goal), extends_step: value.is_repeat)}
         />
       }
-    </div>
+    </uploads.DropZone>
     if @sketch.strokes.is_empty() and @sketch.backing is none { <p class="hint">{hint}</p> }
     <ToolPicker side={side} tool={edit @tool}/>
   </div>
