@@ -184,7 +184,7 @@ test "a flat photo has nothing to show, and a transparent one is on paper" {
   tab.add_file("ring.png", "image/png", ring())
   tab.drop_files(near, ["ring.png"])
   wait(800ms)
-  expect [5.0, 22.5, 50.0, 77.5].map(x => red_at(tab, near, x, 50.0)) == [255, 14, 255, 14]
+  expect has_ring(tab, near)
   expect tab.is_visible(role(:img, "Your blend"))
 }
 
@@ -200,4 +200,103 @@ test "with a photo and a creature on the pads, every control is inside its colum
     tab.resize(width, 800)
     expect_tidy_columns(tab)
   }
+}
+
+fn expect_photo_on_far_pad(tab: BrowserTab) {
+  wait(500ms)
+  expect_discs(tab, far)
+  expect red_at(tab, far, 50.0, 80.0) < 25
+  expect_pins(tab, :far, (37.5, 30.0), (62.5, 30.0))
+}
+
+test "a photo goes with its stroke and its pins through a swap, a reload and Undo" {
+  set_time_limit(180s)
+  tab = open_with_discs()
+  draw_on(tab, near, [(0.3, 0.8), (0.7, 0.8)])
+  tab.click("Swap")
+  before = downloaded_pixels(tab)
+  tab.reload()
+  tab.click("Draw your own")
+  expect_photo_on_far_pad(tab)
+  expect_creature(tab, near, :lion)
+  expect downloaded_pixels(tab) == before
+
+  put_creature(tab, :far, :owl)
+  expect_creature(tab, far, :owl)
+  expect red_at(tab, far, 50.0, 80.0) < 25
+  expect_pins_at_start(tab, :far)
+  tab.click("Undo")
+  expect_photo_on_far_pad(tab)
+
+  tab.click("Clear the far picture")
+  expect red_at(tab, far, 50.0, 80.0) == 255
+  expect_pins_at_start(tab, :far)
+  tab.click("Undo")
+  expect_photo_on_far_pad(tab)
+}
+
+fn has_ring(tab: BrowserTab, pad: Str) -> Bool {
+  [5.0, 22.5, 50.0, 77.5].map(x => red_at(tab, pad, x, 50.0)) == [255, 14, 255, 14]
+}
+
+test "two tabs share backings, pins and the switch" {
+  set_time_limit(120s)
+  (tab, other) = (open_studio(), open_studio())
+  choose_file(tab, :near, "ring.png", ring())
+  drag_pin(other, :near, :first, (22.5, 50.0))
+  put_creature(other, :far, :wolf)
+  for it in [tab, other] {
+    expect has_ring(it, near) and it.is_checked(pins_switch)
+    expect_creature(it, far, :wolf)
+    expect_pins(it, :near, (22.5, 50.0), (60.0, 44.0))
+  }
+}
+
+// A tab that's asleep may not be told of another's saves.
+test "nothing that's done in one tab takes away a photo that it hasn't heard of" {
+  set_time_limit(120s)
+  tab = open_studio()
+  choose_file(tab, :far, "ring.png", ring())
+  theirs = tab.stored(:unsent, "eagle-lion-sketches")
+  tab.click("Clear the far picture")
+  wait(300ms)
+  tab.store(:unsent, "eagle-lion-sketches", theirs, is_heard: false)
+  match each(0..4) {
+    0 => tab.click(pins_switch)
+    1 => tab.click("Try an example")
+    2 => drag_pin(tab, :far, :first, (10.0, 10.0))
+    else => choose_file(tab, :near, "ring.png", ring())
+  }
+
+  wait(500ms)
+  expect has_ring(tab, far) and tab.is_checked(pins_switch)
+}
+
+test "with no room for a photo she's told, and what was saved before is intact" {
+  set_time_limit(60s)
+  tab = open_studio()
+  choose_file(tab, :near, "ring.png", ring())
+  tab.set_storage_full(true)
+  choose_file(tab, :near, "flat.png", png_of(9, 9, (_, _) => 0x808080FF))
+  expect tab.is_visible("Your changes couldn't be saved on this device.")
+  expect red_at(tab, near, 50.0, 50.0) == 135
+  tab.reload()
+  tab.click("Draw your own")
+  wait(500ms)
+  expect has_ring(tab, near)
+}
+
+test "a saved photo that's damaged costs her nothing else" {
+  set_time_limit(60s)
+  tab = open_studio()
+  damaged = `{"backing": {"photo": {"jpeg": "AAAA"}}}`
+  lion = `{"backing": {"creature": "lion"}}`
+  tab.store(
+    :unsent,
+    "eagle-lion-sketches",
+    "\{\"near\": {damaged}, \"far\": {lion}, \"is_pinned\": true}",
+  )
+  wait(500ms)
+  expect lack(tab) == "The near pad has nothing to show in the blend."
+  expect_creature(tab, far, :lion)
 }
