@@ -73,8 +73,11 @@ export fn blend_of(sketches: Sketches, pixels: BackingPixels, cutoff: F64) -> At
 }
 
 fn own_layers(sketches: Sketches, pixels: BackingPixels, cutoff: F64) -> Layers? {
-  // A sketch has no fur or feathers to hide the other's blur, so its layers are kept farther apart.
-  recipe = Recipe { anchors: sketches.meeting_place(), cutoff, side: own_blend_side, band_gap: 1.9 }
+  var recipe = Recipe { anchors: sketches.meeting_place(), cutoff, side: own_blend_side }
+
+  // A bare sketch has no fur or feathers to hide the other's blur, so its layers are kept farther
+  // apart.
+  if sketches.near.backing is none { recipe.band_gap = 1.9 }
   blend.separate(try sketches.drawing(:near, pixels), try sketches.drawing(:far, pixels), recipe)
 }
 

@@ -2,6 +2,7 @@ import ./picture/measuring { balance_in, bands_in, tones_of }
 import ./picture/raster
 import ./rules/tuning
 import ./studio/example
+import ./studio/pins { Pins }
 import ./studio/sketch { Sketch, Spot, Stroke }
 
 test "a creature's two layers are still balanced in the bytes that go to the canvas" {
@@ -92,4 +93,49 @@ test "a pad is named only if it has paled the blend, at any tuning" {
 
   // The widest blur spreads two dots far enough to leave the blend clear.
   expect sparse_side_of(ring, dots, cutoff) == (if cutoff == 8.0 { none } else { some(Side.far) })
+}
+
+fn two_creatures(
+  near: Animal,
+  far: Animal,
+  near_pins: Pins = Pins {},
+) -> (Sketches, BackingPixels) {
+  sketches = Sketches {
+    near: Sketch { backing: :creature(near), pins: near_pins },
+    far: Sketch { backing: :creature(far) },
+    is_pinned: true,
+  }
+
+  (sketches, BackingPixels { near: Frozen.of(backing_of(near)), far: Frozen.of(backing_of(far)) })
+}
+
+test "an eagle and a lion on the pads make the very griffin that's in Look" {
+  (sketches, pixels) = two_creatures(:eagle, :lion)
+  made = blend_of(sketches, pixels, tuning.tested_cutoff).blend() else panic("a pad is blank")
+  var difference = copy made.picture.value
+  difference.add(creatures.layers(:eagle, 900).blend(), weight: -1.0)
+  expect difference.tones.all(it => it.abs() < 0.01)
+}
+
+test "a blend of backings is divided at the cutoff that's asked for, and isn't pale" {
+  set_time_limit(60s)
+  cutoff = each(8.0, 20.0, 36.0)
+  (sketches, pixels) = two_creatures(:eagle, :lion)
+  made = blend_of(sketches, pixels, cutoff).blend() else panic("a pad is blank")
+  bands =
+    bands_in(made.picture.value, creatures.portrait(:eagle, 900), creatures.portrait(:lion, 900))
+  expect (bands.cutoff() / cutoff).is_near(1.0, 0.05) and made.sparse_side is none
+}
+
+test "a blend of backings is balanced on the canvas, however far one is shrunk, enlarged or turned" {
+  set_time_limit(60s)
+  (first, second) = each(
+    (Spot { x: 100.0, y: 100.0 }, Spot { x: -100.0, y: -100.0 }),
+    (Spot { x: -100.0, y: -90.0 }, Spot { x: -100.0, y: -100.0 }),
+    (Spot { x: -40.0, y: 9.0 }, Spot { x: 30.0, y: -20.0 }),
+  )
+
+  (sketches, pixels) = two_creatures(:owl, :ram, near_pins: Pins { first, second })
+  layers = own_layers(sketches, pixels, 20.0) else panic("a pad is blank")
+  expect balance_in(tones_of(pixels_of(layers.blend(), 900), 900), layers).is_near(1.0, 0.05)
 }
