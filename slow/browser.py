@@ -86,7 +86,7 @@ class Page:
         return json.loads(message)
 
     def evaluate(self, script):
-        reply = self.send("Runtime.evaluate", expression=script, returnByValue=True)
+        reply = self.send("Runtime.evaluate", expression=script, returnByValue=True, awaitPromise=True)
         if "exceptionDetails" in reply:
             sys.exit(f"FAILED: {reply['result'].get('description')}")
         return reply["result"].get("value")
@@ -108,3 +108,48 @@ class Page:
             button?.click();
             return button != null;
         }})()""")
+
+    def put_photo(self, side, width, height):
+        """Chooses a grainy JPEG of a face, whose eyes are at 40% and 60% across and 40% down."""
+        self.evaluate(f"""(async () => {{
+            const grain = new ImageData(509, 509), tile = new OffscreenCanvas(509, 509);
+            grain.data.forEach((_, i) => grain.data[i] = i % 4 == 3 ? 90 : Math.sin(i * i) ** 2 * 255);
+            tile.getContext("2d").putImageData(grain, 0, 0);
+
+            const canvas = new OffscreenCanvas({width}, {height}), pen = canvas.getContext("2d");
+            pen.scale({width} / 100, {height} / 100);
+            for (const [color, x, y, across, down] of [
+                ["#468", 50, 50, 99, 99], ["#ec9", 50, 48, 24, 28], ["#833", 50, 62, 9, 2],
+                ["#111", 40, 40, 3, 2], ["#111", 60, 40, 3, 2],
+            ]) {{
+                pen.fillStyle = color;
+                pen.beginPath();
+                pen.ellipse(x, y, across, down, 0, 0, 7);
+                pen.fill();
+            }}
+            pen.setTransform({width} / 1000, 0, 0, {width} / 1000, 0, 0);
+            pen.fillStyle = pen.createPattern(tile, "repeat");
+            pen.fillRect(0, 0, 9999, 9999);
+
+            const chosen = new DataTransfer();
+            chosen.items.add(new File([await canvas.convertToBlob({{type: "image/jpeg"}})], "face.jpg"));
+            const field = document.querySelectorAll("input[type=file]")[{["near", "far"].index(side)}];
+            field.files = chosen.files;
+            field.dispatchEvent(new Event("change", {{bubbles: true}}));
+        }})()""")
+
+    def put_creature(self, side, title):
+        self.evaluate(f"""document.querySelector("[aria-label='Creature for the {side} picture']").click()""")
+        self.click(title)
+
+    def drag(self, side, places):
+        """Drags the mouse across a pad, through places that are given in shares of its side."""
+        pad = self.evaluate(f"""
+            document.querySelector("[aria-label='The {side} picture']").getBoundingClientRect().toJSON()
+        """)
+        kinds = ["mousePressed"] + ["mouseMoved"] * (len(places) - 1) + ["mouseReleased"]
+        for kind, (x, y) in zip(kinds, places + places[-1:]):
+            self.send(
+                "Input.dispatchMouseEvent", type=kind, button="left", clickCount=1,
+                x=pad["x"] + x * pad["width"], y=pad["y"] + y * pad["height"],
+            )

@@ -30,6 +30,14 @@ def every_blend(page):
 
     page.click("Draw your own")
     page.click("Try an example")
+    blends.append(painted(page, "Your blend"))
+
+    # With a pad cleared there's no blend, so the next one to appear is the new one.
+    page.click("Clear")
+    page.click("Clear")
+    page.wait_for("the empty frame", "document.querySelector('.waiting') != null")
+    page.put_photo("near", 3000, 4000)
+    page.put_creature("far", "Lion")
     return blends + [painted(page, "Your blend")]
 
 
@@ -49,6 +57,6 @@ with built_site() as site:
         without_worker = every_blend(page)
 
 assert refused, "the worker's script was never asked for, so nothing was blocked"
-assert len(set(without_worker)) == 7, "the seven blends aren't all different"
+assert len(set(without_worker)) == 8, "the eight blends aren't all different"
 assert without_worker == with_worker, "the page's own blends differ from the worker's"
-print("passed: all seven blends are the same without the worker")
+print("passed: all eight blends are the same without the worker")
