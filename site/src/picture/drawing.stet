@@ -47,6 +47,8 @@ pub fn Drawing.aligned(self, target: Anchors) -> Drawing {
     identical(result.marks[i].points, mark.points.map(point => carry(point, @anchors, target)))
   }
 
+  claim identical(result.backdrop, @backdrop?.moved(point => carry(point, @anchors, target)))
+
   marks = @marks.map(mark => mark.carried(@anchors, target))
   under = @backdrop?.moved(point => carry(point, @anchors, target))
   Drawing { ..self, marks, anchors: target, backdrop: under }
@@ -76,6 +78,8 @@ pub fn Drawing.anchored_at(self, first: Point, second: Point) -> Drawing {
   claim every i, mark in @marks {
     identical(result.marks[i].points, mark.points.map(point => turn(point, first, second)))
   }
+
+  claim identical(result.backdrop, @backdrop?.moved(point => turn(point, first, second)))
 
   marks = @marks.map(mark => {
     Mark { ..mark, points: mark.points.map(point => turn(point, first, second)) }
@@ -112,6 +116,35 @@ pub proof fn anchors_land_on_target(from: Anchors, to: Anchors) {
 // The anchors are level, so they say nothing of height. A square that hangs from them stays square.
 pub proof fn aligning_keeps_the_shape(from: Anchors, to: Anchors) {
   claim coincide(carry(Point { x: from.left_x, y: from.y + from.gap }, from, to), Point {
+    x: to.left_x,
+    y: to.y + to.gap,
+  })
+}
+
+// Any two points of the frame that are a twentieth of it apart can be a drawing's pins.
+spec fn can_be_pins(first: Point, second: Point) -> Bool {
+  first.x.abs() <= 100.0
+    and first.y.abs() <= 100.0
+    and second.x.abs() <= 100.0
+    and second.y.abs() <= 100.0
+    and (second - first).length() >= 10.0
+}
+
+// Whatever is under the pins ends up on the target, so two pinned pictures meet there.
+pub proof fn pins_land_on_target(first: Point, second: Point, to: Anchors) {
+  require can_be_pins(first, second)
+
+  claim coincide(carry(turn(first, first, second), level(first, second), to), to.left())
+  claim coincide(carry(turn(second, first, second), level(first, second), to), to.right())
+}
+
+// A square that hangs from the pins stays square, and on the same side of them. So nothing is
+// stretched or mirrored.
+pub proof fn pinning_keeps_the_shape(first: Point, second: Point, to: Anchors) {
+  require can_be_pins(first, second)
+
+  spec corner = Point { x: first.x - (second.y - first.y), y: first.y + (second.x - first.x) }
+  claim coincide(carry(turn(corner, first, second), level(first, second), to), Point {
     x: to.left_x,
     y: to.y + to.gap,
   })

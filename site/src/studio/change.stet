@@ -18,6 +18,26 @@ pub fn Change.applied_to(self, sketches: Sketches) -> Sketches {
   claim self is :clear(:near) or is_kept(sketches.near, result)
   claim self is :clear(:far) or is_kept(sketches.far, result)
 
+  // A backing stays on its pad, or is swapped, unless she clears that pad or gives it a new one.
+  claim self is :swap | :clear(:near) | :back(:near, _) or keeps_backing(sketches.near, result.near)
+  claim self is :swap | :clear(:far) | :back(:far, _) or keeps_backing(sketches.far, result.far)
+  claim if self is :swap {
+    identical(result.near, sketches.far) and identical(result.far, sketches.near)
+  }
+
+  // Moving a pin leaves no ink, and the switch leaves both pads as they are.
+  claim if self is :move_pin(_, _, _) {
+    identical(result.near.strokes, sketches.near.strokes)
+      and identical(result.far.strokes, sketches.far.strokes)
+  }
+
+  claim if self is :set_pinned(_) {
+    identical(result.near, sketches.near) and identical(result.far, sketches.far)
+  }
+
+  // Only the switch itself turns pins off.
+  claim self is :set_pinned(false) or result.is_pinned or not sketches.is_pinned
+
   match self {
     :add(side, stroke) => {
       hers = sketches.on(side)
@@ -45,6 +65,10 @@ pub fn Change.applied_to(self, sketches: Sketches) -> Sketches {
 // A sketch with no ink showing has nothing to lose.
 spec fn is_kept(sketch: Sketch, after: Sketches) -> Bool {
   not sketch.shows_ink() or begins_with(after.near, sketch) or begins_with(after.far, sketch)
+}
+
+spec fn keeps_backing(earlier: Sketch, later: Sketch) -> Bool {
+  identical(later.backing, earlier.backing)
 }
 
 spec fn begins_with(later: Sketch, earlier: Sketch) -> Bool {

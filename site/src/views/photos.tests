@@ -11,7 +11,9 @@ fn add_segment(edit file: List<u8>, marker: u8, contents: [u8]) {
 // are the upright picture's. Each block of 8 by 8 pixels has one level, which takes no transform.
 pub fn sideways_jpeg(width: Int, height: Int, level_at: fn(Int, Int) -> Int) -> List<u8> {
   var file: List<u8> = [0xFF, 0xD8], frame: List<u8> = [8]
-  orientation: List<u8> = [0, 42, 0, 0, 0, 8, 0, 1, 1, 0x12, 0, 3, 0, 0, 0, 1, 0, 6, 0, 0, 0, 0, 0, 0]
+  orientation: List<u8> = [
+    0, 42, 0, 0, 0, 8, 0, 1, 1, 0x12, 0, 3, 0, 0, 0, 1, 0, 6, 0, 0, 0, 0, 0, 0,
+  ]
   add_segment(edit file, 0xE1, concat(["Exif", [0, 0], "MM", orientation]))
   add_segment(edit file, 0xDB, [0] + List.filled(64, u8(8)))
   frame.put_be16(u16(width))
@@ -19,7 +21,11 @@ pub fn sideways_jpeg(width: Int, height: Int, level_at: fn(Int, Int) -> Int) -> 
   add_segment(edit file, 0xC0, frame + [1, 1, 0x11, 0])
 
   // The size of a step in level is written in four bits, and a block's end in one.
-  add_segment(edit file, 0xC4, [0, 0, 0, 0, 9] + List.filled(12, u8(0)) + List.filled_by(9, i => u8(i)))
+  add_segment(
+    edit file,
+    0xC4,
+    [0, 0, 0, 0, 9] + List.filled(12, u8(0)) + List.filled_by(9, i => u8(i)),
+  )
   add_segment(edit file, 0xC4, [0x10, 1] + List.filled(16, u8(0)))
   add_segment(edit file, 0xDA, [1, 1, 0, 0, 63, 0])
   var bits = Bits {}, last = 128

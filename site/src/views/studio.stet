@@ -106,7 +106,10 @@ view Sheet(side: Side, edit tool: Tool, title: Str, hint: Str) {
         "Clear"
       </button>
     </header>
-    <uploads.DropZone class="paper" on.files={backings.choose(side, :file(value.first() else return))}>
+    <uploads.DropZone
+      class="paper"
+      on.files={backings.choose(side, :file(value.first() else return))}
+    >
       <Pad
         aria-label="The {side.name} picture"
         strokes={@sketch.strokes}
