@@ -29,6 +29,7 @@ pub view BackingButtons(side: Side) {
   <uploads.FileButton
     class="ghost small"
     aria-label="Photo for the {side.name} picture"
+    data-tip="Choose a photo, or drop one on the pad"
     accept="image/jpeg,image/png"
     multiple={false}
     on.files={choose(side, :file(value.first() else return))}
@@ -36,7 +37,11 @@ pub view BackingButtons(side: Side) {
     <Icon name={icons.image}/>
     <span class="word">"Photo"</span>
   </uploads.FileButton>
-  <menus.Menu class="ghost small" aria-label="Creature for the {side.name} picture">
+  <menus.Menu
+    class="ghost small"
+    aria-label="Creature for the {side.name} picture"
+    data-tip="Choose a creature"
+  >
     view label() {
       <Icon name={icons.paw_print}/>
       <span class="word">"Creature"</span>

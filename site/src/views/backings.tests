@@ -300,3 +300,11 @@ test "a saved photo that's damaged costs her nothing else" {
   expect lack(tab) == "The near pad has nothing to show in the blend."
   expect_creature(tab, far, :lion)
 }
+
+test "the buttons say what they're for, where there's room only for their icons" {
+  tab = open_studio()
+  tab.resize(545, 800)
+  tab.hover("Photo for the far picture")
+  wait(1s)
+  expect tab.texts(role(:tooltip)) == ["Choose a photo, or drop one on the pad"]
+}

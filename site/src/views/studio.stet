@@ -2,6 +2,7 @@
 import icons { Icon }
 import uploads
 import widgets/toasts
+import widgets/tooltips
 import ../studio/darkroom
 import ../studio/desk
 import ../studio/easel
@@ -51,6 +52,7 @@ pub view Studio(on.measure) {
     <div class="handover"><Handover/></div>
   </section>
   <toasts.ToastList/>
+  <tooltips.Tooltips/>
 }
 
 view Toolbar() {
@@ -75,7 +77,7 @@ view PinSwitch() {
 
   <label
     class="pin-switch"
-    title={if @is_held { some("A photo or a creature needs pins") } else { none }}
+    data-tip={if @is_held { some("A photo or a creature needs pins") } else { none }}
   >
     <input
       type="checkbox"
