@@ -47,7 +47,14 @@ pub fn Drawing.aligned(self, target: Anchors) -> Drawing {
     identical(result.marks[i].points, mark.points.map(point => carry(point, @anchors, target)))
   }
 
-  claim identical(result.backdrop, @backdrop?.moved(point => carry(point, @anchors, target)))
+  claim identical(
+    result.backdrop?.top_left,
+    @backdrop.map(it => carry(it.top_left, @anchors, target)),
+  )
+  claim identical(
+    result.backdrop?.top_right,
+    @backdrop.map(it => carry(it.top_right, @anchors, target)),
+  )
 
   marks = @marks.map(mark => mark.carried(@anchors, target))
   under = @backdrop?.moved(point => carry(point, @anchors, target))
@@ -79,7 +86,11 @@ pub fn Drawing.anchored_at(self, first: Point, second: Point) -> Drawing {
     identical(result.marks[i].points, mark.points.map(point => turn(point, first, second)))
   }
 
-  claim identical(result.backdrop, @backdrop?.moved(point => turn(point, first, second)))
+  claim identical(result.backdrop?.top_left, @backdrop.map(it => turn(it.top_left, first, second)))
+  claim identical(
+    result.backdrop?.top_right,
+    @backdrop.map(it => turn(it.top_right, first, second)),
+  )
 
   marks = @marks.map(mark => {
     Mark { ..mark, points: mark.points.map(point => turn(point, first, second)) }
