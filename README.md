@@ -7,12 +7,14 @@ creatures, blends them in three pairs, and finds the size at which your reading 
 - **Find your flip.** Glimpse 36 blends, from 40 to 320 pixels wide, for 400 ms each. Name the animal
   that you saw, by its button or by ← and →. "I blinked" shows a glimpse again, and it still counts
   once. Leaving the tab pauses the run, and reloading ends it.
-- **Draw your own.** Draw a near picture and a far one, say how wide the blend will be and where it
-  should flip, and then show it to a friend or download it. "Try an example" fills only the pads that
-  show no ink. To draw by keyboard, tab to a pad: the arrows move, Space makes a dot, and Enter a line.
+- **Draw your own.** Draw a near picture and a far one, on paper or over a creature or a photo. Turn on
+  "Line up by pins", and put the pins on the eyes. Say how wide the blend will be and where it should
+  flip, and then show it to a friend or download it. "Try an example" fills only the pads that have no
+  backing and show no ink. To draw by keyboard, tab to a pad: the arrows move, Space makes a dot, and
+  Enter a line. The arrows move a pin too.
 
-Your last finished run, your last one that found a size, your sketches, and the width and distance
-that you chose are kept in your browser. Nothing is sent anywhere.
+Your last finished run, your last one that found a size, your sketches with their photos and pins, and
+the width and distance that you chose are kept in your browser. Nothing is sent anywhere.
 
 It's written in Stet, whose pages are experimental. It has been tried only in Chromium.
 
@@ -44,36 +46,58 @@ comes after is only tested: see "What the page shows".
   pixels. The move carries a drawing's anchors onto those points, and a square that hangs from them
   stays square.
 - Only tested: that the marks' widths are scaled too, and that the anchors are in the right place. A
-  creature's are its pupils. A sketch's come from the square around its ink, so two sketches get the
-  same center and size.
+  creature's are its pupils. With pins off, a sketch's come from the square around its ink, so two
+  sketches get the same center and size.
 - Checked on every blend: the two layers' root-mean-square contrasts agree to a thousandth, and
   clipping to ink and paper changes them by at most a twentieth in all. It's proved that no pair of
-  layers gets around those checks. A blank sketch gives no blend.
+  layers gets around those checks. A blank picture gives no blend.
 - Proved: every pixel of a blend is the middle tone plus both layers at full strength, clipped to ink
   and paper. That goes for the creatures' blends and for her own.
 - Only tested: the rasterizer, the filters, the measures of contrast and of clipping, and that at
   most one pixel in a hundred is clipped. Tests measure the balance again in the bytes for the
-  canvas, where it's within 2% for the creatures and 5% for sample sketches.
+  canvas, where it's within 2% for the creatures and 5% for sample sketches and backings.
 
 The balance is that of the full-size picture, since fading the fine layer is just what shrinking is
 meant to do.
 
 **A pad can have one backing under her strokes.** It's a creature or a photo. A new one replaces the
 old, keeps her strokes, puts that pad's pins back at their start and turns pins on. They can't go off
-while either pad has a backing. A photo appears whole, centered, gray and upright, with paper where it
-was transparent. A file that can't be read gets a notice, and changes nothing.
+while either pad has a backing, and stay on once it's cleared. A photo appears whole, centered, gray and
+upright, with paper where it was transparent. It's kept as a JPEG, 1,200 pixels on its longer side. Any
+other kind of picture that the browser can read is taken too, and of several files only the first. A
+file that can't be read gets a notice, and changes nothing.
+
+- Checked whenever sketches are made or loaded: that pins are on if there's a backing.
+- Proved: Undo and Redo aside, only the switch turns pins off, and it changes neither pad.
+- Only tested: the rest. slow/large_photos.py draws over photos of 200 and 48 million pixels, and times
+  the frames.
 
 **With pins on, what's under each pin meets at one spot in the blend.** Each pad's whole picture is
 slid, turned and scaled until its pins land on their starting places, and is never mirrored or
-stretched. The pins stay on the pad, at least 5% of its width apart. Where a backing doesn't fill the
-blend, it fades out. If a picture has nothing left to show, there's no blend, and the page names that
-pad.
+stretched. The pins stay on the pad, at least 5% of its width apart. A pin is dragged by its numbered
+head, which stands off from its point, so a stroke can begin at the point, and can pass under the
+head. A drag is one step for Undo, and so is a press of an arrow key, however long it's held.
+
+- Proved: every stroke and the two top corners of a backing get the same turn, slide and scale. That
+  carries any two pins onto the meeting places, and a square that hangs from them stays square and on
+  the same side of them. Moving a pin changes no stroke, and doesn't move the other pin.
+- Checked whenever pins are made or loaded: that they're on the pad, and far enough apart.
+- Only tested: that a pad is turned by its own pins, that a backing's pixels follow its corners, where
+  a pin stops, and that the example's pins are on its eyes.
+
+**Where a backing doesn't fill the blend, it fades out.** Each edge that's in the blend fades over 12%
+of the blend's width, or a quarter of a small backing's shorter side. It fades to the mean tone of that
+rim, and not to paper, which would show it as a box. Ink beside a photo still shows, and the eraser
+leaves no mark there. With a backing on the near pad, the two layers are as close together as the
+creatures' are, so an eagle and a lion make the griffin of Look at the same cutoff. All of that is only
+tested.
+
+**If a picture has nothing left to show, there's no blend, and the page names that pad.** It may be
+empty, flat, erased or cropped away. With pins off, a pad with no ink just gets the invitation to draw.
+That's only tested.
 
 **Enlarging makes a pen line on the near pad at most one and a half times as thick,** with pins on or
-off.
-
-**A photo never leaves her browser, and leaves the pads only by Clear, Undo, Redo or a new backing.**
-Backings, pins and the switch are saved, shared between tabs and undone as strokes are.
+off. That's only tested, as is that the example's download is the same as before there were pins.
 
 **Balance comes before visibility, but she's told.** A sparse sketch can't have much contrast, so the
 other layer is paled to match it. With only a few dots on one pad, the other picture all but
@@ -132,18 +156,24 @@ to measure. Its background covers the window, with no scroll bar beside it.
 - Only tested: writing that into the file, and all the rest. slow/scroll_bar.py checks the scroll bar.
   Nothing has been put through a printer.
 
-**What she makes isn't lost.**
+**What she makes isn't lost.** A photo leaves the pads only by Clear, Undo, Redo or a new backing.
+Backings, pins and the switch are saved in one piece with her strokes, so if there's no room, she's
+told and what was saved before is whole.
 
-- Proved: drawing, swapping, trying the example and clearing the other pad all keep every stroke of a
-  picture that shows ink. The eraser's marks count as strokes.
+- Proved: every change that she makes, but for clearing its pad, keeps every stroke of a picture that
+  shows ink. The eraser's marks count as strokes.
+- Proved: every such change, but for clearing its pad or replacing it, keeps a backing. Swap carries
+  backing, strokes and pins together.
 - Only tested: telling whether ink shows, Undo, saving, and that one tab doesn't erase another's work.
-  Two tabs that save within a few milliseconds can still lose a stroke.
-- Tested only by hand: that her sketches outlast a killed browser. A test checks that they and her run
-  are in the storage that's meant to. What older versions of the page saved is read until there's
-  something newer.
+  Two tabs that save within a few milliseconds can still lose a change.
+- Tested only by hand: that her sketches and photos outlast a killed browser. A test checks that her
+  sketches and her run are in the storage that's meant to. What older versions of the page saved is
+  read until there's something newer, and opens with pins off.
+- Not so: a tab that's still running a version from before backings drops them, and the pins, when it
+  saves.
 
-**Nothing is sent anywhere.** The compiler checks that none of the page's code uses the network. That
-doesn't cover its style sheets or index.html.
+**Nothing is sent anywhere, so a photo never leaves her browser.** The compiler checks that none of the
+page's code uses the network. That doesn't cover its style sheets or index.html.
 
 ## What the page shows
 
@@ -158,8 +188,8 @@ heading and the poster have to be wholly in view. A window under 320 pixels eith
 largest glimpse.
 
 The page makes its pictures by itself when its worker can't be loaded. No page test can block the
-worker, so slow/no_worker.py does, and compares all six creatures' blends and the example's with the
-worker's own.
+worker, so slow/no_worker.py does, and compares all six creatures' blends, the example's and a photo's
+with the worker's own.
 
 ## How far to trust the tuning
 
@@ -190,16 +220,17 @@ doesn't allow for it.
 | In site/src | What's there |
 |-|-|
 | rules/ | The animals, a run of glimpses, finding the flip, which run to tune by, and tuning |
-| picture/ | Drawings, their alignment, the rasterizer, the filters, the blend and its printed size |
+| picture/ | Drawings, the pictures under them, their alignment, the rasterizer, the filters, the blend and its printed size |
 | creatures/ | An engraver's tools, and the six portraits that are made with them |
-| studio/ | The player's sketches, the changes that she can make to them, and the state of their blend |
+| studio/ | The player's sketches, pins and photos, the changes that she can make to them, and the state of their blend |
 | views/ | The three screens and their parts, each with its style sheet |
 | session.stet, menagerie.stet | The state of a run, her saved runs, and the creatures' pictures |
 | press.stet | The heavy work, which is built as Wasm |
-| looking.tests, picture/measuring.tests, views/png.tests | The tests' helpers, which read a canvas, measure a blend and read a download |
+| looking.tests, picture/measuring.tests, views/png.tests, views/photos.tests | The tests' helpers, which read a canvas, measure a blend, read a download and write a photo |
 
-Of Stet's parts, it uses the look, icons, tabs, dialog, shortcuts and extra/undo. It leaves
-extra/data_table, since the answers are a chart and there's no table, and extra/zoomable, since a
-blend is never panned or magnified, and has to be shrunk by our own filter so that its lines don't
-alias. Where the layout gives a picture less room than it asks for, the browser shrinks it the rest of
-the way, but never a glimpse.
+Of Stet's parts, it uses the look, icons, tabs, dialog, menus, toasts, tooltips, shortcuts, uploads'
+button and drop zone, and extra/undo. It leaves uploads' list, since nothing is sent, extra/data_table,
+since the answers are a chart and there's no table, and extra/zoomable, since a photo is placed by its
+pins, and a blend is never panned or magnified, and has to be shrunk by our own filter so that its
+lines don't alias. Where the layout gives a picture less room than it asks for, the browser shrinks it
+the rest of the way, but never a glimpse.
