@@ -8,10 +8,11 @@ creatures, blends them in three pairs, and finds the size at which your reading 
   that you saw, by its button or by ← and →. "I blinked" shows a glimpse again, and it still counts
   once. Leaving the tab pauses the run, and reloading ends it.
 - **Draw your own.** Draw a near picture and a far one, on paper or over a creature or a photo. Turn on
-  "Line up by pins", and put the pins on the eyes. Say how wide the blend will be and where it should
-  flip, and then show it to a friend or download it. "Try an example" fills only the pads that have no
-  backing and show no ink. To draw by keyboard, tab to a pad: the arrows move, Space makes a dot, and
-  Enter a line. The arrows move a pin too.
+  "Line up by pins", and put the pins on the eyes. "Mirror" makes a picture face the other way. Say how
+  wide the blend will be and where it should flip, and then show it to a friend or download it. "Try an
+  example" fills only the pads that have no backing and show no ink, and isn't offered if there's no
+  such pad. To draw by keyboard, tab to a pad: the arrows move, Space makes a dot, and Enter a line.
+  The arrows move a pin too.
 
 Your last finished run, your last one that found a size, your sketches with their photos and pins, and
 the width and distance that you chose are kept in your browser. Nothing is sent anywhere.
@@ -73,8 +74,8 @@ file that can't be read gets a notice, and changes nothing.
   the frames.
 
 **With pins on, what's under each pin meets at one spot in the blend.** Each pad's whole picture is
-slid, turned and scaled until its pins land on their starting places, and is never mirrored or
-stretched. The pins stay on the pad, at least 5% of its width apart. A pin is dragged by its numbered
+slid, turned and scaled until its pins land on their starting places. Lining up never mirrors or
+stretches it. The pins stay on the pad, at least 5% of its width apart. A pin is dragged by its numbered
 head, which stands off from its point, so a stroke can begin at the point, and can pass under the
 head. A drag is one step for Undo, and so is a press of an arrow key, however long it's held.
 
@@ -84,6 +85,14 @@ head. A drag is one step for Undo, and so is a press of an arrow key, however lo
 - Checked whenever pins are made or loaded: that they're on the pad, and far enough apart.
 - Only tested: that a pad is turned by its own pins, that a backing's pixels follow its corners, where
   a pin stops, and that the example's pins are on its eyes.
+
+**Mirror reverses one pad's picture left for right, about the pad's middle.** Its backing, strokes and
+pins go together, whether pins are on or off. The two pins trade numbers, so that 1 is still on the
+left eye and the picture stays upright in the blend. Mirroring twice gives back exactly what she had,
+a photo loses nothing, and the other pad never changes. Each press is one step for Undo, even if the
+picture looks the same both ways. The button is disabled on a pad with no strokes and no backing. What
+she draws afterward appears where she draws it. A new backing or a picture from the example arrives the
+right way round, and a new backing leaves her strokes where they show.
 
 **Where a backing doesn't fill the blend, it fades out.** Each edge that's in the blend fades over 12%
 of the blend's width, or a quarter of a small backing's shorter side. It fades to the mean tone of that
@@ -169,8 +178,9 @@ told and what was saved before is whole.
 - Tested only by hand: that her sketches and photos outlast a killed browser. A test checks that her
   sketches and her run are in the storage that's meant to. What older versions of the page saved is
   read until there's something newer, and opens with pins off.
-- Not so: a tab that's still running a version from before backings drops them, and the pins, when it
-  saves.
+- Not so: a tab that's still running an older page drops what it doesn't know when it saves. One from
+  before backings drops them, and the pins. One from before Mirror turns a mirrored backing back the way
+  it came, and leaves the strokes and the pins mirrored.
 
 **Nothing is sent anywhere, so a photo never leaves her browser.** The compiler checks that none of the
 page's code uses the network. That doesn't cover its style sheets or index.html.
