@@ -119,6 +119,18 @@ pub fn put_creature(tab: BrowserTab, side: Side, animal: Animal) {
   wait(400ms)
 }
 
+// The red of one pixel, at a place given in hundredths of the pad.
+pub fn red_at(tab: BrowserTab, pad: Str, across: F64, down: F64) -> Int {
+  side = tab.bounding_box(pad).width
+  tab.color_at(pad, across * side / 100.0, down * side / 100.0).r
+}
+
+pub fn choose_file(tab: BrowserTab, side: Side, name: Str, contents: [u8]) {
+  tab.add_file(name, if name.ends_with(".png") { "image/png" } else { "image/jpeg" }, contents)
+  tab.type(css(".sheet:nth-child({Int(side) + 1}) input[type=file]"), name)
+  wait(500ms)
+}
+
 pub const pins_switch = role(:switch, "Line up by pins")
 
 pub fn pin_head(side: Side, pin: Pin) -> Text {

@@ -3,6 +3,7 @@ import ../creatures/creatures
 import ../looking {
   drag_pin, expect_tidy_columns, lack, blend_to_flip, brightness, downloaded_blend,
   downloaded_pixels, draw_on, expect_pins, expect_to_show, open_page, pins_switch, put_creature,
+  choose_file, red_at,
 }
 import ../picture/ink
 import ../picture/measuring { expect_dark_spot }
@@ -23,11 +24,6 @@ fn open_studio() -> BrowserTab {
 
 fn expect_pins_at_start(tab: BrowserTab, side: Side) {
   expect_pins(tab, side, (40.0, 44.0), (60.0, 44.0))
-}
-
-fn red_at(tab: BrowserTab, pad: Str, across: F64, down: F64) -> Int {
-  side = tab.bounding_box(pad).width
-  tab.color_at(pad, across * side / 100.0, down * side / 100.0).r
 }
 
 // Compares four places along the top of the pad with the creature's portrait.
@@ -87,12 +83,6 @@ test "she draws and erases over a creature, and the switch is free once it's cle
   // The backing and the switch came on in one step.
   for _ in 0..4 { tab.click("Undo") }
   expect not tab.is_checked(pins_switch) and tab.is_disabled("Undo")
-}
-
-fn choose_file(tab: BrowserTab, side: Side, name: Str, contents: [u8]) {
-  tab.add_file(name, if name.ends_with(".png") { "image/png" } else { "image/jpeg" }, contents)
-  tab.type(css(".sheet:nth-child({Int(side) + 1}) input[type=file]"), name)
-  wait(500ms)
 }
 
 fn three_discs() -> List<u8> {
