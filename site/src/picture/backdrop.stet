@@ -19,6 +19,16 @@ pub fn Gray.plane(self) -> Plane {
   Plane { width: @width, height: @height, tones: @levels.map(level => F64(level) / 255.0) }
 }
 
+pub fn Gray.mirrored(self) -> Gray {
+  var levels = @levels
+  for y in 0..@height { levels[y * @width..(y + 1) * @width].reverse() }
+
+  Gray { width: @width, height: @height, levels }
+}
+
+expect Gray { width: 3, height: 2, levels: [1, 2, 3, 4, 5, 6] }.mirrored()
+  == Gray { width: 3, height: 2, levels: [3, 2, 1, 6, 5, 4] }
+
 // It hangs from its top edge, so wherever that's put, it can't be mirrored or stretched.
 pub data Backdrop { picture: Frozen<Gray>, top_left: Point, top_right: Point }
 

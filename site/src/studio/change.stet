@@ -2,7 +2,7 @@
 import ../picture/drawing { Point }
 import ./example
 import ./pins { Pin, Pins }
-import ./sketch { Backing, Side, Sketch, Sketches, Stroke }
+import ./sketch { Backing, Side, Sketch, Sketches, Spot, Stroke }
 
 pub type Change =
   | add(side: Side, stroke: Stroke)
@@ -12,11 +12,16 @@ pub type Change =
   | move_pin(side: Side, pin: Pin, goal: Point)
   | set_pinned(Bool)
   | back(side: Side, backing: Backing)
+  | mirror(Side)
 
 pub fn Change.applied_to(self, sketches: Sketches) -> Sketches {
-  // A picture keeps every stroke, on one pad or the other, unless she clears its pad.
-  claim self is :clear(:near) or is_kept(sketches.near, result)
-  claim self is :clear(:far) or is_kept(sketches.far, result)
+  // A picture keeps every stroke, on one pad or the other, unless she clears its pad. If she
+  // mirrors it, they're kept left for right.
+  claim self is :clear(:near) | :mirror(:near) or is_kept(sketches.near, result)
+  claim self is :clear(:far) | :mirror(:far) or is_kept(sketches.far, result)
+  claim if self is :mirror(side) {
+    are_reflected(sketches.on(side).strokes, result.on(side).strokes)
+  }
 
   // A backing stays on its pad, or is swapped, unless she clears that pad or gives it a new one.
   claim self is :swap | :clear(:near) | :back(:near, _) or keeps_backing(sketches.near, result.near)
@@ -56,8 +61,12 @@ pub fn Change.applied_to(self, sketches: Sketches) -> Sketches {
     }
     :set_pinned(is_on) => Sketches { ..sketches, is_pinned: is_on or sketches.has_backing() }
     :back(side, backing) => {
-      backed = Sketch { ..sketches.on(side), pins: Pins {}, backing }
+      backed = Sketch { ..sketches.on(side), pins: Pins {}, backing, is_mirrored: false }
       put(Sketches { ..sketches, is_pinned: true }, side, backed)
+    }
+    :mirror(side) => {
+      hers = sketches.on(side)
+      if hers.is_empty() { sketches } else { put(sketches, side, hers.mirrored()) }
     }
   }
 }
@@ -75,6 +84,16 @@ spec fn begins_with(later: Sketch, earlier: Sketch) -> Bool {
   earlier.strokes.size <= later.strokes.size
     and every i, stroke in earlier.strokes { identical(later.strokes[i], stroke) }
 }
+
+spec fn are_reflected(earlier: [Stroke], later: [Stroke]) -> Bool {
+  later.size == earlier.size and every i, stroke in earlier {
+    later[i].tool == stroke.tool
+      and later[i].spots.size == stroke.spots.size
+      and every j, spot in stroke.spots { is_across(spot, later[i].spots[j]) }
+  }
+}
+
+spec fn is_across(a: Spot, b: Spot) -> Bool { b.x == -a.x and b.y == a.y }
 
 fn put(sketches: Sketches, side: Side, sketch: Sketch) -> Sketches {
   match side {

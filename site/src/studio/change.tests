@@ -1,5 +1,5 @@
 import ./pins { Pins }
-import ./sketch { Spot, Tool }
+import ./sketch { Tool }
 
 fn dab(tool: Tool) -> Stroke { Stroke { tool, spots: [Spot { x: 0.0, y: 0.0 }] } }
 
@@ -47,4 +47,44 @@ test "a new backing keeps her strokes, resets that pad's pins, and holds the swi
 
   backed = Sketch { strokes: [dab(:pen)], backing: :creature(:ram) }
   expect sketches == Sketches { near: hers, far: backed, is_pinned: true }
+}
+
+fn line(from_x: F64, to_x: F64) -> Stroke {
+  Stroke { tool: :pen, spots: [Spot { x: from_x, y: 5.0 }, Spot { x: to_x, y: -30.0 }] }
+}
+
+fn after(changes: [Change]) -> Sketches {
+  var sketches = Sketches {}
+  for change in changes { sketches = change.applied_to(sketches) }
+
+  sketches
+}
+
+test "Mirror reverses one pad's strokes and pins, even while pins are off" {
+  drawn: List<Change> = [
+    :add(:near, line(-60.0, 0.1)),
+    :add(:far, line(-60.0, 500.0)),
+    :move_pin(:far, :first, Point { x: -45.0, y: 7.0 }),
+  ]
+
+  far = Sketch {
+    strokes: [line(60.0, -500.0)],
+    pins: Pins { first: Spot { x: -20.0, y: -12.0 }, second: Spot { x: 45.0, y: 7.0 } },
+    is_mirrored: true,
+  }
+
+  expect after(drawn + [:mirror(:far)]) == Sketches { ..after(drawn), far }
+  expect after(drawn + [:mirror(:far), :mirror(:far)]) == after(drawn)
+}
+
+test "Mirror leaves a pad with nothing on it as it is" {
+  pinned = Change.move_pin(:near, :first, Point { x: -45.0, y: 7.0 })
+  expect after([pinned, :mirror(:near)]) == after([pinned])
+}
+
+test "a new backing, and the example, arrive the right way round on a mirrored pad" {
+  owl = Change.back(:near, :creature(:owl))
+  expect after([owl, :add(:near, line(-60.0, 10.0)), :mirror(:near), owl]).near
+    == Sketch { strokes: [line(60.0, -10.0)], backing: :creature(:owl) }
+  expect after([:add(:near, dab(:eraser)), :mirror(:near), :try_example]) == example.sketches()
 }

@@ -24,6 +24,11 @@ pub fn Pins.place_of(self, pin: Pin) -> Point {
   if pin == :first { @first.point() } else { @second.point() }
 }
 
+// They trade numbers, or lining up by them would turn a mirrored picture upside down.
+pub fn Pins.mirrored(self) -> Pins {
+  Pins { first: @second.mirrored(), second: @first.mirrored() }
+}
+
 // Takes a pin to `goal`, but stops it at the pad's edge, or on its way if the other is too near.
 pub fn Pins.moved(self, pin: Pin, goal: Point) -> Pins {
   claim if pin == :first { result.second == @second } else { result.first == @first }

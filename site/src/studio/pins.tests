@@ -25,6 +25,7 @@ test "however they're moved, the pins stay on the pad and a twentieth of it apar
     // It's aimed near the other pin, since that's where it has to be stopped.
     other = moved.place_of(if pin == :first { :second } else { :first })
     moved = moved.moved(pin, other + Point { x: F64(x), y: F64(y) } / 4.0)
+    expect moved.mirrored().mirrored() == moved
     (a, b) = (moved.first, moved.second)
     expect [a.x, a.y, b.x, b.y].all(it => -100.0 <= it <= 100.0)
     expect (a.x - b.x).powi(2) + (a.y - b.y).powi(2) > 99.999

@@ -30,7 +30,15 @@ pub data Stroke { tool: Tool, spots: List<Spot> }
 pub data Photo { jpeg: Frozen<List<u8>> }
 
 pub type Backing = creature(Animal) | photo(Photo)
-pub data Sketch { strokes: List<Stroke> = [], pins: Pins = Pins {}, backing: Backing? = none }
+
+// The strokes and the pins are kept where they show. The backing is kept as it came, and is shown
+// left for right if `is_mirrored`, so that a photo is never encoded again.
+pub data Sketch {
+  strokes: List<Stroke> = [],
+  pins: Pins = Pins {},
+  backing: Backing? = none,
+  is_mirrored: Bool = false,
+}
 
 // `near` gives a blend its fine lines, and `far` gives it its blur.
 pub data Sketches { near: Sketch = Sketch {}, far: Sketch = Sketch {}, is_pinned: Bool = false }
@@ -52,6 +60,18 @@ pub fn Spot.near(point: Point) -> Spot {
 
 pub fn Spot.point(self) -> Point { Point { x: @x, y: @y } }
 
+pub fn Spot.mirrored(self) -> Spot { Spot { x: -@x, y: @y } }
+
+pub fn Sketch.is_empty(self) -> Bool { @strokes.is_empty() and @backing is none }
+
+// `is_mirrored` changes even with no backing, so that mirroring a symmetrical drawing is a step for
+// Undo too.
+pub fn Sketch.mirrored(self) -> Sketch {
+  strokes =
+    @strokes.map(stroke => Stroke { ..stroke, spots: stroke.spots.map(it => it.mirrored()) })
+  Sketch { ..self, strokes, pins: @pins.mirrored(), is_mirrored: not @is_mirrored }
+}
+
 pub fn Sketches.on(self, side: Side) -> read Sketch {
   if side == :near { @near } else { @far }
 }
@@ -69,7 +89,8 @@ pub fn Sketches.drawing(self, side: Side, pixels: BackingPixels) -> Drawing? {
 }
 
 fn Sketch.pinned_drawing(self, side: Side, under: Frozen<Gray>?) -> Drawing {
-  whole = Drawing { ..@on_pad(side), backdrop: under.map(backdrop.centered) }
+  shown = if @is_mirrored { under.map(it => Frozen.of(it.mirrored())) } else { under }
+  whole = Drawing { ..@on_pad(side), backdrop: shown.map(backdrop.centered) }
   whole.anchored_at(@pins.first.point(), @pins.second.point())
 }
 

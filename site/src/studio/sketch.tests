@@ -122,3 +122,28 @@ test "the example's pins are on its eyes" {
     expect_dark_spot(sun, (x, 44.0), 0.5, within: 1.8)
   }
 }
+
+fn expect_mirror_images(a: Plane, b: Plane) {
+  for y in 0..a.height {
+    for x in 0..a.width { expect a.at(x, y).is_near(b.at(a.width - 1 - x, y), 1e-6) }
+  }
+}
+
+test "wherever its pins are, a mirrored picture is lined up as it was, but left for right" (
+  first: (i8, i8),
+  second: (i8, i8),
+  spots: List<(i8, i8)>,
+) {
+  placed = Pins {}
+    .moved(:first, Point { x: F64(first.0), y: F64(first.1) })
+    .moved(:second, Point { x: F64(second.0), y: F64(second.1) })
+  strokes: List<Stroke> = [stroke(:brush, spots.map(((x, y)) => (F64(x), F64(y))))]
+  hers = Sketch { strokes, pins: placed, backing: :creature(:owl) }
+  grain = Gray { width: 31, height: 20, levels: List.filled_by(620, i => u8(i * i % 251)) }
+  pictures = [hers, hers.mirrored()].map(it => {
+    drawing = it.pinned_drawing(:near, Frozen.of(grain))
+    raster.render(drawing.aligned(eye_line), 40)
+  })
+
+  expect_mirror_images(pictures[0], pictures[1])
+}
