@@ -1,10 +1,21 @@
 import crc
-import test_tabs { BrowserTab, role, wait }
-import ../looking { downloaded_pixels, expect_pins, open_page, red_at }
+import test_tabs { BrowserTab, css, role, wait }
+import ../creatures/creatures
+import ../looking {
+  choose_file, downloaded_blend, downloaded_pixels, draw_on, expect_pins, expect_tidy_columns,
+  expect_to_show, open_page, put_creature, red_at,
+}
+import ../picture/measuring { dark_spot_near, expect_dark_spot }
+import ../picture/plane { Plane }
+import ./photos { png_of }
+import ../studio/sketch { Side }
 
 with test_tabs
 
 const near = role(:img, "The near picture")
+const far = role(:img, "The far picture")
+const mirror_near = "Mirror the near picture"
+const mirror_far = "Mirror the far picture"
 
 // A gray photo with a disc and a stroke on it, and the wolf, as the page saved them before Mirror.
 const saved_before_mirror: Str = embed "saved_before_mirror.json"
@@ -27,4 +38,137 @@ test "what was saved before Mirror opens the same way round, and gives the same 
 
   // The page of that time gave this checksum.
   expect crc.crc32(0, downloaded_pixels(tab)) == 2_358_031_017
+}
+
+test "Mirror fits on the tools' row, in its column, and the pads are as large as they were" {
+  set_time_limit(60s)
+  tab = open_old_work()
+  for (width, pad) in [(320, 288.0), (538, 241.0), (545, 244.0), (590, 265.0), (1280, 347.0)] {
+    tab.resize(width, 800)
+    expect_tidy_columns(tab)
+    expect tab.bounding_box(near).width.round() == pad
+    expect tab.bounding_boxes(css(".tools")).map(it => it.height.round()) == [32.0, 32.0]
+  }
+}
+
+fn open_studio() -> BrowserTab {
+  tab = open_page()
+  tab.click("Draw your own")
+  tab
+}
+
+// The fine lines of the blend that she'd download, as differences from what's around them.
+fn downloaded_lines(tab: BrowserTab) -> Plane {
+  var lines = downloaded_blend(tab)
+  lines.add(lines.blurred(3.0), weight: -1.0)
+  lines
+}
+
+fn inked(tab: BrowserTab, pad: Str, places: [(F64, F64)]) -> List<Bool> {
+  places.map(((x, y)) => red_at(tab, pad, x, y) < 50)
+}
+
+// The pad's red at sixty scattered pixels of its canvas, or at those across from them.
+fn samples(tab: BrowserTab, pad: Str, is_across: Bool = false) -> List<Int> {
+  List.filled_by(60, i => {
+    (x, y) = (F64(i * 131 % 780) + 10.5, F64(i * 13) + 0.5)
+    red_at(tab, pad, (if is_across { 800.0 - x } else { x }) / 8.0, y / 8.0)
+  })
+}
+
+fn expect_l(tab: BrowserTab, is_mirrored: Bool) {
+  (upright, foot, gone) = if is_mirrored { (70.0, 35.0, 30.0) } else { (30.0, 65.0, 70.0) }
+  on_pad = inked(tab, near, [(20.0, 21.0), (35.0, 80.0), (80.0, 21.0), (65.0, 80.0)])
+  expect on_pad == [not is_mirrored, not is_mirrored, is_mirrored, is_mirrored]
+  lines = downloaded_lines(tab)
+  (across, _) = dark_spot_near(lines, (upright, 50.0), -0.05) else panic("there's no upright")
+  expect across.is_near(upright, 1.0) and dark_spot_near(lines, (gone, 50.0), -0.05) is none
+  expect dark_spot_near(lines, (foot, 89.5), -0.05, within: 2.0) is not none
+}
+
+test "a mirrored L faces the other way on its pad and in the blend, as one step for Undo" {
+  set_time_limit(120s)
+  tab = open_studio()
+  draw_on(tab, near, [(0.2, 0.2), (0.2, 0.8), (0.5, 0.8)])
+  tab.click("Try an example")
+  expect_l(tab, false)
+  skull = samples(tab, far)
+  tab.click(mirror_near)
+  expect_l(tab, true)
+  expect samples(tab, far) == skull
+  tab.click("Undo")
+  expect_l(tab, false)
+  tab.click("Redo")
+  expect_l(tab, true)
+}
+
+test "mirroring a picture that's the same both ways is still a step for Undo" {
+  tab = open_studio()
+  tab.press_in("Draw the near picture by keyboard", "space")
+  tab.click(mirror_near)
+  tab.click("Undo")
+  expect red_at(tab, near, 50.0, 50.0) < 50
+  tab.click("Undo")
+  expect red_at(tab, near, 50.0, 50.0) == 255 and tab.is_disabled("Undo")
+}
+
+fn choose_disc(tab: BrowserTab, side: Side) {
+  file = png_of(800, 600, (x, y) => {
+    if (x - 200) * (x - 200) + (y - 220) * (y - 220) < 100 { 0x000000FF } else { 0x808080FF }
+  })
+
+  choose_file(tab, side, "disc.png", file)
+}
+
+// Expects a dark spot on the pad at each place, and none across from it.
+fn expect_on_pad(tab: BrowserTab, pad: Str, places: [(F64, F64)]) {
+  wait(500ms)
+  for (x, y) in places {
+    expect inked(tab, pad, [(x, y), (100.0 - x, y)]) == [true, false]
+  }
+}
+
+fn expect_on_pad_and_in_blend(tab: BrowserTab, places: [(F64, F64)]) {
+  expect_on_pad(tab, near, places)
+  lines = downloaded_lines(tab)
+  for (x, y) in places {
+    expect_dark_spot(lines, (x, y), -0.02, within: 4.0)
+    expect dark_spot_near(lines, (100.0 - x, y), -0.02, within: 4.0) is none
+  }
+}
+
+test "a photo is mirrored together with its strokes, and a new stroke is where she draws it" {
+  set_time_limit(120s)
+  tab = open_studio()
+  choose_disc(tab, :near)
+  put_creature(tab, :far, :lion)
+  expect_on_pad_and_in_blend(tab, [(25.0, 40.0)])
+  tab.click(mirror_near)
+  expect_on_pad_and_in_blend(tab, [(75.0, 40.0)])
+  draw_on(tab, near, [(0.3, 0.7)])
+  expect_on_pad_and_in_blend(tab, [(75.0, 40.0), (30.0, 70.0)])
+  tab.click(mirror_near)
+  expect_on_pad_and_in_blend(tab, [(25.0, 40.0), (70.0, 70.0)])
+}
+
+test "each button works by keyboard, and only on a pad that has something on it" {
+  set_time_limit(120s)
+  tab = open_studio()
+  expect tab.is_disabled(mirror_near) and tab.is_disabled(mirror_far) and tab.is_disabled("Undo")
+  put_creature(tab, :far, :ram)
+  expect tab.is_disabled(mirror_near) and tab.is_enabled(mirror_far)
+  (ram, reversed) = (samples(tab, far), samples(tab, far, is_across: true))
+  expect ram != reversed
+  tab.focus("Eraser for the far picture")
+  for key in ["tab", each("enter", "space")] { tab.press(key) }
+  expect samples(tab, far) == reversed and tab.is_focused(mirror_far)
+
+  tab.click("Look")
+  tab.click("Wolf in wool")
+  wait(300ms)
+  expect_to_show(tab, role(:img, "The ram"), creatures.portrait(:ram, 300), 240)
+  tab.click("Draw your own")
+  expect samples(tab, far) == reversed
+  tab.click("Clear the far picture")
+  expect tab.is_disabled(mirror_far)
 }

@@ -15,6 +15,7 @@ data Draft { pointer: Int, stroke: Stroke }
 pub view Pad(
   strokes: List<Stroke>,
   backing: Frozen<Gray>?,
+  is_backing_mirrored: Bool,
   tool: Tool,
   on.stroke: Stroke,
   ...canvas,
@@ -50,11 +51,11 @@ pub view Pad(
   }
 
   task repaint {
-    restart on strokes, @printed_backing, @surface
+    restart on strokes, @printed_backing, is_backing_mirrored, @surface
 
     pen = @surface?.get_context("2d") else return
     wipe(pen)
-    if @printed_backing is some(it) { lay(pen, it) }
+    if @printed_backing is some(it) { lay(pen, it, is_backing_mirrored) }
     for stroke in strokes { draw(pen, stroke) }
   }
 
@@ -101,10 +102,13 @@ fn printed(picture: Gray) -> OffscreenCanvas {
   canvas
 }
 
-fn lay(pen: CanvasRenderingContext2D, picture: OffscreenCanvas) {
+fn lay(pen: CanvasRenderingContext2D, picture: OffscreenCanvas, is_mirrored: Bool) {
   corner = backdrop.centered_corner(picture.width, picture.height)
   pen.image_smoothing_quality = :high
+  pen.save()
+  if is_mirrored { pen.scale(-1, 1) }
   pen.draw_image(picture, -corner.x, -corner.y, 2.0 * corner.x, 2.0 * corner.y)
+  pen.restore()
 }
 
 fn draw(pen: CanvasRenderingContext2D, stroke: Stroke) {

@@ -124,7 +124,7 @@ test "both pictures can be drawn with the keys alone" {
   expect is_inked(tab, near, 0.4, 0.5) and not is_inked(tab, near, 0.7, 0.7)
 
   // It stops at the edge, and Shift moves it by a fifth as much.
-  press_all(tab, [("tab", 6), ("up", 30), ("shift+down", 20), ("enter", 1)])
+  press_all(tab, [("tab", 7), ("up", 30), ("shift+down", 20), ("enter", 1)])
   expect is_inked(tab, far, 0.5, 0.1) and not is_inked(tab, far, 0.5, 0.3)
   wait(300ms)
   expect tab.is_enabled("Download")

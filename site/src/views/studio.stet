@@ -116,6 +116,7 @@ view Sheet(side: Side, edit tool: Tool, title: Str, hint: Str) {
         aria-label="The {side.name} picture"
         strokes={@sketch.strokes}
         backing={easel.pixels.on(side)}
+        is_backing_mirrored={@sketch.is_mirrored}
         tool={@tool}
         on.stroke={desk.make(:add(side, value))}
       />
@@ -132,8 +133,19 @@ view Sheet(side: Side, edit tool: Tool, title: Str, hint: Str) {
         />
       }
     </uploads.DropZone>
-    if @sketch.strokes.is_empty() and @sketch.backing is none { <p class="hint">{hint}</p> }
-    <ToolPicker side={side} tool={edit @tool}/>
+    if @sketch.is_empty() { <p class="hint">{hint}</p> }
+    <div class="tools">
+      <ToolPicker side={side} tool={edit @tool}/>
+      <button
+        class="ghost small"
+        aria-label="Mirror the {side.name} picture"
+        disabled={@sketch.is_empty()}
+        on.click={desk.make(:mirror(side))}
+      >
+        <Icon name={icons.triangles_centerline_dashed_vertical}/>
+        "Mirror"
+      </button>
+    </div>
   </div>
 }
 
