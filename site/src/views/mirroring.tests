@@ -2,13 +2,14 @@ import crc
 import test_tabs { BrowserTab, css, role, wait }
 import ../creatures/creatures
 import ../looking {
-  choose_file, downloaded_blend, downloaded_pixels, draw_on, expect_pins, expect_tidy_columns,
-  expect_to_show, open_page, put_creature, red_at,
+  blend_to_flip, choose_file, drag_pin, downloaded_blend, downloaded_pixels, draw_on, expect_pins,
+  expect_tidy_columns, expect_to_show, open_page, put_creature, red_at,
 }
+import ../picture/ink
 import ../picture/measuring { dark_spot_near, expect_dark_spot }
 import ../picture/plane { Plane }
-import ./photos { png_of }
-import ../studio/sketch { Side }
+import ./photos { png_of, sideways_jpeg }
+import ../studio/sketch { Side, Sketch, Sketches }
 
 with test_tabs
 
@@ -171,4 +172,83 @@ test "each button works by keyboard, and only on a pad that has something on it"
   expect samples(tab, far) == reversed
   tab.click("Clear the far picture")
   expect tab.is_disabled(mirror_far)
+}
+
+test "twenty presses on each pad leave what's saved, and the download, as they were" {
+  set_time_limit(120s)
+  tab = open_studio()
+  choose_file(
+    tab,
+    :near,
+    "grain.jpg",
+    sideways_jpeg(1600, 1208, (x, y) => (x * x + y * y * x) % 251),
+  )
+  put_creature(tab, :far, :wolf)
+  for pad in [near, far] { draw_on(tab, pad, [(0.13, 0.71), (0.5, 0.9)]) }
+  drag_pin(tab, :near, :first, (31.3, 52.7))
+  (pixels, saved) = (downloaded_pixels(tab), tab.stored(:unsent, "eagle-lion-sketches"))
+  for press in 0..20 {
+    for button in [mirror_near, mirror_far] { tab.click(button) }
+    if press == 0 { expect downloaded_pixels(tab) != pixels }
+  }
+
+  expect downloaded_pixels(tab) == pixels and tab.stored(:unsent, "eagle-lion-sketches") == saved
+}
+
+test "a mirrored photo outlasts a swap and a reload, and comes the right way round if chosen again" {
+  set_time_limit(120s)
+  tab = open_studio()
+  choose_disc(tab, :near)
+  put_creature(tab, :far, :lion)
+  tab.click(mirror_near)
+  draw_on(tab, near, [(0.3, 0.7)])
+  tab.click("Swap")
+  tab.reload()
+  tab.click("Draw your own")
+  other = open_studio()
+  for it in [tab, other] { expect_on_pad(it, far, [(75.0, 40.0), (30.0, 70.0)]) }
+  choose_disc(tab, :far)
+  for it in [tab, other] { expect_on_pad(it, far, [(25.0, 40.0), (30.0, 70.0)]) }
+  tab.click("Undo")
+  expect_on_pad(tab, far, [(75.0, 40.0), (30.0, 70.0)])
+
+  // Each tab mirrors what the other has just saved.
+  other.click(mirror_far)
+  expect_on_pad(tab, far, [(25.0, 40.0), (70.0, 70.0)])
+  tab.click(mirror_far)
+  expect_on_pad(other, far, [(75.0, 40.0), (30.0, 70.0)])
+}
+
+test "the pins stay on what they marked, and a tilted picture stays upright in the blend" {
+  set_time_limit(120s)
+  tab = open_old_work()
+  drag_pin(tab, :near, :first, (25.0, 40.0))
+  drag_pin(tab, :near, :second, (55.0, 60.0))
+  before = downloaded_blend(tab)
+  tab.click(mirror_near)
+  expect_pins(tab, :near, (45.0, 60.0), (75.0, 40.0))
+  expect_dark_spot(downloaded_lines(tab), (60.0, 44.0), -0.02, within: 2.0)
+
+  // With both pads mirrored, so is the whole blend, to within a level of the canvas.
+  tab.click(mirror_far)
+  after = downloaded_blend(tab)
+  for y in 0..900 {
+    for x in 0..900 { expect after.at(x, y).is_near(before.at(899 - x, y), 0.005) }
+  }
+}
+
+test "of one creature on both pads only one is mirrored, on the poster and in the download too" {
+  set_time_limit(120s)
+  tab = open_studio()
+  for side in Side.all { put_creature(tab, side, :ram) }
+  ram = samples(tab, near)
+  tab.click(mirror_far)
+  expect samples(tab, near) == ram and samples(tab, far, is_across: true) == ram
+
+  plain = Sketch { backing: :creature(:ram) }
+  sketches = Sketches { near: plain, far: Sketch { ..plain, is_mirrored: true }, is_pinned: true }
+  blend = blend_to_flip(sketches, 110.0, 18.0, 3.0)
+  expect downloaded_pixels(tab) == ink.print(blend)
+  tab.click("Show a friend")
+  expect_to_show(tab, role(:img, "The blend, at full size"), blend, 900)
 }

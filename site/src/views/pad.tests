@@ -79,7 +79,15 @@ test "nothing that's done in one tab erases a stroke that it hasn't heard of" {
   corner = Sketch { strokes: [Stroke { tool: :brush, spots: [Spot { x: -90.0, y: -90.0 }] }] }
   theirs = json.encode(Sketches { far: corner })
   tab.store(:unsent, "eagle-lion-sketches", theirs, is_heard: false)
-  step = each("draw", "Undo", "Redo", "Swap", "Clear the near picture", "Try an example")
+  step = each(
+    "draw",
+    "Undo",
+    "Redo",
+    "Swap",
+    "Clear the near picture",
+    "Mirror the near picture",
+    "Try an example",
+  )
   if step == "draw" { draw_on(tab, near, [(0.8, 0.8)]) } else { tab.click(step) }
 
   // Nor may it be lost by undoing that step.
