@@ -103,5 +103,15 @@ fn put(sketches: Sketches, side: Side, sketch: Sketch) -> Sketches {
 }
 
 fn unless_blank(hers: Sketch, stand_in: Sketch) -> Sketch {
-  if hers.backing is not none or hers.shows_ink() { hers } else { stand_in }
+  if is_blank(hers) { stand_in } else { hers }
 }
+
+// Looking for ink takes a while on a crowded pad, so it's done only if neither pad is empty.
+pub fn has_room_for_example(sketches: Sketches) -> Bool {
+  sketches.near.is_empty()
+    or sketches.far.is_empty()
+    or is_blank(sketches.near)
+    or is_blank(sketches.far)
+}
+
+fn is_blank(sketch: Sketch) -> Bool { sketch.backing is none and not sketch.shows_ink() }

@@ -17,6 +17,22 @@ test "the example fills just the pads that show no ink" {
   }
 }
 
+test "there's room for the example just when it would change a pad" {
+  kinds = [
+    Sketch {},
+    Sketch { strokes: [dab(:brush), dab(:eraser)] },
+    Sketch { strokes: [dab(:brush)] },
+    Sketch { backing: :creature(:owl) },
+  ]
+
+  for near in kinds {
+    for far in kinds {
+      sketches = Sketches { near, far, is_pinned: true }
+      expect has_room_for_example(sketches) == (Change.try_example.applied_to(sketches) != sketches)
+    }
+  }
+}
+
 test "pins go with their picture, outlast the switch, and are reset by Clear" {
   var sketches = Sketches {}
   for change in [

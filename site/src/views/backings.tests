@@ -178,6 +178,24 @@ test "a flat photo has nothing to show, and a transparent one is on paper" {
   expect tab.is_visible(role(:img, "Your blend"))
 }
 
+test "the example isn't offered while it could fill neither pad" {
+  set_time_limit(60s)
+  tab = open_studio()
+  choose_file(tab, :near, "flat.png", png_of(90, 90, (_, _) => 0x808080FF))
+  put_creature(tab, :far, :lion)
+  expect lack(tab) == "The near pad has nothing to show in the blend."
+  expect not tab.is_visible("Try an example")
+  tab.click("Clear the far picture")
+  expect tab.is_visible("Try an example")
+
+  // Ink fills a pad too, until it's erased.
+  draw_on(tab, far, [(0.5, 0.7)])
+  expect not tab.is_visible("Try an example")
+  tab.click("Eraser for the far picture")
+  draw_on(tab, far, [(0.5, 0.7)])
+  expect tab.is_visible("Try an example")
+}
+
 test "with a photo and a creature on the pads, every control is inside its column" {
   set_time_limit(120s)
   tab = open_studio()

@@ -3,6 +3,7 @@ import icons { Icon }
 import uploads
 import widgets/toasts
 import widgets/tooltips
+import ../studio/change
 import ../studio/darkroom
 import ../studio/desk
 import ../studio/easel
@@ -182,7 +183,9 @@ view Outcome() {
     } else {
       <div class="waiting">
         <p>{@lack else "Draw on both pads, and your blend appears here."}</p>
-        <button on.click={desk.make(:try_example)}>"Try an example"</button>
+        if change.has_room_for_example(desk.sketches) {
+          <button on.click={desk.make(:try_example)}>"Try an example"</button>
+        }
       </div>
     }
     // A screen reader announces a change only in a status that was there before it.
