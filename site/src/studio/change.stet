@@ -106,7 +106,7 @@ fn unless_blank(hers: Sketch, stand_in: Sketch) -> Sketch {
   if is_blank(hers) { stand_in } else { hers }
 }
 
-// Looking for ink takes a while on a crowded pad, so it's done only if neither pad is empty.
+// This is asked after each stroke until there's a blend, so it looks for ink only if it has to.
 pub fn has_room_for_example(sketches: Sketches) -> Bool {
   sketches.near.is_empty()
     or sketches.far.is_empty()
@@ -114,4 +114,9 @@ pub fn has_room_for_example(sketches: Sketches) -> Bool {
     or is_blank(sketches.far)
 }
 
-fn is_blank(sketch: Sketch) -> Bool { sketch.backing is none and not sketch.shows_ink() }
+// Nothing lies over the last stroke, so that alone usually settles it, however crowded the pad is.
+fn is_blank(sketch: Sketch) -> Bool {
+  if sketch.backing is not none { return false }
+  if sketch.strokes.last() is some(last) and Sketch { strokes: [last] }.shows_ink() { return false }
+  not sketch.shows_ink()
+}

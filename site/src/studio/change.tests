@@ -33,6 +33,13 @@ test "there's room for the example just when it would change a pad" {
   }
 }
 
+test "a pad with no backing is blank just when no ink shows, whatever its last stroke" {
+  dabs =
+    Tool.all.flat_map(tool => [0.0, 300.0].map(x => Stroke { tool, spots: [Spot { x, y: 0.0 }] }))
+  sketch = Sketch { strokes: [dabs[each(0..6)], dabs[each(0..6)]] }
+  expect is_blank(sketch) == (not sketch.shows_ink())
+}
+
 test "pins go with their picture, outlast the switch, and are reset by Clear" {
   var sketches = Sketches {}
   for change in [
