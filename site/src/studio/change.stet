@@ -40,6 +40,26 @@ pub fn Change.applied_to(self, sketches: Sketches) -> Sketches {
     identical(result.near, sketches.near) and identical(result.far, sketches.far)
   }
 
+  // Mirroring one pad never changes the other, nor the switch.
+  claim if self is :mirror(:near) {
+    identical(result, Sketches { ..sketches, near: result.near })
+  }
+
+  claim if self is :mirror(:far) { identical(result, Sketches { ..sketches, far: result.far }) }
+
+  // On a pad with anything on it, the backing turns with the strokes, and so do the pins.
+  claim if self is :mirror(side) and has_picture(sketches.on(side)) {
+    result.on(side).is_mirrored != sketches.on(side).is_mirrored
+      and is_across(sketches.on(side).pins.first, result.on(side).pins.second)
+      and is_across(sketches.on(side).pins.second, result.on(side).pins.first)
+  }
+
+  // A new backing arrives the right way round, and leaves her strokes where they show.
+  claim if self is :back(side, _) {
+    not result.on(side).is_mirrored
+      and identical(result.on(side).strokes, sketches.on(side).strokes)
+  }
+
   // Only the switch itself turns pins off.
   claim self is :set_pinned(false) or result.is_pinned or not sketches.is_pinned
 
@@ -69,6 +89,16 @@ pub fn Change.applied_to(self, sketches: Sketches) -> Sketches {
       if hers.is_empty() { sketches } else { put(sketches, side, hers.mirrored()) }
     }
   }
+}
+
+pub proof fn mirroring_twice_changes_nothing(sketches: Sketches, side: Side) {
+  claim if Change.mirror(side).applied_to(sketches) returns once {
+    if Change.mirror(side).applied_to(once) returns twice { identical(twice, sketches) }
+  }
+}
+
+spec fn has_picture(sketch: Sketch) -> Bool {
+  sketch.strokes.size > 0 or sketch.backing is not none
 }
 
 // A sketch with no ink showing has nothing to lose.
