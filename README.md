@@ -94,6 +94,14 @@ picture looks the same both ways. The button is disabled on a pad with no stroke
 she draws afterward appears where she draws it. A new backing or a picture from the example arrives the
 right way round, and a new backing leaves her strokes where they show.
 
+- Proved: mirroring takes every point of that pad's strokes straight across. On a pad with a picture, it
+  takes each pin across from the other's place, and switches which way the backing is to face. It
+  changes neither the saved photo, the other pad nor the switch, and doing it twice gives back exactly
+  what she had. A new backing is marked as the right way round, and moves no stroke.
+- Only tested: that the backing's pixels on the pad, in the blend, on the poster and in the download
+  face the way that's marked, and the button, Undo, saving and the example. slow/large_photos.py
+  mirrors two large photos twenty times each.
+
 **Where a backing doesn't fill the blend, it fades out.** Each edge that's in the blend fades over 12%
 of the blend's width, or a quarter of a small backing's shorter side. It fades to the mean tone of that
 rim, and not to paper, which would show it as a box. Ink beside a photo still shows, and the eraser
@@ -166,21 +174,22 @@ to measure. Its background covers the window, with no scroll bar beside it.
   Nothing has been put through a printer.
 
 **What she makes isn't lost.** A photo leaves the pads only by Clear, Undo, Redo or a new backing.
-Backings, pins and the switch are saved in one piece with her strokes, so if there's no room, she's
-told and what was saved before is whole.
+Backings, which way they face, pins and the switch are saved in one piece with her strokes, so if
+there's no room, she's told and what was saved before is whole.
 
 - Proved: every change that she makes, but for clearing its pad, keeps every stroke of a picture that
-  shows ink. The eraser's marks count as strokes.
+  shows ink, though Mirror reverses them. The eraser's marks count as strokes.
 - Proved: every such change, but for clearing its pad or replacing it, keeps a backing. Swap carries
   backing, strokes and pins together.
 - Only tested: telling whether ink shows, Undo, saving, and that one tab doesn't erase another's work.
   Two tabs that save within a few milliseconds can still lose a change.
 - Tested only by hand: that her sketches and photos outlast a killed browser. A test checks that her
   sketches and her run are in the storage that's meant to. What older versions of the page saved is
-  read until there's something newer, and opens with pins off.
+  read until there's something newer, and opens with pins off if it's from before them. What was saved
+  before Mirror opens the same way round, and a test checks that its download is the same.
 - Not so: a tab that's still running an older page drops what it doesn't know when it saves. One from
-  before backings drops them, and the pins. One from before Mirror turns a mirrored backing back the way
-  it came, and leaves the strokes and the pins mirrored.
+  before backings drops them, and the pins. One from before Mirror shows and saves a mirrored backing
+  the way it came, under strokes and pins that stay mirrored.
 
 **Nothing is sent anywhere, so a photo never leaves her browser.** The compiler checks that none of the
 page's code uses the network. That doesn't cover its style sheets or index.html.
