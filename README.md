@@ -28,8 +28,15 @@ The scripts in slow/ need Python and Chromium. The gate doesn't run them, so run
 
 ## The rules
 
-The proofs stop at a full-size gray picture, a verdict and the figures that come from them. All that
-comes after is only tested: see "What the page shows".
+A blend has two layers. The *fine* one is the near picture's lines, and the *coarse* one is the far
+picture's blur. A *run* is one game of 36 glimpses. A *backing* is a photo or a creature on a pad.
+
+The proofs are about what the page works out: a run and its verdict, what a change does to her
+sketches, and how two drawings are lined up and added together. The steps around those are only tested:
+
+- reading her pointer, keys and files, and saving and loading
+- turning her strokes, pins and backing into what's on a pad, and into the drawing that's blended
+- showing the results, on the screen or in a download (see "What the page shows")
 
 **Each animal is the fine layer and the coarse layer equally often.**
 
@@ -43,33 +50,34 @@ comes after is only tested: see "What the page shows".
 
 **Pairs are aligned, and balanced for contrast, before they're blended.**
 
-- Proved: both drawings of a blend are moved to the same two anchor points before they become
-  pixels. The move carries a drawing's anchors onto those points, and a square that hangs from them
-  stays square.
+- Proved: each drawing has two anchor points. Before it becomes pixels, it's slid and scaled, without
+  being stretched, until they lie where the other drawing's do.
 - Only tested: that the marks' widths are scaled too, and that the anchors are in the right place. A
   creature's are its pupils. With pins off, a sketch's come from the square around its ink, so two
   sketches get the same center and size.
 - Checked on every blend: the two layers' root-mean-square contrasts agree to a thousandth, and
-  clipping to ink and paper changes them by at most a twentieth in all. It's proved that no pair of
-  layers gets around those checks. A blank picture gives no blend.
+  clipping changes them by at most a twentieth in all. Clipping cuts off tones that are darker than ink
+  or lighter than paper. It's proved that no pair of layers gets around those checks. A blank picture
+  gives no blend.
 - Proved: every pixel of a blend is the middle tone plus both layers at full strength, clipped to ink
   and paper. That goes for the creatures' blends and for her own.
-- Only tested: the rasterizer, the filters, the measures of contrast and of clipping, and that at
-  most one pixel in a hundred is clipped. Tests measure the balance again in the bytes for the
-  canvas, where it's within 2% for the creatures and 5% for sample sketches and backings.
+- Only tested: turning a drawing into pixels, the filters, the measures of contrast and of clipping,
+  and that at most one pixel in a hundred is clipped. Tests measure the balance again in the finished
+  picture, where it's within 2% for the creatures and 5% for sample sketches and backings.
 
 The balance is that of the full-size picture, since fading the fine layer is just what shrinking is
 meant to do.
 
-**A pad can have one backing under her strokes.** It's a creature or a photo. A new one replaces the
-old, keeps her strokes, puts that pad's pins back at their start and turns pins on. They can't go off
-while either pad has a backing, and stay on once it's cleared. A photo appears whole, centered, gray and
-upright, with paper where it was transparent. It's kept as a JPEG, 1,200 pixels on its longer side. Any
-other kind of picture that the browser can read is taken too, and of several files only the first. A
-file that can't be read gets a notice, and changes nothing.
+**A pad can have one backing under her strokes.** A new one replaces the old, keeps her strokes, puts
+that pad's pins back at their start and turns pins on. They can't go off while either pad has a backing,
+and stay on once it's cleared. A photo appears whole, centered, gray and upright, with paper where it
+was transparent. It's kept as a JPEG, 1,200 pixels on its longer side. Besides JPEG and PNG, other kinds
+of picture that the browser can read are taken, such as WebP, but not SVG. Of several files, only the
+first is taken. A file that can't be read gets a notice, and changes nothing.
 
 - Checked whenever sketches are made or loaded: that pins are on if there's a backing.
-- Proved: Undo and Redo aside, only the switch turns pins off, and it changes neither pad.
+- Proved: Undo and Redo aside, only the "Line up by pins" switch turns pins off, and it changes neither
+  pad.
 - Only tested: the rest. slow/large_photos.py draws over photos of 200 and 48 million pixels, and times
   the frames.
 
@@ -79,12 +87,12 @@ stretches it. The pins stay on the pad, at least 5% of its width apart. A pin is
 head, which stands off from its point, so a stroke can begin at the point, and can pass under the
 head. A drag is one step for Undo, and so is a press of an arrow key, however long it's held.
 
-- Proved: every stroke and the two top corners of a backing get the same turn, slide and scale. That
-  carries any two pins onto the meeting places, and a square that hangs from them stays square and on
-  the same side of them. Moving a pin changes no stroke, and doesn't move the other pin.
+- Proved: lining up gives every stroke, and a backing's top corners, the same turn, slide and scale.
+  Wherever the pins are, that brings them to their meeting places, without stretching or mirroring.
+- Proved: moving a pin changes no stroke, and working out where it stops never moves the other pin.
 - Checked whenever pins are made or loaded: that they're on the pad, and far enough apart.
-- Only tested: that a pad is turned by its own pins, that a backing's pixels follow its corners, where
-  a pin stops, and that the example's pins are on its eyes.
+- Only tested: that each pad keeps its own pins and is lined up by them, that a backing's pixels follow
+  its corners, where a pin stops, and that the example's pins are on its eyes.
 
 **Mirror reverses one pad's picture left for right, about the pad's middle.** Its backing, strokes and
 pins go together, whether pins are on or off. The two pins trade numbers, so that 1 is still on the
@@ -94,19 +102,20 @@ picture looks the same both ways. The button is disabled on a pad with no stroke
 she draws afterward appears where she draws it. A new backing or a picture from the example arrives the
 right way round, and a new backing leaves her strokes where they show.
 
-- Proved: mirroring takes every point of that pad's strokes straight across. On a pad with a picture, it
-  takes each pin across from the other's place, and switches which way the backing is to face. It
-  changes neither the saved photo, the other pad nor the switch, and doing it twice gives back exactly
-  what she had. A new backing is marked as the right way round, and moves no stroke.
-- Only tested: that the backing's pixels on the pad, in the blend, on the poster and in the download
-  face the way that's marked, and the button, Undo, saving and the example. slow/large_photos.py
-  mirrors two large photos twenty times each.
+- Proved: Mirror takes every stroke and both pins straight across, and the pins trade numbers. The
+  backing is only marked as facing the other way, so the photo itself never changes.
+- Proved: mirroring twice gives back exactly what she had, and Mirror never changes the other pad or
+  turns pins on or off.
+- Proved: a new backing is marked as the right way round, and moves no stroke.
+- Only tested: that the picture then faces the right way on the pad, in the blend, on the poster and in
+  the download. The button, Undo and the example are only tested too. slow/large_photos.py mirrors two
+  large photos twenty times each.
 
 **Where a backing doesn't fill the blend, it fades out.** Each edge that's in the blend fades over 12%
 of the blend's width, or a quarter of a small backing's shorter side. It fades to the mean tone of that
 rim, and not to paper, which would show it as a box. Ink beside a photo still shows, and the eraser
 leaves no mark there. With a backing on the near pad, the two layers are as close together as the
-creatures' are, so an eagle and a lion make the griffin of Look at the same cutoff. All of that is only
+creatures' are, so an eagle and a lion make the griffin of Look at the same tuning. All of that is only
 tested.
 
 **If a picture has nothing left to show, there's no blend, and the page names that pad.** It may be
@@ -126,7 +135,8 @@ since that one has packed the same contrast into the least room, and tells her t
 describes the blend that's on the screen, so a slider can bring it or take it away. A screen reader
 announces it, it moves nothing, and she can still show and download the blend.
 
-- Proved: a blend comes with a pad to name exactly when its own fine layer is under that contrast.
+- Proved: a pad is picked for the notice when the blend's fine layer is under that contrast, and never
+  otherwise.
 - Only tested: which pad that is, and the notice itself. It's marked as a status for screen readers,
   but none has been tried.
 
@@ -134,8 +144,8 @@ announces it, it moves nothing, and she can still show and download the blend.
 
 - Proved: a size is found only if she saw the coarse animal at some smaller size and the fine one at
   some larger size, all between 40 and 320 pixels. Most of her answers on each side of it agree with
-  it, and so do 70% of the two sides together.
-- Proved: the verdict is that she saw one layer every time exactly when she did.
+  it, and so do at least 70% of the two sides together.
+- Proved: the verdict says that she saw the same layer every time if she did, and never otherwise.
 - Only tested: that a size is found when there is one, and its value, which is the Spearman-Kärber
   estimate. All 117,649 tallies that a run can end in are compared with a plain version of the rule.
   Guessing seldom gets a size, and going by the animal or by one button never does.
@@ -148,9 +158,9 @@ recent run that found a size, however many runs without one follow, and across r
 when that's an earlier run. The result screen shows her latest run alone. Any size that's shown or
 tuned by as hers comes from one whole, balanced run in which she gave both answers.
 
-- Proved: given her latest run and the kept one, the size to go by is the latest's if it found one,
-  and otherwise the kept one's. It's from one whole run with both answers, and there's none only if
-  neither run found a size.
+- Proved: the page chooses between her latest run and an earlier one that it has kept. It takes the
+  latest run's size if there is one, and otherwise the kept run's. That size is from one whole run with
+  both answers, and there's none only if neither run found one.
 - Checked when it's loaded: that the kept run is still balanced. If it isn't, it's ignored, and damage
   to one of the two runs spares the other.
 - Only tested: saving and loading the two, also from older versions of the page and from other tabs,
@@ -168,8 +178,7 @@ the tuning is a guess, the poster says so, and the file's name ends in "-guess.p
 the window whatever width she chose, since a page can't know how large a screen is, so there she has
 to measure. Its background covers the window, with no scroll bar beside it.
 
-- Proved: the pixels to the meter that are worked out for a width are the nearest whole number, which
-  is all that a PNG can hold.
+- Proved: the printed size is worked out as closely as a PNG allows, to the nearest pixel per meter.
 - Only tested: writing that into the file, and all the rest. slow/scroll_bar.py checks the scroll bar.
   Nothing has been put through a printer.
 
@@ -177,17 +186,19 @@ to measure. Its background covers the window, with no scroll bar beside it.
 Backings, which way they face, pins and the switch are saved in one piece with her strokes, so if
 there's no room, she's told and what was saved before is whole.
 
-- Proved: every change that she makes, but for clearing its pad, keeps every stroke of a picture that
-  shows ink, though Mirror reverses them. The eraser's marks count as strokes.
-- Proved: every such change, but for clearing its pad or replacing it, keeps a backing. Swap carries
-  backing, strokes and pins together.
-- Only tested: telling whether ink shows, Undo, saving, and that one tab doesn't erase another's work.
-  Two tabs that save within a few milliseconds can still lose a change.
+- Proved: Undo and Redo aside, only Clear deletes strokes from a picture in which her pen or brush shows.
+  That includes the eraser's strokes, but doesn't cover a backing on which she has only erased.
+- Proved: Undo and Redo aside, only Clear or a new backing takes a backing away. Swap carries backing,
+  strokes and pins together.
+- Only tested: that a new stroke or backing is added at all, telling whether her pen or brush shows,
+  Undo, and that one tab doesn't erase another's work. Two tabs that save within about a tenth of a
+  second can still lose a change.
 - Tested only by hand: that her sketches and photos outlast a killed browser. A test checks that her
   sketches and her run are in the storage that's meant to. What older versions of the page saved is
   read until there's something newer, and opens with pins off if it's from before them. What was saved
   before Mirror opens the same way round, and a test checks that its download is the same.
-- Not so: a tab that's still running an older page drops what it doesn't know when it saves. One from
+- A limit: Undo goes back 200 steps, and never past a reload or a change to the pads in another tab.
+- A limit: a tab that's still running an older page drops what it doesn't know when it saves. One from
   before backings drops them, and the pins. One from before Mirror shows and saves a mirrored backing
   the way it came, under strokes and pins that stay mirrored.
 
@@ -212,17 +223,18 @@ with the worker's own.
 
 ## How far to trust the tuning
 
-Her flipping size gives a number of cycles per degree of vision, and her own blend is divided into
-coarse and fine at that number, as seen from the distance that she asks for.
+A blend's *cutoff* is the fineness of detail that divides its blur from its lines, counted in cycles of
+light and dark across the picture. Her flipping size tells at what fineness her eye flips. The tuning
+picks the cutoff that looks just that fine at the width and the distance that she asks for.
 
-- Proved: the recipe for a creature's blend has the cutoff that the tuning assumes, and the recipe for
-  her own has a tuning's cutoff, unchanged. That one stays between 8 and 36 cycles across the picture,
-  and the distance differs from the one that she asked for only at those two limits.
-- Only tested: that the filters divide where the recipe says, which is measured in the finished
+- Proved: the creatures' blends are asked for with the cutoff that the tuning assumes, and her own with
+  the cutoff that a tuning picked. That one stays between 8 and 36 cycles, and she's given a different
+  distance than she asked for only at those two limits.
+- Only tested: that the filters divide at the cutoff that's asked for, which is measured in the finished
   pictures to within 5%.
-- Only tested: the geometry, and that the page blends with the same tuning whose distance it gives.
-  After a change, the old blend stays on the screen for the moment that it takes to make the new one,
-  which has been up to a second, and a download waits.
+- Only tested: that the cutoff is right for its distance, and that the page blends by the same tuning
+  whose distance it shows. After a change, the old blend stays on the screen for the moment that it
+  takes to make the new one, which has been up to a second, and a download waits.
 
 The distance is an estimate, and hasn't been tried on people. It assumes that she sat at the usual
 distance for her screen with the page not zoomed, that her friend sees as she does, and that sketches
