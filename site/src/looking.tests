@@ -21,6 +21,22 @@ pub fn open_page() -> BrowserTab {
   tab
 }
 
+pub fn open_studio() -> BrowserTab {
+  tab = open_page()
+  tab.click("Draw your own")
+  tab
+}
+
+pub fn reopen_studio(tab: BrowserTab) {
+  tab.reload()
+  tab.click("Draw your own")
+  wait(500ms)
+}
+
+pub fn saved_sketches(tab: BrowserTab) -> Sketches {
+  json.decode<Sketches>(tab.stored(:unsent, "eagle-lion-sketches") else "\{}")
+}
+
 // The saved text of a run in which this many of the six answers at each size were coarse.
 pub fn saved_run(coarse_counts: [Int]) -> Text {
   var run = Run(1)

@@ -2,7 +2,7 @@ import test_tabs { BrowserTab, css, role, wait }
 import ../creatures/creatures
 import ../looking {
   drag_pin, expect_tidy_columns, lack, blend_to_flip, brightness, downloaded_blend,
-  downloaded_pixels, draw_on, expect_pins, expect_to_show, open_page, pins_switch, put_creature,
+  downloaded_pixels, draw_on, expect_pins, expect_to_show, open_studio, pins_switch, put_creature,
   choose_file, red_at,
 }
 import ../picture/ink
@@ -15,12 +15,6 @@ with test_tabs
 const near = role(:img, "The near picture")
 const far = role(:img, "The far picture")
 const notice = css(".bench [role=status]")
-
-fn open_studio() -> BrowserTab {
-  tab = open_page()
-  tab.click("Draw your own")
-  tab
-}
 
 fn expect_pins_at_start(tab: BrowserTab, side: Side) {
   expect_pins(tab, side, (40.0, 44.0), (60.0, 44.0))

@@ -3,7 +3,7 @@ import test_tabs { BrowserTab, css, role, wait }
 import ../creatures/creatures
 import ../looking {
   blend_to_flip, choose_file, drag_pin, downloaded_blend, downloaded_pixels, draw_on, expect_pins,
-  expect_tidy_columns, expect_to_show, open_page, put_creature, red_at,
+  expect_tidy_columns, expect_to_show, open_page, open_studio, put_creature, red_at,
 }
 import ../picture/ink
 import ../picture/measuring { dark_spot_near, expect_dark_spot }
@@ -50,12 +50,6 @@ test "Mirror fits on the tools' row, in its column, and the pads are as large as
     expect tab.bounding_box(near).width.round() == pad
     expect tab.bounding_boxes(css(".tools")).map(it => it.height.round()) == [32.0, 32.0]
   }
-}
-
-fn open_studio() -> BrowserTab {
-  tab = open_page()
-  tab.click("Draw your own")
-  tab
 }
 
 // The fine lines of the blend that she'd download, as differences from what's around them.

@@ -138,6 +138,21 @@ test "with storage full, a run with no flip is shown, and doesn't cost her the s
   expect basis(tab) == by_latest(73)
 }
 
+test "a run that couldn't be saved never replaces the flip that another tab finds later" {
+  set_time_limit(180s)
+  (tab, other) = (open_page(), open_page())
+  tab.set_storage_full(true)
+  play_run(tab, flip_at_73)
+  tab.set_storage_full(false)
+  play_run(other, flip_at_112)
+  play_run(tab, lines_only)
+  for it in [tab, other] {
+    expect basis(it) == by_earlier(112)
+    it.reload()
+    expect basis(it) == by_earlier(112)
+  }
+}
+
 test "after a reload, the same sketches give the same blend" {
   set_time_limit(60s)
   tab = open_page()
