@@ -74,8 +74,10 @@ test "nothing that's done in one tab erases a stroke that it hasn't heard of" {
   set_time_limit(120s)
   tab = open_studio()
   draw_on(tab, near, [(0.5, 0.5)])
-  draw_on(tab, near, [(0.5, 0.8)])
+  tab.set_storage_full(each(false, true))
+  for y in [0.2, 0.8] { draw_on(tab, near, [(0.5, y)]) }
   tab.click("Undo")
+  tab.set_storage_full(false)
   corner = Sketch { strokes: [Stroke { tool: :brush, spots: [Spot { x: -90.0, y: -90.0 }] }] }
   theirs = json.encode(Sketches { far: corner })
   tab.store(:unsent, "eagle-lion-sketches", theirs, is_heard: false)

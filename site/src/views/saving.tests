@@ -1,6 +1,7 @@
 // What becomes of her pads when storage is full.
+import random
 import test_tabs { BrowserTab, css, role, wait }
-import ../looking { choose_file, draw_on, open_studio, red_at, reopen_studio }
+import ../looking { choose_file, draw_on, open_studio, red_at, reopen_studio, saved_sketches }
 import ./photos { gray_png, sideways_jpeg }
 
 with test_tabs
@@ -53,4 +54,68 @@ test "a stroke that couldn't be saved doesn't cost her the photo that another ta
   reopen_studio(tab)
   expect red_at(tab, far, 25.0, 65.0) < 25 and red_at(tab, far, 75.0, 65.0) == 135
   expect has_line(tab, far, 80.0) and has_line(tab, near, 70.0) and not has_line(tab, near, 20.0)
+}
+
+// In this model, a picture is a row of dots on the near pad, each given by how far across it is.
+const dot_places = [10, 25, 40, 55, 70, 85]
+
+type Move = dot(Int) | clear | undo | redo
+
+data Model { shown: List<Int> = [], earlier: List<List<Int>> = [], later: List<List<Int>> = [] }
+
+// Returns false if the move isn't offered.
+fn Model.make(edit self, move: Move) -> Bool {
+  match move {
+    :undo => @later.push(replace(edit @shown, @earlier.pop() else return false))
+    :redo => @earlier.push(replace(edit @shown, @later.pop() else return false))
+    :dot(across) => self = Model { shown: @shown + [across], earlier: @earlier + [copy @shown] }
+    :clear => {
+      if @shown.is_empty() { return false }
+      self = Model { earlier: @earlier + [copy @shown] }
+    }
+  }
+
+  true
+}
+
+fn make(tab: BrowserTab, move: Move) {
+  match move {
+    :dot(across) => draw_on(tab, near, [(F64(across) / 100.0, 0.5)])
+    :clear => tab.click("Clear the near picture")
+    :undo => tab.click("Undo")
+    :redo => tab.click("Redo")
+  }
+}
+
+fn expect_as_modeled(tab: BrowserTab, model: Model) {
+  expect dot_places.map(it => has_dot(tab, it)) == dot_places.map(it => model.shown.has(it))
+  expect tab.is_disabled("Undo") == model.earlier.is_empty()
+}
+
+fn has_dot(tab: BrowserTab, across: Int) -> Bool { red_at(tab, near, F64(across), 50.0) < 50 }
+
+fn saved_dots(tab: BrowserTab) -> List<Int> {
+  saved_sketches(tab).near.strokes.map(it => (50.5 + it.spots[0].x / 2.0).to_int_clamped(0, 100))
+}
+
+test "however storage fills and empties, each save builds on the one before, from either tab" {
+  set_time_limit(120s)
+  var rng = random.new(each(0..3))
+  tabs = [open_studio(), open_studio()]
+  var models = [Model {}, Model {}], saved = List<Int>(), is_full = false
+  for _ in 0..60 {
+    if rng.below(3) == 0 { is_full = not is_full }
+    tabs[0].set_storage_full(is_full)
+    (mover, dot) = (rng.below(2), Move.dot(dot_places[rng.below(6)]))
+    move = [dot, dot, dot, :clear, :undo, :undo, :redo][rng.below(7)]
+    if not models[mover].make(move) { continue }
+    make(tabs[mover], move)
+    if not is_full and models[mover].shown != saved {
+      saved = models[mover].shown
+      models[1 - mover] = Model { shown: saved }
+    }
+
+    expect saved_dots(tabs[0]) == saved
+    for i, tab in tabs { expect_as_modeled(tab, models[i]) }
+  }
 }

@@ -153,6 +153,41 @@ test "a run that couldn't be saved never replaces the flip that another tab find
   }
 }
 
+// Storage that's nearly full may have had room for just one of the other tab's two saves.
+test "whichever of its saves worked, another tab's flip outlasts an unsaved one, even unheard" {
+  set_time_limit(180s)
+  (key, is_heard) = (each("eagle-lion-run", "eagle-lion-flip"), each(true, false))
+  tab = open_page()
+  tab.set_storage_full(true)
+  play_run(tab, flip_at_73)
+  tab.set_storage_full(false)
+  tab.store(:unsent, key, saved_run(run_of_112), is_heard: is_heard)
+  play_run(tab, lines_only)
+  tab.reload()
+  expect basis(tab) == by_earlier(112)
+}
+
+test "a flip that couldn't be saved outlasts another tab's run without one" {
+  set_time_limit(120s)
+  tab = open_page()
+  tab.set_storage_full(true)
+  play_run(tab, flip_at_73)
+  tab.set_storage_full(false)
+  save_run(tab, run_of_lines)
+  expect_lines_result(tab)
+  expect basis(tab) == by_earlier(73)
+}
+
+test "a slider that couldn't be saved gives way to another tab's" {
+  set_time_limit(60s)
+  (tab, other) = (open_page(), open_page())
+  tab.set_storage_full(true)
+  set_sliders(tab, "30", "5")
+  tab.set_storage_full(false)
+  set_sliders(other, "10", "2")
+  expect sliders(tab) == ("10", "2")
+}
+
 test "after a reload, the same sketches give the same blend" {
   set_time_limit(60s)
   tab = open_page()
