@@ -191,13 +191,17 @@ there's no room, she's told and what was saved before is whole.
 - Proved: Undo and Redo aside, only Clear or a new backing takes a backing away. Swap carries backing,
   strokes and pins together.
 - Only tested: that a new stroke or backing is added at all, telling whether her pen or brush shows,
-  Undo, and that one tab doesn't erase another's work. Two tabs that save within about a tenth of a
-  second can still lose a change.
+  Undo, and that one tab doesn't erase another's work, even after a save has failed. Two tabs that save
+  within about a tenth of a second can still lose a change.
+- Checked by the compiler: that every save goes through the one piece of code that handles a failed one.
 - Tested only by hand: that her sketches and photos outlast a killed browser. A test checks that her
   sketches and her run are in the storage that's meant to. What older versions of the page saved is
   read until there's something newer, and opens with pins off if it's from before them. What was saved
   before Mirror opens the same way round, and a test checks that its download is the same.
 - A limit: Undo goes back 200 steps, and never past a reload or a change to the pads in another tab.
+- A limit: saved work wins. When another tab saves the pads, a tab with unsaved changes to them takes
+  up what was saved. It drops its own, even a photo, and tells her so. An unsaved slider or result gives
+  way too, with no notice, and an unsaved run never replaces a newer flip.
 - A limit: a tab that's still running an older page drops what it doesn't know when it saves. One from
   before backings drops them, and the pins. One from before Mirror shows and saves a mirrored backing
   the way it came, under strokes and pins that stay mirrored.
@@ -256,6 +260,7 @@ doesn't allow for it.
 | studio/ | The player's sketches, pins and photos, the changes that she can make to them, and the state of their blend |
 | views/ | The three screens and their parts, each with its style sheet |
 | session.stet, menagerie.stet | The state of a run, her saved runs, and the creatures' pictures |
+| shelf.stet | Saving, and what becomes of a value that can't be saved |
 | press.stet | The heavy work, which is built as Wasm |
 | looking.tests, picture/measuring.tests, views/png.tests, views/photos.tests | The tests' helpers, which read a canvas, measure a blend, read a download and write a photo |
 

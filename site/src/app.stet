@@ -3,6 +3,7 @@ import widgets/shortcuts { Command }
 import widgets/tabs
 import ./rules/animals { Animal }
 import ./session
+import ./shelf
 import ./studio/desk
 import ./views/gallery { Gallery }
 import ./views/glimpses { Briefing, Glimpse }
@@ -13,6 +14,9 @@ const config = site.Config { base: "./", wasm: ["site/src/press"] }
 
 // Her answers and her sketches are sent nowhere.
 claim never uses network
+
+// Every save goes through a shelf, so that none that failed can replace another tab's.
+claim never uses Storage.set except [shelf.write]
 
 table Room | title: Str {
   look     | "Look"

@@ -7,9 +7,13 @@ import ./rules/animals { Animal }
 import ./rules/basis
 import ./rules/flip
 import ./rules/run { Run }
+import ./shelf { shelf }
 
 const fixation_time = 700ms
 const glimpse_time = 400ms
+
+const run_key = "eagle-lion-run"
+const flip_key = "eagle-lion-flip"
 
 pub type Phase = paused | fixating | showing | asking
 
@@ -19,23 +23,22 @@ Saved is Json
 pub var playing: Run? = none
 pub var phase = Phase.paused
 
-// A finished run that isn't saved, since it would overwrite the only saved copy of her flip.
-var held_back: Run? = none
-
-// Only :unsent outlasts a crash.
-live saved =
-  storage.slot("eagle-lion-run", Saved {}, area: :unsent, on.outside_change: @held_back = none)
+live run_slot = storage.slot(run_key, Saved {}, area: :unsent)
+live saved = shelf(@run_slot, run_key, Saved {})
 
 // Older versions of the page saved it here.
-live saved_before = storage.slot("eagle-lion-run", Saved {})
+live saved_before = storage.slot(run_key, Saved {})
 
 // The last run that found a size has a slot of its own, so that damage to one run spares the other.
-live kept = storage.slot("eagle-lion-flip", Saved {}, area: :unsent)
+live flip_slot = storage.slot(flip_key, Saved {}, area: :unsent)
+
+// A flip that another tab keeps is newer than any run that's unsaved here.
+live kept = shelf(@flip_slot, flip_key, Saved {}, on.outside_change: @saved.drop_unsaved())
 
 // Any run that's kept is at least as new as the one that was saved before.
 live old_result = if @kept.value.run is none { @saved_before.value.run } else { none }
 
-pub live finished = @held_back else @saved.value.run else @old_result
+pub live finished = @saved.value.run else @old_result
 pub live verdict = if @finished is some(run) { flip.verdict_of(run) } else { none }
 
 // A result that an older version of the page saved counts too, though it hasn't been kept yet.
@@ -78,13 +81,14 @@ fn save(run: Run) {
   @kept.read_again()
   if basis.run_to_go_by(copy run, @run_with_flip) is some(it) {
     @kept.set(Saved { run: it })
-    if @kept.has_failed and it != run {
-      @held_back = run
+
+    // Saving this run could overwrite the only saved copy of her flip.
+    if @kept.is_unsaved and it != run {
+      @saved.hold(Saved { run })
       return
     }
   }
 
-  @held_back = none
   @saved.set(Saved { run })
 }
 

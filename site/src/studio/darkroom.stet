@@ -4,6 +4,7 @@ import worker
 import ../press { Attempt }
 import ../rules/tuning { Centimeters, Meters, Tuning }
 import ../session
+import ../shelf { shelf }
 import ./desk
 import ./easel
 import ./sketch { BackingPixels, Side, Sketches }
@@ -11,14 +12,19 @@ import ./sketch { BackingPixels, Side, Sketches }
 // A slider that's being dragged gets this long to settle.
 const settling_time = 120ms
 
+const width_key = "eagle-lion-width"
+const distance_key = "eagle-lion-distance"
+
 // A phone's picture is small, so it flips nearer.
 var is_phone = Window.matches_media("(width < 600px)")
 live default_width: Centimeters = if @is_phone { 7 } else { 18 }
 live default_distance: Meters = if @is_phone { 1.5 } else { 3.0 }
 
 // Each slider has a slot of its own, so that moving one, or damage to it, leaves the other alone.
-live saved_width = storage.slot<Centimeters>("eagle-lion-width", @default_width, area: :unsent)
-live saved_distance = storage.slot<Meters>("eagle-lion-distance", @default_distance, area: :unsent)
+live width_slot = storage.slot<Centimeters>(width_key, @default_width, area: :unsent)
+live distance_slot = storage.slot<Meters>(distance_key, @default_distance, area: :unsent)
+live saved_width = shelf<Centimeters>(@width_slot, width_key, @default_width)
+live saved_distance = shelf<Meters>(@distance_slot, distance_key, @default_distance)
 
 pub live width = @saved_width.value
 pub live distance = @saved_distance.value

@@ -102,7 +102,7 @@ test "however storage fills and empties, each save builds on the one before, fro
   set_time_limit(120s)
   var rng = random.new(each(0..3))
   tabs = [open_studio(), open_studio()]
-  var models = [Model {}, Model {}], saved = List<Int>(), is_full = false
+  var models = [Model {}, Model {}], saved: List<Int>? = none, is_full = false
   for _ in 0..60 {
     if rng.below(3) == 0 { is_full = not is_full }
     tabs[0].set_storage_full(is_full)
@@ -112,10 +112,10 @@ test "however storage fills and empties, each save builds on the one before, fro
     make(tabs[mover], move)
     if not is_full and models[mover].shown != saved {
       saved = models[mover].shown
-      models[1 - mover] = Model { shown: saved }
+      models[1 - mover] = Model { shown: models[mover].shown }
     }
 
-    expect saved_dots(tabs[0]) == saved
+    expect saved_dots(tabs[0]) == (saved else [])
     for i, tab in tabs { expect_as_modeled(tab, models[i]) }
   }
 }
