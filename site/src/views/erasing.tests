@@ -1,0 +1,86 @@
+// What the eraser does to a backing that's there, and to one that comes later.
+import crc
+import test_tabs { BrowserTab, role }
+import ../looking {
+  choose_file, downloaded_pixels, draw_on, open_studio, put_creature, red_at, reopen_studio,
+}
+import ./photos { gray_png }
+
+with test_tabs
+
+const near = role(:img, "The near picture")
+
+// The pad's reds.
+const ink = 14
+const gray = 135
+const paper = 255
+
+fn draw_with(tab: BrowserTab, tool: Str, places: [(F64, F64)]) {
+  tab.click("{tool} for the near picture")
+  draw_on(tab, near, places.map(((x, y)) => (x / 100.0, y / 100.0)))
+}
+
+// The reds in and around the bar that the eraser leaves across a creature's eyes.
+fn eye_samples(tab: BrowserTab) -> List<Int> {
+  List.filled_by(60, i => red_at(tab, near, 24.0 + 0.9 * F64(i), 38.0 + F64(i * 5 % 13)))
+}
+
+test "an eagle on a pad whose line was erased is the same as on an untouched pad" {
+  set_time_limit(120s)
+  tab = open_studio()
+  put_creature(tab, :far, :lion)
+  put_creature(tab, :near, :eagle)
+  (on_pad, download) = (eye_samples(tab), downloaded_pixels(tab))
+  tab.click("Undo")
+  for tool in ["Pen", "Eraser"] { draw_with(tab, tool, [(30.0, 44.0), (70.0, 44.0)]) }
+  put_creature(tab, :near, :eagle)
+  expect eye_samples(tab) == on_pad and downloaded_pixels(tab) == download
+}
+
+fn line_and_dots(tab: BrowserTab) -> List<Int> {
+  [(30.0, 60.0), (70.0, 60.0), (50.0, 60.0), (50.0, 75.0)].map(((x, y)) => red_at(tab, near, x, y))
+}
+
+test "erasing still hides its ink on a new photo, and paints paper only on the one that was there" {
+  set_time_limit(120s)
+  tab = open_studio()
+  draw_with(tab, "Pen", [(20.0, 60.0), (80.0, 60.0)])
+  draw_with(tab, "Eraser", [(50.0, 60.0)])
+  choose_file(tab, :near, "gray.png", gray_png())
+  expect line_and_dots(tab) == [ink, ink, gray, gray]
+  reopen_studio(tab)
+  expect line_and_dots(tab) == [ink, ink, gray, gray]
+
+  draw_with(tab, "Eraser", [(50.0, 75.0)])
+  expect line_and_dots(tab) == [ink, ink, gray, paper]
+  choose_file(tab, :near, "gray.png", gray_png())
+  expect line_and_dots(tab) == [ink, ink, gray, gray]
+  tab.click("Undo")
+  expect line_and_dots(tab) == [ink, ink, gray, paper]
+}
+
+// The eagle, chosen after a line was drawn and erased, as the page saved it while that left a bar.
+const saved_with_bar = """
+  \{"near": \{"strokes": [
+    \{"tool": "pen", "spots": [\{"x": -40, "y": -12}, \{"x": 40, "y": -12}]},
+    \{"tool": "eraser", "spots": [\{"x": -40, "y": -12}, \{"x": 40, "y": -12}]}
+  ], "backing": \{"creature": "eagle"}, "is_mirrored": false},
+  "far": \{"backing": \{"creature": "lion"}}, "is_pinned": true}
+  """
+
+test "an eagle that an older page saved with a white bar keeps it, until it's chosen again" {
+  set_time_limit(120s)
+  tab = open_studio()
+  tab.store(:unsent, "eagle-lion-sketches", saved_with_bar)
+  reopen_studio(tab)
+  expect [40.0, 50.0, 60.0].all(across => red_at(tab, near, across, 44.3) == paper)
+
+  // The page of that time gave this checksum.
+  expect crc.crc32(0, downloaded_pixels(tab)) == 778_790_910
+
+  put_creature(tab, :near, :eagle)
+  (on_pad, download) = (eye_samples(tab), downloaded_pixels(tab))
+  tab.click("Clear the near picture")
+  put_creature(tab, :near, :eagle)
+  expect eye_samples(tab) == on_pad and downloaded_pixels(tab) == download
+}
