@@ -15,14 +15,14 @@ import ./views/png
 pub const left_answer = css(".answers button:first-child")
 
 // Opens the page, and waits for its pictures to be made.
-pub fn open_page() -> BrowserTab {
-  tab = open_tab("/")
+pub fn open_page(browser: Str = "tab") -> BrowserTab {
+  tab = open_tab("/", browser: browser)
   wait(200ms)
   tab
 }
 
-pub fn open_studio() -> BrowserTab {
-  tab = open_page()
+pub fn open_studio(browser: Str = "tab") -> BrowserTab {
+  tab = open_page(browser: browser)
   tab.click("Draw your own")
   tab
 }

@@ -1,5 +1,7 @@
+import ../picture/backdrop { Gray }
+import ../picture/raster
 import ./pins { Pins }
-import ./sketch { Tool }
+import ./sketch { BackingPixels, Tool }
 
 fn dab(tool: Tool) -> Stroke { Stroke { tool, spots: [Spot { x: 0.0, y: 0.0 }] } }
 
@@ -110,4 +112,49 @@ test "a new backing, and the example, arrive the right way round on a mirrored p
   expect after([owl, :add(:near, line(-60.0, 10.0)), :mirror(:near), owl]).near
     == Sketch { strokes: [line(60.0, -10.0)], backing: :creature(:owl) }
   expect after([:add(:near, dab(:eraser)), :mirror(:near), :try_example]) == example.sketches()
+}
+
+type Act = draw(tool: Tool, from: (i8, i8), to: (i8, i8)) | back | mirror | swap
+
+fn Act.change(self) -> Change {
+  match self {
+    :draw(tool, from, to) => :add(:near, Stroke { tool, spots: [spot_at(from), spot_at(to)] })
+    :back => :back(:near, :creature(:owl))
+    :mirror => :mirror(:near)
+    :swap => :swap
+  }
+}
+
+fn spot_at(place: (i8, i8)) -> Spot { Spot { x: F64(place.0), y: F64(place.1) } }
+
+// The tones that go into the blend, where any backing is a grain that fills the pad.
+fn tones_of(near: Sketch) -> List<F64> {
+  grain = Gray { width: 40, height: 40, levels: List.filled_by(1600, i => u8(i * i % 251)) }
+  pixels = BackingPixels { near: near.backing.map(_ => Frozen.of(grain)) }
+  drawing = Sketches { near, is_pinned: true }.drawing(:near, pixels) else panic("it has no pins")
+  raster.render(drawing, 40).tones
+}
+
+test "whatever came before, a new backing is whole, under just the ink that was showing" (
+  acts: List<Act>,
+) {
+  earlier = after(acts.map(it => it.change()))
+  through_ink = tones_of(Sketch { strokes: earlier.near.strokes })
+  whole = tones_of(Sketch { backing: :creature(:ram) })
+  for i, tone in tones_of(Change.back(:near, :creature(:ram)).applied_to(earlier).near) {
+    expect tone.is_near(through_ink[i] * whole[i], 1e-9)
+  }
+}
+
+test "whatever came before, the eraser paints paper over the backing that's there" (
+  acts: List<Act>,
+) {
+  last: List<Change> = [:back(:near, :creature(:ram)), :add(:near, dab(:eraser))]
+  expect tones_of(after(acts.map(it => it.change()) + last).near)[20 * 40 + 20].is_near(1.0, 1e-9)
+}
+
+test "choosing the same backing again changes nothing, unless she has erased since" {
+  owl = Change.back(:near, :creature(:owl))
+  drawn = [Change.add(:near, dab(:eraser)), owl, :add(:near, dab(:pen))]
+  expect owl.applied_to(after(drawn)) == after(drawn)
 }

@@ -1,5 +1,6 @@
 // What the eraser does to a backing that's there, and to one that comes later.
 import crc
+import random
 import test_tabs { BrowserTab, role }
 import ../looking {
   choose_file, downloaded_pixels, draw_on, open_studio, put_creature, red_at, reopen_studio,
@@ -57,6 +58,30 @@ test "erasing still hides its ink on a new photo, and paints paper only on the o
   expect line_and_dots(tab) == [ink, ink, gray, gray]
   tab.click("Undo")
   expect line_and_dots(tab) == [ink, ink, gray, paper]
+}
+
+// These are all in a part of the pad that the gray PNG covers evenly.
+fn middle_samples(tab: BrowserTab) -> List<Int> {
+  List.filled_by(80, i => red_at(tab, near, 40.0 + F64(i * 7 % 31), 55.0 + F64(i) * 0.3))
+}
+
+// The pad is painted apart from the blend, so it's asked what change.tests asks of that.
+test "on the pad too, a new photo is whole, under just the ink that was showing" {
+  set_time_limit(120s)
+  var rng = random.new(each(0..2))
+  (tab, on_paper) = (open_studio(), open_studio(browser: "other"))
+  for _ in 0..3 {
+    for tool in ["Brush", "Eraser", "Pen", "Brush", "Eraser", "Pen"][rng.below(3)..] {
+      places = List.filled_by(2, _ => (40.0 + 30.0 * rng.float(), 55.0 + 25.0 * rng.float()))
+      for it in [tab, on_paper] { draw_with(it, tool, places) }
+    }
+
+    choose_file(tab, :near, "gray.png", gray_png())
+    through_ink = middle_samples(on_paper)
+    for i, red in middle_samples(tab) {
+      expect (red - (ink + (through_ink[i] - ink) * (gray - ink) / (paper - ink))).abs() <= 3
+    }
+  }
 }
 
 // The eagle, chosen after a line was drawn and erased, as the page saved it while that left a bar.
