@@ -81,6 +81,15 @@ first is taken. A file that can't be read gets a notice, and changes nothing.
 - Only tested: the rest. slow/large_photos.py draws over photos of 200 and 48 million pixels, and times
   the frames.
 
+**A new backing arrives whole, under just the ink that was showing.** Erasing never touches a backing
+that she chooses afterward, whether she had erased on paper or on an earlier backing. It still hides the
+ink that it hid. Erasing over a backing that's already there paints paper. A sketch that an older page
+saved opens as it did there, with any holes in its backing, until she chooses a backing again.
+
+- Proved: a new backing marks all her erasing on that pad as older than itself, and adding a stroke
+  leaves that mark where it is.
+- Only tested: that the pad and the blend are painted by that mark.
+
 **With pins on, what's under each pin meets at one spot in the blend.** Each pad's whole picture is
 slid, turned and scaled until its pins land on their starting places. Lining up never mirrors or
 stretches it. The pins stay on the pad, at least 5% of its width apart. A pin is dragged by its numbered
@@ -204,7 +213,8 @@ there's no room, she's told and what was saved before is whole.
   way too, with no notice, and an unsaved run never replaces a newer flip.
 - A limit: a tab that's still running an older page drops what it doesn't know when it saves. One from
   before backings drops them, and the pins. One from before Mirror shows and saves a mirrored backing
-  the way it came, under strokes and pins that stay mirrored.
+  the way it came, under strokes and pins that stay mirrored. One from before backings arrived whole
+  shows and saves all her erasing as holes in the backing.
 
 **Nothing is sent anywhere, so a photo never leaves her browser.** The compiler checks that none of the
 page's code uses the network. That doesn't cover its style sheets or index.html.

@@ -16,7 +16,8 @@ pub fn Point.toward(self, other: Point, share: F64) -> Point { self + (other - s
 pub type Shape = area | line(width: F64) | cut(width: F64)
 
 // A `tone` runs from 0 for ink to 1 for paper, and `softness` is how far the edge is blurred.
-// However much it's enlarged, a `line` gets at most `most_growth` times as wide.
+// However much it's enlarged, a `line` gets at most `most_growth` times as wide. A mark that
+// `uncovers` brings back what lies under all the marks, in place of its `tone`.
 pub data Mark {
   shape: Shape,
   points: List<Point>,
@@ -24,6 +25,7 @@ pub data Mark {
   opacity: F64 = 1.0,
   softness: F64 = 0.0,
   most_growth: F64? = none,
+  uncovers: Bool = false,
 }
 
 // Two level points that a drawing is lined up by. In a creature, they're the pupils.

@@ -13,14 +13,15 @@ pub fn render(drawing: Drawing, side: Int) -> Plane {
   backdrop.faded(painted(backdrop.sampled(side), drawing.marks), on_paper)
 }
 
-fn painted(take picture: Plane, marks: [Mark]) -> Plane {
-  for mark in marks { paint(edit picture, mark) }
+fn painted(ground: Plane, marks: [Mark]) -> Plane {
+  var picture = ground
+  for mark in marks { paint(edit picture, mark, ground) }
 
   picture
 }
 
 // Works out how much of each pixel the mark covers, in a patch just large enough to hold it.
-fn paint(edit picture: Plane, mark: Mark) {
+fn paint(edit picture: Plane, mark: Mark, ground: Plane) {
   scale = F64(picture.width) / frame_size
   middle = Point { x: frame_size / 2.0, y: frame_size / 2.0 }
   pixels = mark.points.map(point => (point + middle) * scale)
@@ -45,7 +46,8 @@ fn paint(edit picture: Plane, mark: Mark) {
   for y in 0..cover.height {
     for x in 0..cover.width {
       at = (top + y) * picture.width + left + x
-      picture.tones[at] += (mark.tone - picture.tones[at]) * mark.opacity * cover.at(x, y)
+      tone = if mark.uncovers { ground.tones[at] } else { mark.tone }
+      picture.tones[at] += (tone - picture.tones[at]) * mark.opacity * cover.at(x, y)
     }
   }
 }

@@ -60,6 +60,17 @@ pub fn Change.applied_to(self, sketches: Sketches) -> Sketches {
       and identical(result.on(side).strokes, sketches.on(side).strokes)
   }
 
+  // All her erasing is older than a new backing, and no stroke that she adds is.
+  claim if self is :back(side, _) {
+    every i, stroke in result.on(side).strokes {
+      stroke.tool != :eraser or i < result.on(side).older_strokes
+    }
+  }
+
+  claim if self is :add(side, _) {
+    result.on(side).older_strokes == sketches.on(side).older_strokes
+  }
+
   // Only the switch itself turns pins off.
   claim self is :set_pinned(false) or result.is_pinned or not sketches.is_pinned
 
@@ -81,7 +92,10 @@ pub fn Change.applied_to(self, sketches: Sketches) -> Sketches {
     }
     :set_pinned(is_on) => Sketches { ..sketches, is_pinned: is_on or sketches.has_backing() }
     :back(side, backing) => {
-      backed = Sketch { ..sketches.on(side), pins: Pins {}, backing, is_mirrored: false }
+      // Counting only as far as the last eraser keeps the same backing again from being a change.
+      hers = sketches.on(side)
+      older_strokes = (hers.strokes.find_last_where(it => it.tool == :eraser) else -1) + 1
+      backed = Sketch { ..hers, pins: Pins {}, backing, is_mirrored: false, older_strokes }
       put(Sketches { ..sketches, is_pinned: true }, side, backed)
     }
     :mirror(side) => {

@@ -38,7 +38,9 @@ pub data Sketch {
   pins: Pins = Pins {},
   backing: Backing? = none,
   is_mirrored: Bool = false,
-}
+  // This many of the strokes are older than the backing, so an eraser among them hides only ink.
+  older_strokes: Size = 0,
+} where older_strokes <= strokes.size
 
 // `near` gives a blend its fine lines, and `far` gives it its blur.
 pub data Sketches { near: Sketch = Sketch {}, far: Sketch = Sketch {}, is_pinned: Bool = false }
@@ -96,8 +98,9 @@ fn Sketch.pinned_drawing(self, side: Side, under: Frozen<Gray>?) -> Drawing {
 
 fn Sketch.on_pad(self, side: Side) -> Drawing {
   // Ink that strayed off the pad would otherwise come into view when the sketch is aligned.
-  marks = @strokes.map(stroke => stroke.mark(side)) + [paper_around(square(frame_size / 2.0))]
-  Drawing { marks, anchors: common_anchors, background: 1.0 }
+  margin = paper_around(square(frame_size / 2.0))
+  marks = List.filled_by(@strokes.size, i => @strokes[i].mark(side, i < @older_strokes))
+  Drawing { marks: marks + [margin], anchors: common_anchors, background: 1.0 }
 }
 
 // Without pins, a sketch has no eyes to go by. So its anchors are the left and right of the
@@ -129,10 +132,11 @@ pub fn Sketch.drawing(self, side: Side) -> Drawing? {
 // The side makes no difference until a drawing is enlarged.
 pub fn Sketch.shows_ink(self) -> Bool { @drawing(:far) is not none }
 
-fn Stroke.mark(self, side: Side) -> Mark {
+fn Stroke.mark(self, side: Side, is_older: Bool) -> Mark {
   points = @spots.map(spot => spot.point())
   most_growth = if @tool == :pen and side == :near { some(most_pen_growth) } else { none }
-  Mark { shape: :line(@tool.width), points, tone: @tool.tone, most_growth }
+  uncovers = @tool == :eraser and is_older
+  Mark { shape: :line(@tool.width), points, tone: @tool.tone, most_growth, uncovers }
 }
 
 fn paper_around(hole: Bounds) -> Mark {

@@ -14,6 +14,7 @@ data Draft { pointer: Int, stroke: Stroke }
 
 pub view Pad(
   strokes: List<Stroke>,
+  older_strokes: Size,
   backing: Frozen<Gray>?,
   is_backing_mirrored: Bool,
   tool: Tool,
@@ -51,12 +52,24 @@ pub view Pad(
   }
 
   task repaint {
-    restart on strokes, @printed_backing, is_backing_mirrored, @surface
+    restart on strokes, older_strokes, @printed_backing, is_backing_mirrored, @surface
 
     pen = @surface?.get_context("2d") else return
     wipe(pen)
+    for stroke in strokes[..older_strokes] {
+      pen.global_composite_operation =
+        if stroke.tool == :eraser { :destination_out } else { :source_over }
+      draw(pen, stroke)
+    }
+
+    // The backing goes under the ink that those have left, and the paper under that.
+    pen.global_composite_operation = :destination_over
     if @printed_backing is some(it) { lay(pen, it, is_backing_mirrored) }
-    for stroke in strokes { draw(pen, stroke) }
+    pen.fill_style = paper_color
+    pen.fill_rect(-frame_size / 2.0, -frame_size / 2.0, frame_size, frame_size)
+
+    pen.global_composite_operation = :source_over
+    for stroke in strokes[older_strokes..] { draw(pen, stroke) }
   }
 
   // Only the new stroke is drawn as the pointer moves, so a crowded pad keeps up.
@@ -84,12 +97,11 @@ fn spot_under(event: PointerEvent) -> Spot {
   Spot.near(Point { x: event.x / event.width - 0.5, y: event.y / event.height - 0.5 } * frame_size)
 }
 
-// Also sets the pen to work in the frame's units.
+// Leaves the canvas transparent, and sets the pen to work in the frame's units.
 fn wipe(pen: CanvasRenderingContext2D) {
   scale = F64(canvas_side) / frame_size
   pen.set_transform(scale, 0, 0, scale, canvas_side / 2, canvas_side / 2)
-  pen.fill_style = paper_color
-  pen.fill_rect(-frame_size / 2.0, -frame_size / 2.0, frame_size, frame_size)
+  pen.clear_rect(-frame_size / 2.0, -frame_size / 2.0, frame_size, frame_size)
   pen.line_cap = :round
   pen.line_join = :round
 }

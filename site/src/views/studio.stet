@@ -116,6 +116,7 @@ view Sheet(side: Side, edit tool: Tool, title: Str, hint: Str) {
       <Pad
         aria-label="The {side.name} picture"
         strokes={@sketch.strokes}
+        older_strokes={@sketch.older_strokes}
         backing={easel.pixels.on(side)}
         is_backing_mirrored={@sketch.is_mirrored}
         tool={@tool}
