@@ -8,6 +8,7 @@ with test_tabs
 
 const near = role(:img, "The near picture")
 const far = role(:img, "The far picture")
+const unsaved = css("p", text: "The pads aren’t saved.")
 const dropped = "Another tab saved the pads, so your unsaved changes here were dropped."
 
 fn draw_line(tab: BrowserTab, pad: Str, down: F64) {
@@ -54,6 +55,41 @@ test "a stroke that couldn't be saved doesn't cost her the photo that another ta
   reopen_studio(tab)
   expect red_at(tab, far, 25.0, 65.0) < 25 and red_at(tab, far, 75.0, 65.0) == 135
   expect has_line(tab, far, 80.0) and has_line(tab, near, 70.0) and not has_line(tab, near, 20.0)
+}
+
+fn says_unsaved(tab: BrowserTab) -> Bool { tab.is_visible(unsaved) }
+
+// They're measured from the heading, since a step may scroll the page.
+fn places_of_pads(tab: BrowserTab) -> List<(F64, F64, F64)> {
+  top = tab.bounding_box(css("h1")).y
+  [near, far].map(pad => tab.bounding_box(pad)).map(it => (it.x, it.y - top, it.width))
+}
+
+test "she's told for as long as the pads aren't saved, and they stay where they were" {
+  set_time_limit(120s)
+  tab = open_studio()
+  (width, height) = each((1280, 800), (390, 844))
+  tab.resize(width, height)
+  places = places_of_pads(tab)
+  expect not says_unsaved(tab)
+  tab.set_storage_full(true)
+  draw_line(tab, near, 20.0)
+  tab.click("Dismiss")
+  for down in [30.0, 50.0, 60.0, 70.0] {
+    expect says_unsaved(tab) and places_of_pads(tab) == places
+    draw_line(tab, near, down)
+  }
+
+  choose_file(tab, :near, "gray.png", gray_png())
+  wait(1m)
+  expect says_unsaved(tab) and places_of_pads(tab) == places
+
+  tab.set_storage_full(false)
+  draw_line(tab, near, 80.0)
+  expect not says_unsaved(tab) and places_of_pads(tab) == places
+  reopen_studio(tab)
+  expect [20.0, 30.0, 50.0, 60.0, 70.0, 80.0].all(down => has_line(tab, near, down))
+  expect red_at(tab, near, 25.0, 65.0) < 25 and red_at(tab, near, 75.0, 65.0) == 135
 }
 
 // In this model, a picture is a row of dots on the near pad, each given by how far across it is.

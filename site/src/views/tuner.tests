@@ -16,6 +16,7 @@ const run_of_112 = [6, 6, 6, 0, 0, 0]
 const run_of_lines = [0, 0, 0, 0, 0, 0]
 
 const guess = "That’s a guess, since your own flip hasn’t been found. Find it now"
+const unsaved_result = "This result isn’t saved, so a reload would lose it."
 
 fn by_latest(size: Int) -> Text {
   "That’s going by your own flip, at {size} pixels. Your friend’s eyes may differ."
@@ -143,8 +144,11 @@ test "a run that couldn't be saved never replaces the flip that another tab find
   (tab, other) = (open_page(), open_page())
   tab.set_storage_full(true)
   play_run(tab, flip_at_73)
+  tab.click("Dismiss")
+  expect tab.is_visible("You flip at about 73 pixels.") and tab.is_visible(unsaved_result)
   tab.set_storage_full(false)
   play_run(other, flip_at_112)
+  expect not tab.is_visible(unsaved_result) and not other.is_visible(unsaved_result)
   play_run(tab, lines_only)
   for it in [tab, other] {
     expect basis(it) == by_earlier(112)
