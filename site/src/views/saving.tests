@@ -1,7 +1,9 @@
 // What becomes of her pads when storage is full.
 import random
 import test_tabs { BrowserTab, css, role, wait }
-import ../looking { choose_file, draw_on, open_studio, red_at, reopen_studio, saved_sketches }
+import ../looking {
+  choose_file, draw_on, open_studio, put_creature, red_at, reopen_studio, saved_sketches,
+}
 import ./photos { gray_png, sideways_jpeg }
 
 with test_tabs
@@ -92,6 +94,25 @@ test "she's told for as long as the pads aren't saved, and they stay where they 
   expect red_at(tab, near, 25.0, 65.0) < 25 and red_at(tab, near, 75.0, 65.0) == 135
 }
 
+test "those words are just under each pad, and cover nothing, in any window" {
+  set_time_limit(120s)
+  tab = open_studio()
+  tab.set_storage_full(true)
+  put_creature(tab, :near, :eagle)
+  put_creature(tab, :far, :lion)
+  tab.focus("Draw the near picture by keyboard")
+  for width in [320, 390, 545, 844, 896, 1280] {
+    tab.resize(width, 800)
+    others =
+      tab.bounding_boxes(css(".bench :is(canvas, button, input, h3), .key-pen:focus p, .tuner"))
+    for i, pad in [near, far].map(it => tab.bounding_box(it)) {
+      words = tab.bounding_boxes(unsaved)[i]
+      expect words.x == pad.x and (words.y - pad.y - pad.height).abs() < 8.0
+      expect not others.any(it => it.overlaps(words)) and not tab.overflows_horizontally(unsaved)
+    }
+  }
+}
+
 // In this model, a picture is a row of dots on the near pad, each given by how far across it is.
 const dot_places = [10, 25, 40, 55, 70, 85]
 
@@ -152,6 +173,11 @@ test "however storage fills and empties, each save builds on the one before, fro
     }
 
     expect saved_dots(tabs[0]) == (saved else [])
-    for i, tab in tabs { expect_as_modeled(tab, models[i]) }
+    for i, tab in tabs {
+      expect_as_modeled(tab, models[i])
+
+      // She's told just when a reload would change what she sees.
+      expect says_unsaved(tab) == (models[i].shown != (saved else []))
+    }
   }
 }

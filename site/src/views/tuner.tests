@@ -17,6 +17,7 @@ const run_of_lines = [0, 0, 0, 0, 0, 0]
 
 const guess = "That’s a guess, since your own flip hasn’t been found. Find it now"
 const unsaved_result = "This result isn’t saved, so a reload would lose it."
+const unsaved_tuning = "This tuning isn’t saved, so a reload would change it."
 
 fn by_latest(size: Int) -> Text {
   "That’s going by your own flip, at {size} pixels. Your friend’s eyes may differ."
@@ -190,6 +191,36 @@ test "a slider that couldn't be saved gives way to another tab's" {
   tab.set_storage_full(false)
   set_sliders(other, "10", "2")
   expect sliders(tab) == ("10", "2")
+}
+
+test "the result and the tuner each say that they aren't saved just when a reload changes them" {
+  set_time_limit(180s)
+  tab = open_after_run(run_of_73)
+  tab.set_storage_full(true)
+  match each(0..4) {
+    0 => play_run(tab, flip_at_112)
+    1 => play_run(tab, lines_only)
+    2 => set_sliders(tab, "30", "3")
+    else => set_sliders(tab, "18", "5")
+  }
+
+  tab.click("Dismiss")
+  (before, is_told) = (result_and_tuning(tab), warnings(tab))
+  tab.reload()
+  after = result_and_tuning(tab)
+  expect is_told == (after.0 != before.0, after.1 != before.1) and warnings(tab) == (false, false)
+}
+
+fn result_and_tuning(tab: BrowserTab) -> (List<Text>, ((Text, Text), Text)) {
+  tab.click("Find your flip")
+  (tab.texts(css("h2")), (sliders(tab), basis(tab).replace(", from an earlier run", "")))
+}
+
+fn warnings(tab: BrowserTab) -> (Bool, Bool) {
+  tab.click("Find your flip")
+  of_result = tab.is_visible(unsaved_result)
+  tab.click("Draw your own")
+  (of_result, tab.is_visible(unsaved_tuning))
 }
 
 test "after a reload, the same sketches give the same blend" {
