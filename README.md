@@ -216,6 +216,11 @@ there's no room, she's told and what was saved before is whole.
   the way it came, under strokes and pins that stay mirrored. One from before backings arrived whole
   shows and saves all her erasing as holes in the backing.
 
+**She can always see when her work isn't saved.** For as long as the pads are unsaved, words under each
+pad say so. They can't be dismissed, cover nothing and move nothing, and they go when a later change is
+saved, or when she undoes all that's unsaved. The result of an unsaved run says so too, and so does the
+tuner if a reload would change a slider or her flip. That's only tested.
+
 **Nothing is sent anywhere, so a photo never leaves her browser.** The compiler checks that none of the
 page's code uses the network. That doesn't cover its style sheets or index.html.
 

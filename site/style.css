@@ -48,6 +48,7 @@ h2 { margin: 0; font-family: var(--font-heading); font-size: 1.9rem; font-weight
 .lead { font-size: 1.125rem; max-width: 36rem; }
 .fine { color: var(--fine); }
 .coarse { color: var(--coarse); }
+.unsaved { font-size: 0.875rem; font-weight: 600; }
 
 p { margin: 0; }
 figure { display: grid; gap: 0.5rem; margin: 0; }

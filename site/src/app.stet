@@ -93,7 +93,12 @@ view Measuring() {
   if session.playing is some(run) and run.current() is some(trial) {
     <Glimpse trial={trial} answered={run.readings.size}/>
   } else if session.finished is some(run) and session.verdict is some(verdict) {
-    <Results answers={run.answers()} verdict={verdict} on.draw={enter(:draw)}/>
+    <Results
+      answers={run.answers()}
+      verdict={verdict}
+      is_unsaved={session.is_result_unsaved}
+      on.draw={enter(:draw)}
+    />
   } else {
     <Briefing/>
   }

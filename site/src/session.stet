@@ -36,7 +36,7 @@ live flip_slot = storage.slot(flip_key, Saved {}, area: :unsent)
 live kept = shelf(@flip_slot, flip_key, Saved {}, on.outside_change: @saved.drop_unsaved())
 
 // Any run that's kept is at least as new as the one that was saved before.
-live old_result = if @kept.value.run is none { @saved_before.value.run } else { none }
+live old_result = if @kept.found?.run is none { @saved_before.value.run } else { none }
 
 pub live finished = @saved.value.run else @old_result
 pub live verdict = if @finished is some(run) { flip.verdict_of(run) } else { none }
@@ -44,6 +44,12 @@ pub live verdict = if @finished is some(run) { flip.verdict_of(run) } else { non
 // A result that an older version of the page saved counts too, though it hasn't been kept yet.
 live run_with_flip = basis.run_to_go_by(@finished, @kept.value.run)
 pub live flip_size = basis.size_found_by(@run_with_flip)
+
+pub live is_result_unsaved = @saved.is_unsaved
+
+// Her flip may be saved as her result, or as the kept run, and either will do.
+live saved_run_with_flip = basis.run_to_go_by(@saved.found?.run else @old_result, @kept.found?.run)
+pub live is_flip_unsaved = @flip_size != basis.size_found_by(@saved_run_with_flip)
 
 pub fn start() {
   @playing = Run(Random.below(1_000_000_000))

@@ -33,6 +33,9 @@ pub live measured_size = session.flip_size
 pub live is_from_earlier_run = @measured_size != session.verdict?.size()
 pub live tuned = tuning.tune(@measured_size else tuning.guessed_flip_size, @width, @distance)
 
+pub live is_tuning_unsaved =
+  @saved_width.is_unsaved or @saved_distance.is_unsaved or session.is_flip_unsaved
+
 // While a new blend is being made, this is still the one before.
 var attempt = Attempt.unmade([])
 pub live blend = @attempt.blend()

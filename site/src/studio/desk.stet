@@ -17,6 +17,7 @@ live slot = storage.slot(storage_key, Sketches {}, area: :unsent)
 live saved = shelf(@slot, storage_key, @saved_before.value, on.outside_change: give_way(value))
 
 pub live sketches = @saved.value
+pub live is_unsaved = @saved.is_unsaved
 pub live can_undo = @history.can_undo()
 pub live can_redo = @history.can_redo()
 

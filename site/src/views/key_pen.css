@@ -9,9 +9,9 @@ line { stroke-dasharray: 2 2; }
 p {
   position: absolute;
   z-index: 1;
-  inset: calc(100% + 0.375rem) -1px auto;
-  min-height: 3.25rem;
-  padding-top: 0.25rem;
+  inset: calc(100% + 1.5rem) -1px auto;
+  min-height: 2.625rem;
   background: var(--background);
   font-size: 0.875rem;
+  line-height: 1.25;
 }

@@ -57,8 +57,12 @@ pub view Pad(
     pen = @surface?.get_context("2d") else return
     wipe(pen)
     for stroke in strokes[..older_strokes] {
-      pen.global_composite_operation =
-        if stroke.tool == :eraser { :destination_out } else { :source_over }
+      pen.global_composite_operation = if stroke.tool == :eraser {
+        :destination_out
+      } else {
+        :source_over
+      }
+
       draw(pen, stroke)
     }
 

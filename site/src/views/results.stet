@@ -22,10 +22,13 @@ table explanation(verdict: Verdict) -> Str {
   :unclear       => "You gave both answers, but size didn’t sort them clearly enough to name one. Keep your distance steady, and go with your first impression."
 }
 
-pub view Results(answers: [Answer], verdict: Verdict, on.draw) {
+pub view Results(answers: [Answer], verdict: Verdict, is_unsaved: Bool, on.draw) {
   <section class="results" aria-label="Your result">
     <div class="stack">
       <h2 id="verdict" on.mount={Window.scroll_into_view("verdict")}>{headline(verdict)}</h2>
+      if is_unsaved {
+        <p class="unsaved danger">"This result isn’t saved, so a reload would lose it."</p>
+      }
       <p class="lead">{explanation(verdict)}</p>
       if verdict.size() is some(size) {
         <figure class="edge">

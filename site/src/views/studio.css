@@ -13,7 +13,12 @@ hgroup .pin-hint { color: var(--fine); }
 .sheet header { display: flex; align-items: center; height: 2rem; }
 .sheet header h3 { flex: 1; min-width: 0; line-height: 1; }
 .sheet header > :global(button), .tools > button { flex: none; gap: 0.25rem; padding-inline: 0.375rem; }
-.tools { display: flex; flex-wrap: wrap; align-items: center; justify-content: space-between; margin-top: 0.5rem; }
+.tools { display: flex; flex-wrap: wrap; align-items: center; justify-content: space-between; }
+
+/* This fills the gap between a pad and its tools, so that nothing moves as its words come and go. */
+.unsaved { height: 1.5rem; margin-block: -0.5rem; line-height: 1.5rem; white-space: nowrap; }
+.sheet > :global(.walk) { gap: 1.5rem; }
+
 .sheet > :global(.paper) { position: relative; display: block; padding: 0; border: 0; }
 .sheet > :global(.paper.dropping) { outline: 3px dashed var(--fine); outline-offset: 3px; }
 .hint { position: absolute; inset: 3.5rem 1rem auto; color: #6b6455; text-align: center; pointer-events: none; }

@@ -136,6 +136,10 @@ view Sheet(side: Side, edit tool: Tool, title: Str, hint: Str) {
       }
     </uploads.DropZone>
     if @sketch.is_empty() { <p class="hint">{hint}</p> }
+    // Either pad may be the only one in the window, but a screen reader need hear this only once.
+    <p class="unsaved danger" aria-live={if side == :near { "polite" } else { "off" }}>
+      if desk.is_unsaved { "The pads aren’t saved." }
+    </p>
     <div class="tools">
       <ToolPicker side={side} tool={edit @tool}/>
       <button

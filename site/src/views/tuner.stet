@@ -58,6 +58,9 @@ view Forecast(on.measure) {
         <button class="link" on.click={on.measure()}>"Find it now"</button>
       }
     </p>
+    if darkroom.is_tuning_unsaved {
+      <p class="unsaved danger">"This tuning isn’t saved."</p>
+    }
   </div>
 }
 

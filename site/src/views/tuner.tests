@@ -17,7 +17,7 @@ const run_of_lines = [0, 0, 0, 0, 0, 0]
 
 const guess = "That’s a guess, since your own flip hasn’t been found. Find it now"
 const unsaved_result = "This result isn’t saved, so a reload would lose it."
-const unsaved_tuning = "This tuning isn’t saved, so a reload would change it."
+const unsaved_tuning = "This tuning isn’t saved."
 
 fn by_latest(size: Int) -> Text {
   "That’s going by your own flip, at {size} pixels. Your friend’s eyes may differ."
