@@ -141,9 +141,14 @@ pub fn red_at(tab: BrowserTab, pad: Str, across: F64, down: F64) -> Int {
   tab.color_at(pad, across * side / 100.0, down * side / 100.0).r
 }
 
-pub fn choose_file(tab: BrowserTab, side: Side, name: Str, contents: [u8]) {
+// The file is being read until the test next waits.
+pub fn start_reading(tab: BrowserTab, side: Side, name: Str, contents: [u8]) {
   tab.add_file(name, if name.ends_with(".png") { "image/png" } else { "image/jpeg" }, contents)
   tab.type(css(".sheet:nth-child({Int(side) + 1}) input[type=file]"), name)
+}
+
+pub fn choose_file(tab: BrowserTab, side: Side, name: Str, contents: [u8]) {
+  start_reading(tab, side, name, contents)
   wait(500ms)
 }
 

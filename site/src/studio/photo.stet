@@ -9,6 +9,8 @@ const quality = 0.92
 
 // It's gray and upright, with paper where it was transparent. Returns none if it can't be read.
 pub fn from_file(file: File) -> Photo? {
+  // A test's clock stops here until it waits, which lets it act while a photo is being read.
+  await sleep(1ms)
   bitmap = try await decoded(file)
   scale = longer_side / F64(max(bitmap.width, bitmap.height))
   width = max((F64(bitmap.width) * scale).round(), 1.0)
