@@ -1,10 +1,12 @@
 // What she does to the pads while a photo is being read.
+import random
 import test_tabs { BrowserTab, css, role, wait }
 import ../looking {
-  choose_file, draw_on, open_studio, put_creature, red_at, saved_sketches, start_reading,
+  choose_file, draw_on, pin_head, pins_switch, open_studio, put_creature, red_at, saved_sketches,
+  start_reading,
 }
-import ../studio/sketch { Side, Sketch }
-import ./photos { gray_png, sideways_jpeg }
+import ../studio/sketch { Side, Sketch, Sketches }
+import ./photos { gray_png, png_of, sideways_jpeg }
 
 with test_tabs
 
@@ -92,4 +94,118 @@ test "the pad that a photo is on says that it's being read, until it has been" {
   expect pads_being_read(tab) == [:far]
   wait(500ms)
   expect pads_being_read(tab).is_empty()
+}
+
+type Act =
+  | photo(shade: u32)
+  | unreadable_file
+  | creature
+  | pen
+  | eraser
+  | clear
+  | mirror
+  | swap
+  | undo
+  | redo
+  | switch
+  | nudge_pin
+
+const usual_acts: List<Act> = [
+  :photo(0x404040FF), :photo(0xC0C0C0FF), :creature, :pen, :eraser, :clear, :mirror, :swap, :undo,
+  :undo, :redo,
+]
+
+fn click_if_enabled(tab: BrowserTab, target: Str) {
+  if tab.is_enabled(target) { tab.click(target) }
+}
+
+fn act_on(tab: BrowserTab, side: Side, act: Act) {
+  match act {
+    :photo(shade) => start_reading(tab, side, "flat.png", png_of(40, 1, (_, _) => shade))
+    :unreadable_file => start_reading(tab, side, "cat.jpg", "A cat.")
+    :creature => {
+      tab.click("Creature for the {side.name} picture")
+      tab.click(role(:menuitem, "Owl"))
+    }
+    :pen | :eraser => {
+      tab.click("{if act == :pen { "Pen" } else { "Eraser" }} for the {side.name} picture")
+      draw_on(tab, role(:img, "The {side.name} picture"), [(0.2, 0.8)])
+    }
+    :clear => click_if_enabled(tab, "Clear the {side.name} picture")
+    :mirror => click_if_enabled(tab, "Mirror the {side.name} picture")
+    :swap => tab.click("Swap")
+    :undo => click_if_enabled(tab, "Undo")
+    :redo => tab.press("ctrl+shift+z")
+    :switch => click_if_enabled(tab, pins_switch)
+    :nudge_pin => if tab.is_checked(pins_switch) { tab.press_in(pin_head(side, :first), "down") }
+  }
+}
+
+// What ends up saved, and then what each Undo that's left brings back.
+fn outcome(acts: [(Side, Act)], browser: Str, acts_between_waits: Int) -> List<Sketches> {
+  tab = open_studio(browser: browser)
+  for i, (side, act) in acts {
+    act_on(tab, side, act)
+    if (i + 1) % acts_between_waits == 0 { wait(20ms) }
+  }
+
+  wait(20ms)
+  var versions: List<Sketches> = [saved_sketches(tab)]
+  while tab.is_enabled("Undo") {
+    tab.click("Undo")
+    versions.push(saved_sketches(tab))
+  }
+
+  tab.close()
+  versions
+}
+
+test "how long photos take to read never changes the pads, nor what Undo brings back" {
+  set_time_limit(180s)
+  seed = each(0..4)
+  var rng = random.new(seed)
+
+  // Until a file turns out to be unreadable, it holds the switch and moves the pins as a photo
+  // does.
+  kinds = usual_acts + (if seed % 2 == 0 { [Act.switch, :nudge_pin] } else { [:unreadable_file] })
+  acts = List.filled_by(40, i => {
+    (Side.all[rng.below(2)], kinds[rng.below(if i % 8 == 0 { 2 } else { kinds.size })])
+  })
+
+  expect outcome(acts, "slow", 8) == outcome(acts, "quick", 1)
+}
+
+test "what she does while a photo is being read is called unsaved, until it's saved" {
+  set_time_limit(60s)
+  tab = open_studio()
+  start_reading(tab, :near, "gray.png", gray_png())
+  expect not tab.is_visible("The pads aren’t saved.")
+  draw_on(tab, near, [(0.5, 0.8)])
+  expect red_at(tab, near, 50.0, 80.0) < 25 and tab.is_visible("The pads aren’t saved.")
+  expect has_png_and_stroke(tab, near) and not tab.is_visible("The pads aren’t saved.")
+}
+
+test "a photo that's being read and another tab's stroke are both kept" {
+  set_time_limit(60s)
+  (tab, other) = (open_studio(), open_studio())
+  start_reading(tab, :near, "gray.png", gray_png())
+  tab.click("Swap")
+  draw_on(other, near, [(0.5, 0.8)])
+  for it in [tab, other] {
+    expect has_png_and_stroke(it, far) and it.count(css(".toast")) == 0
+  }
+}
+
+test "what waits for a photo is dropped if it would take away what another tab has saved since" {
+  set_time_limit(120s)
+  (tab, other) = (open_studio(), open_studio())
+  put_creature(tab, :far, :lion)
+  start_reading(tab, :near, "gray.png", gray_png())
+  (hers, theirs) = each((Act.pen, Act.swap), (Act.pen, Act.creature), (Act.clear, Act.pen))
+  act_on(tab, :near, hers)
+  act_on(other, :near, theirs)
+  saved = saved_sketches(other)
+  wait(500ms)
+  expect saved_sketches(tab) == saved and pads_being_read(tab).is_empty()
+  expect tab.has_text(css(".toast"), "your unsaved changes here were dropped")
 }
