@@ -90,6 +90,16 @@ saved opens as it did there, with any holes in its backing, until she chooses a 
   leaves that mark where it is.
 - Only tested: that the pad and the blend are painted by that mark.
 
+**How long a photo takes to read never changes what ends up on the pads.** While it's being read, its
+pad says so, and the old blend stays. Whatever she does to the pads in that tab meanwhile shows at once,
+and they end as they would have if it had been read at once. What she does then is saved when the photo
+is there, and is called unsaved until it is. All of that is only tested.
+
+- A limit: if another tab saves the pads in that time, the photo and her later steps go on top of its
+  work. If they would clear or replace something that it has changed, they're dropped, and she's told.
+- A limit: until a file turns out to be unreadable, the pins, their switch and Redo look as they would
+  with a photo. A pin that she moves then stays where she saw it go.
+
 **With pins on, what's under each pin meets at one spot in the blend.** Each pad's whole picture is
 slid, turned and scaled until its pins land on their starting places. Lining up never mirrors or
 stretches it. The pins stay on the pad, at least 5% of its width apart. A pin is dragged by its numbered
@@ -272,7 +282,7 @@ doesn't allow for it.
 | rules/ | The animals, a run of glimpses, finding the flip, which run to tune by, and tuning |
 | picture/ | Drawings, the pictures under them, their alignment, the rasterizer, the filters, the blend and its printed size |
 | creatures/ | An engraver's tools, and the six portraits that are made with them |
-| studio/ | The player's sketches, pins and photos, the changes that she can make to them, and the state of their blend |
+| studio/ | The player's sketches, pins and photos, the changes that she can make to them and undo, and the state of their blend |
 | views/ | The three screens and their parts, each with its style sheet |
 | session.stet, menagerie.stet | The state of a run, her saved runs, and the creatures' pictures |
 | shelf.stet | Saving, and what becomes of a value that can't be saved |

@@ -1,14 +1,12 @@
 // The player's two sketches, which are kept in the browser, and the steps that she can undo.
 import storage
-import extra/undo
 import widgets/toasts
 import ../shelf { shelf }
 import ./change { Change }
-import ./sketch { Sketches }
+import ./sketch { Backing, Photo, Side, Sketches }
+import ./work { Step, Work }
 
 const storage_key = "eagle-lion-sketches"
-
-var history = undo.History<Sketches>.new(max_steps: 200)
 
 // Older versions of the page saved them here.
 live saved_before = storage.slot(storage_key, Sketches {})
@@ -16,39 +14,88 @@ live saved_before = storage.slot(storage_key, Sketches {})
 live slot = storage.slot(storage_key, Sketches {}, area: :unsent)
 live saved = shelf(@slot, storage_key, @saved_before.value, on.outside_change: give_way(value))
 
-pub live sketches = @saved.value
-pub live is_unsaved = @saved.is_unsaved
-pub live can_undo = @history.can_undo()
-pub live can_redo = @history.can_redo()
+var history = work.new_history()
 
-// Each of these first reads what's saved again, in case this tab has missed another's save.
-// A change that `extends_step` is undone together with the one before it.
-pub fn make(change: Change, extends_step: Bool = false) {
-  @saved.read_again()
-  next = change.applied_to(@sketches)
-  if next == @sketches { return }
-  if not (extends_step and @can_undo and not @can_redo) { @history.record(@sketches) }
-  @saved.set(next)
+// Her steps from the first photo that's still being read onward, and the sketches before them. She
+// sees them at once, but they're really taken, and saved, only when that photo is there.
+var waiting = List<Step>()
+var before_waiting = Frozen.of(Sketches {})
+var photos_chosen = 0
+
+live foreseen: Work? = if @waiting.is_empty() {
+  none
+} else {
+  Work { sketches: @before_waiting, history: @history }.after(@waiting)
 }
 
-pub fn step_back() {
-  @saved.read_again()
-  var restored = copy @sketches
-  if @history.undo(edit restored) { @saved.set(restored) }
+pub live sketches = @foreseen?.sketches.value else @saved.value
+pub live can_undo = @foreseen?.history.can_undo() else @history.can_undo()
+pub live can_redo = @foreseen?.history.can_redo() else @history.can_redo()
+
+// The pads whose backing is a stand-in.
+pub live sides_being_read = Side.all.filter(side => {
+  @waiting.any(step => step is :read(_, stand_in) and @sketches.on(side).backing == stand_in)
+})
+
+// A photo that's being read has words of its own.
+pub live is_unsaved =
+  @saved.is_unsaved or (@waiting.any(step => step is not :read(_, _)) and @sketches != @saved.value)
+
+pub fn make(change: Change, extends_step: Bool = false) { add(:make(change, extends_step)) }
+pub fn step_back() { add(:undo) }
+pub fn step_forward() { add(:redo) }
+
+// Keeps a photo's place among her steps. What this returns has to be passed to `finish_reading`.
+pub fn start_reading(side: Side) -> Backing {
+  @photos_chosen += 1
+  stand_in = work.stand_in(@photos_chosen)
+  add(:read(side, stand_in))
+  stand_in
 }
 
-pub fn step_forward() {
+// With no photo, it's as if she had never chosen the file.
+pub fn finish_reading(stand_in: Backing, photo: Photo?) {
   @saved.read_again()
-  var restored = copy @sketches
-  if @history.redo(edit restored) { @saved.set(restored) }
+  @waiting = @waiting.filter_map(step => match step {
+    :read(side, awaited) if awaited == stand_in =>
+      photo.map(it => Step.make(:back(side, :photo(it)), false))
+    else => step
+  })
+
+  catch_up()
+}
+
+// This first reads what's saved again, in case this tab has missed another's save.
+fn add(step: Step) {
+  @saved.read_again()
+  @waiting.push(step)
+  catch_up()
+}
+
+// Takes the steps that have no photo to wait for.
+fn catch_up() {
+  while @waiting.first() is some(step) and step is not :read(_, _) {
+    var done = Work { sketches: Frozen.of(@saved.value), history: @history }
+    if done.apply(@waiting.remove(0)) {
+      @history = done.history
+      @saved.set(done.sketches.value)
+    }
+  }
+
+  if not @waiting.is_empty() { @before_waiting = Frozen.of(@saved.value) }
 }
 
 fn give_way(was_unsaved: Bool) {
   // Undoing past another tab's work would erase it.
   @history.clear()
 
-  // She's in the other tab, so this stays until she dismisses it.
-  if was_unsaved {
+  // Steps that are waiting go on top of that work, unless they'd take some of it away.
+  earlier = replace(edit @before_waiting, Frozen.of(@saved.value))
+  if was_unsaved
+      or work.taken_away_by(@waiting, earlier) != work.taken_away_by(@waiting, @before_waiting) {
+    @waiting.clear()
+
+    // She's in the other tab, so this stays until she dismisses it.
     message = "Another tab saved the pads, so your unsaved changes here were dropped."
     toasts.show(message, kind: :warning, duration: 0s)
   }

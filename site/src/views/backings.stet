@@ -1,27 +1,25 @@
 // The buttons that put a backing on a pad.
 import icons { Icon }
+import tasks
 import uploads
 import widgets/menus
 import widgets/toasts
 import ../rules/animals { Animal }
 import ../studio/desk
 import ../studio/photo
-import ../studio/sketch { Side }
+import ../studio/sketch { Backing, Side }
 
-pub type Choice = creature(Animal) | file(File)
+pub fn choose_photo(side: Side, file: File) { read_photo(file, desk.start_reading(side)) }
 
-// A photo takes a moment to read, and mustn't replace a backing that she chose after it.
-pub action choose(side: Side, choice: Choice) {
+action read_photo(file: File, stand_in: Backing) {
   queue if running
 
-  match choice {
-    :creature(animal) => desk.make(:back(side, :creature(animal)))
-    :file(file) => if await photo.from_file(file) is some(it) {
-      desk.make(:back(side, :photo(it)))
-    } else {
-      message = "“{Files.name(file)}” couldn’t be read. Choose a JPEG or a PNG."
-      toasts.show(message, kind: :error, duration: 10s)
-    }
+  // Her later steps are waiting for this, so even a panic has to end in an answer.
+  found = await tasks.isolated(() => await photo.from_file(file)) catch _ { none }
+  desk.finish_reading(stand_in, found)
+  if found is none {
+    message = "“{Files.name(file)}” couldn’t be read. Choose a JPEG or a PNG."
+    toasts.show(message, kind: :error, duration: 10s)
   }
 }
 
@@ -32,7 +30,7 @@ pub view BackingButtons(side: Side) {
     data-tip="Choose a photo, or drop one on the pad"
     accept="image/jpeg,image/png"
     multiple={false}
-    on.files={choose(side, :file(value.first() else return))}
+    on.files={choose_photo(side, value.first() else return)}
   >
     <Icon name={icons.image}/>
     <span class="word">"Photo"</span>
@@ -47,7 +45,9 @@ pub view BackingButtons(side: Side) {
       <span class="word">"Creature"</span>
     }
     for animal in Animal.all {
-      <menus.MenuItem on.click={choose(side, :creature(animal))}>{animal.title}</menus.MenuItem>
+      <menus.MenuItem on.click={desk.make(:back(side, :creature(animal)))}>
+        {animal.title}
+      </menus.MenuItem>
     }
   </menus.Menu>
 }

@@ -22,6 +22,7 @@ hgroup .pin-hint { color: var(--fine); }
 .sheet > :global(.paper) { position: relative; display: block; padding: 0; border: 0; }
 .sheet > :global(.paper.dropping) { outline: 3px dashed var(--fine); outline-offset: 3px; }
 .hint { position: absolute; inset: 3.5rem 1rem auto; color: #6b6455; text-align: center; pointer-events: none; }
+.hint b { padding: 0.25rem 0.5rem; border-radius: var(--radius); background: var(--ink); color: white; }
 h3 { margin: 0; font: 1.25rem var(--font-heading); }
 .waiting {
   display: grid;

@@ -111,7 +111,7 @@ view Sheet(side: Side, edit tool: Tool, title: Str, hint: Str) {
     </header>
     <uploads.DropZone
       class="paper"
-      on.files={backings.choose(side, :file(value.first() else return))}
+      on.files={backings.choose_photo(side, value.first() else return)}
     >
       <Pad
         aria-label="The {side.name} picture"
@@ -136,6 +136,9 @@ view Sheet(side: Side, edit tool: Tool, title: Str, hint: Str) {
       }
     </uploads.DropZone>
     if @sketch.is_empty() { <p class="hint">{hint}</p> }
+    <p class="hint" aria-live="polite">
+      if desk.sides_being_read.has(side) { <b>"Your photo is being read…"</b> }
+    </p>
     // Either pad may be the only one in the window, but a screen reader need hear this only once.
     <p class="unsaved danger" aria-live={if side == :near { "polite" } else { "off" }}>
       if desk.is_unsaved { "The pads aren’t saved." }

@@ -1,0 +1,64 @@
+// Her sketches together with what she can undo, and the steps that she takes on the two.
+import extra/undo
+import ./change { Change }
+import ./sketch { Backing, Photo, Side, Sketch, Sketches }
+
+// A change that `extends_step` is undone together with the one before it. To `read` is to choose a
+// photo that isn't there yet, so another backing stands in for it.
+pub type Step =
+  | make(change: Change, extends_step: Bool)
+  | read(side: Side, stand_in: Backing)
+  | undo
+  | redo
+
+// Stand-ins with different numbers differ, as their photos may. They're never shown or saved.
+pub fn stand_in(number: Int) -> Backing { :photo(Photo { jpeg: Frozen.of(concat(["{number}"])) }) }
+
+// The sketches are frozen, so that a copy of all this is cheap.
+pub data Work { sketches: Frozen<Sketches>, history: undo.History<Frozen<Sketches>> }
+
+pub fn new_history() -> undo.History<Frozen<Sketches>> { undo.History.new(max_steps: 200) }
+
+// Returns false if the step changes nothing.
+pub fn Work.apply(edit self, step: Step) -> Bool {
+  match step {
+    :make(change, extends_step) => @make(change, extends_step)
+    :read(side, stand_in) => @make(:back(side, stand_in), false)
+    :undo => @history.undo(edit @sketches)
+    :redo => @history.redo(edit @sketches)
+  }
+}
+
+fn Work.make(edit self, change: Change, extends_step: Bool) -> Bool {
+  next = change.applied_to(@sketches.value)
+  if next == @sketches.value { return false }
+  if not (extends_step and @history.can_undo() and not @history.can_redo()) {
+    @history.record(@sketches)
+  }
+
+  @sketches = Frozen.of(next)
+  true
+}
+
+pub fn Work.after(take self, steps: [Step]) -> Work {
+  for step in steps { _ = @apply(step) }
+
+  self
+}
+
+// The backings that the steps would replace, and the pictures that they would clear.
+pub fn taken_away_by(steps: [Step], sketches: Frozen<Sketches>) -> List<Sketch> {
+  var work = Work { sketches, history: new_history() }, taken = List<Sketch>()
+  for step in steps {
+    match step {
+      :read(side, _) | :make(:back(side, _), _) =>
+        taken.push(Sketch { backing: work.sketches.on(side).backing })
+      :make(:clear(side), _) => taken.push(work.sketches.on(side))
+      else => {}
+    }
+
+    _ = work.apply(step)
+  }
+
+  taken
+}
