@@ -1,4 +1,4 @@
-import test_tabs { BrowserTab, css, wait }
+import test_tabs { BrowserTab, css, open_blank_tab, wait }
 import ../looking {
   blend_to_flip, expect_to_show, open_after_run, open_page, play_run, save_run, saved_run,
 }
@@ -234,17 +234,42 @@ test "after a reload, the same sketches give the same blend" {
   expect_to_show(tab, css(".wall canvas"), blend_to_flip(example.sketches(), 110.0, 25.0, 4.7), 480)
 }
 
-test "a slider that she hasn't moved has the default for her screen" {
-  set_time_limit(60s)
-  tab = open_page()
+fn open_in_window(width: Int, height: Int) -> BrowserTab {
+  tab = open_blank_tab()
+  tab.resize(width, height)
+  tab.visit("/")
   tab.click("Draw your own")
-  (slider, moved_to, on_phone) =
-    each(("Picture width", "60", ("60", "1.5")), ("Flipping distance", "0.5", ("7", "0.5")))
+  tab
+}
 
-  tab.type(slider, moved_to)
-  tab.resize(390, 800)
+fn reload_in_window(tab: BrowserTab, width: Int, height: Int) {
+  tab.resize(width, height)
   tab.reload()
-  expect sliders(tab) == on_phone
+  tab.click("Draw your own")
+}
+
+test "once she has set the distance, turning her phone doesn't change the width" {
+  set_time_limit(60s)
+  tab = open_in_window(390, 844)
+  tab.type("Flipping distance", "1.6")
+  reload_in_window(tab, 844, 390)
+  expect sliders(tab) == ("7", "1.6") and tab.is_visible("It should flip at about 1.6 m.")
+}
+
+test "once she has set the width, a narrow window doesn't change the distance" {
+  set_time_limit(60s)
+  tab = open_in_window(1280, 800)
+  tab.type("Picture width", "20")
+  reload_in_window(tab, 390, 844)
+  expect sliders(tab) == ("20", "3") and tab.is_visible("It should flip at about 3.0 m.")
+}
+
+test "until she moves a slider, both have the defaults for her window" {
+  set_time_limit(60s)
+  tab = open_in_window(390, 844)
+  expect sliders(tab) == ("7", "1.5")
+  reload_in_window(tab, 844, 390)
+  expect sliders(tab) == ("18", "3")
 }
 
 test "a slider whose saved value is damaged or out of range has its default, and nothing else is lost" {
