@@ -272,6 +272,36 @@ test "until she moves a slider, both have the defaults for her window" {
   expect sliders(tab) == ("18", "3")
 }
 
+type Past = nothing | saved_by_older_page | saved_unheard | damaged | moved_while_full
+
+test "whatever the other slider's past, moving one keeps both as she saw them, and what was saved" {
+  set_time_limit(120s)
+  (moved, other, other_key) = each(
+    ("Picture width", "Flipping distance", "eagle-lion-distance"),
+    ("Flipping distance", "Picture width", "eagle-lion-width"),
+  )
+
+  past = each(Past.all)
+  tab = open_in_window(390, 844)
+  match past {
+    :nothing => {}
+    :saved_by_older_page => tab.store(:unsent, other_key, "6")
+    :saved_unheard => tab.store(:unsent, other_key, "6", is_heard: false)
+    :damaged => tab.store(:unsent, other_key, "wide")
+    :moved_while_full => {
+      tab.set_storage_full(true)
+      tab.type(other, "6")
+      tab.set_storage_full(false)
+    }
+  }
+
+  tab.type(moved, "5")
+  expect (tab.value(other) == "6") == (past is not :nothing | :damaged)
+  seen = sliders(tab)
+  reload_in_window(tab, 844, 390)
+  expect sliders(tab) == seen and tab.value(moved) == "5"
+}
+
 test "a slider whose saved value is damaged or out of range has its default, and nothing else is lost" {
   set_time_limit(120s)
   tab = open_after_run(run_of_73)
