@@ -186,10 +186,11 @@ tuned by as hers comes from one whole, balanced run in which she gave both answe
   and that the tuner uses that size. If storage has no room to keep her flip, a run without one is
   shown but isn't saved over it, which slow/nearly_full.py checks.
 
-**The width and the distance outlast a reload.** A slider that she hasn't moved, or whose saved value
-is damaged or out of range, has its default: 18 cm and 3.0 m, or 7 cm and 1.5 m in a window under 600
-pixels wide. Moving one isn't a step for Undo. A half-played run ends at a reload. All of that is only
-tested.
+**Once she moves either slider, both outlast a reload as she saw them, in any window.** Moving one never
+changes a value that's already saved for the other, except to save a later move of her own that had
+failed. Until she moves one, each has its default: 18 cm and 3.0 m, or 7 cm and 1.5 m in a window under
+600 pixels wide. So does one whose saved value is damaged or out of range. Moving one isn't a step for
+Undo. A half-played run ends at a reload. All of that is only tested.
 
 **The tuner, the poster and the download agree on the width, the distance and whether it's a guess.**
 The download has her width as its printed size, so printing it at actual size gives that width. When

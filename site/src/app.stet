@@ -16,7 +16,7 @@ const config = site.Config { base: "./", wasm: ["site/src/press"] }
 claim never uses network
 
 // Every save goes through a shelf, so that none that failed can replace another tab's.
-claim never uses Storage.set except [shelf.write]
+claim never uses Storage.set except [shelf.write, shelf.discard]
 
 table Room | title: Str {
   look     | "Look"

@@ -41,6 +41,19 @@ pub helper shelf<T: Json + Copy + Owned + Equal>(
     if slot.has_failed { hold(next) } else { drop_unsaved() }
   }
 
+  // Saves the value even if it's the default, but never over one that this tab had missed.
+  pub fn save_as_it_is() {
+    read_again()
+
+    // A slot won't put its default in place of text that it can't read.
+    if slot.is_unreadable and not @is_unsaved {
+      discard(key)
+      read_again()
+    }
+
+    if @found != @value { set(@value) }
+  }
+
   // Takes a value without saving it.
   pub fn hold(next: T) {
     @unsaved = if next == (@found else default) { none } else { next }
@@ -49,5 +62,6 @@ pub helper shelf<T: Json + Copy + Owned + Equal>(
   pub fn drop_unsaved() { @unsaved = none }
 }
 
-// app.stet claims that nothing is saved by any other way.
+// app.stet claims that only these two change what's saved.
 fn write<T: Json + Copy + Owned>(slot: storage.slot<T>, value: T) { slot.set(value) }
+fn discard(key: Str) { _ = Storage.set(:unsent, key, none) }

@@ -42,8 +42,16 @@ pub live blend = @attempt.blend()
 pub live blank_sides: List<Side> = if @attempt is :unmade(sides) { sides } else { [] }
 pub var is_up_to_date = false
 
-pub fn set_width(centimeters: Int) { @saved_width.set(Centimeters.of(centimeters) else return) }
-pub fn set_distance(meters: F64) { @saved_distance.set(Meters.of(meters) else return) }
+// She has accepted the other slider as it stands, so it mustn't go back to some window's default.
+pub fn set_width(centimeters: Int) {
+  @saved_width.set(Centimeters.of(centimeters) else return)
+  @saved_distance.save_as_it_is()
+}
+
+pub fn set_distance(meters: F64) {
+  @saved_distance.set(Meters.of(meters) else return)
+  @saved_width.save_as_it_is()
+}
 
 task develop {
   restart on desk.sketches, @tuned.cutoff
