@@ -93,7 +93,8 @@ saved opens as it did there, with any holes in its backing, until she chooses a 
 **How long a photo takes to read never changes what ends up on the pads.** While it's being read, its
 pad says so, and the old blend stays. Whatever she does to the pads in that tab meanwhile shows at once,
 and they end as they would have if it had been read at once. What she does then is saved when the photo
-is there, and is called unsaved until it is. All of that is only tested.
+is there, and is called unsaved until it is. All of that is only tested. slow/swap_while_reading.py
+tries it with a photo that really takes time.
 
 - A limit: if another tab saves the pads in that time, the photo and her later steps go on top of its
   work. If they would clear or replace something that it has changed, they're dropped, and she's told.
@@ -211,8 +212,9 @@ there's no room, she's told and what was saved before is whole.
 - Proved: Undo and Redo aside, only Clear or a new backing takes a backing away. Swap carries backing,
   strokes and pins together.
 - Only tested: that a new stroke or backing is added at all, telling whether her pen or brush shows,
-  Undo, and that one tab doesn't erase another's work, even after a save has failed. Two tabs that save
-  within about a tenth of a second can still lose a change.
+  Undo, and that one tab doesn't erase another's work, even after a save has failed, which
+  slow/two_tabs.py tries with real storage. Two tabs that save within about a tenth of a second can
+  still lose a change.
 - Checked by the compiler: that every save goes through the one piece of code that handles a failed one.
 - Tested only by hand: that her sketches and photos outlast a killed browser. A test checks that her
   sketches and her run are in the storage that's meant to. What older versions of the page saved is

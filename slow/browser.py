@@ -56,6 +56,7 @@ def open_page(site, is_blocked=lambda path: False):
 class Page:
     def __init__(self, chromium, address):
         self.chromium, self.unread, self.last_id, self.session = chromium, b"", 0, {}
+        self.address = address
         target = self.send("Target.createTarget", url="about:blank")
         self.session = self.send("Target.attachToTarget", flatten=True, **target)
         self.send(
@@ -63,6 +64,23 @@ class Page:
             width=1280, height=800, deviceScaleFactor=1, mobile=False,
         )
         self.send("Page.navigate", url=address)
+
+    def open_another_tab(self):
+        return Page(self.chromium, self.address)
+
+    def reload(self):
+        self.evaluate("document.body.replaceChildren()")
+        self.send("Page.reload")
+
+    def fill_storage(self, room):
+        """Leaves room for this many characters."""
+        self.evaluate(f"""{{
+            let filler = "";
+            for (let size = 1 << 23; size >= 1; size /= 2) {{
+                try {{ filler = localStorage.filler = filler + "x".repeat(size) }} catch {{}}
+            }}
+            localStorage.filler = filler.slice({room});
+        }}""")
 
     def send(self, method, **params):
         self.last_id += 1
@@ -100,6 +118,9 @@ class Page:
             time.sleep(0.1)
 
         return value
+
+    def wait_for_words(self, words):
+        self.wait_for(f"“{words}”", f"document.body.innerText.includes({json.dumps(words)})")
 
     def click(self, label):
         self.wait_for(f"the button “{label}”", f"""(() => {{

@@ -56,8 +56,7 @@ with built_site() as site, open_page(site) as page:
     longest = page.evaluate("Math.max(...gaps)")
     assert longest < LONGEST_FRAME_MS, f"a frame took {longest:.0f} ms"
 
-    page.evaluate("document.body.replaceChildren()")
-    page.send("Page.reload")
+    page.reload()
     page.click("Draw your own")
     assert settled_blend(page) == drawn, "the blend is different after a reload"
 

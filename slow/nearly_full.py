@@ -22,11 +22,6 @@ def text_of(page, selector):
     return page.wait_for(selector, f"document.querySelector('{selector}')?.textContent")
 
 
-def reload(page):
-    page.evaluate("document.body.replaceChildren()")
-    page.send("Page.reload")
-
-
 def basis(page):
     page.click("Draw your own")
     return text_of(page, ".basis")
@@ -34,15 +29,11 @@ def basis(page):
 
 with built_site() as site, open_page(site) as page:
     assert "a guess" in basis(page)
-    page.evaluate(f"""{{
-        localStorage["stet-account/:unsent/eagle-lion-run"] = `{json.dumps({"run": RUN_OF_73})}`;
-        let filler = "";
-        for (let size = 1 << 23; size >= 1; size /= 2) {{
-            try {{ filler = localStorage.filler = filler + "x".repeat(size) }} catch {{}}
-        }}
-        localStorage.filler = filler.slice(200);
-    }}""")
-    reload(page)
+    page.evaluate(f"""
+        localStorage["stet-account/:unsent/eagle-lion-run"] = `{json.dumps({"run": RUN_OF_73})}`
+    """)
+    page.fill_storage(room=200)
+    page.reload()
     page.click("Find your flip")
     page.click("Go again")
 
@@ -54,9 +45,10 @@ with built_site() as site, open_page(site) as page:
         page.evaluate("document.querySelector('.answers button').click()")
 
     assert text_of(page, "#verdict") == "No clear flip this time."
+    assert "This result isn’t saved" in text_of(page, ".results")
     assert "73 pixels, from an earlier run" in basis(page)
     assert "couldn't be saved" in text_of(page, "body"), "storage wasn't full"
-    reload(page)
+    page.reload()
     assert "73 pixels" in basis(page), "her flip was lost"
 
 print("passed: her flip is kept when storage is nearly full")
