@@ -203,7 +203,7 @@ to measure. Its background covers the window, with no scroll bar beside it.
 - Only tested: writing that into the file, and all the rest. slow/scroll_bar.py checks the scroll bar.
   Nothing has been put through a printer.
 
-**What she makes isn't lost.** A photo leaves the pads only by Clear, Undo, Redo or a new backing.
+**What she makes isn't lost.** A saved photo leaves the pads only by Clear, Undo, Redo or a new backing.
 Backings, which way they face, pins and the switch are saved in one piece with her strokes, so if
 there's no room, she's told and what was saved before is whole.
 
