@@ -27,6 +27,9 @@
 /* The page's scroll bar would show beside a poster, which is meant to cover the window. */
 :root:has(dialog.poster) { overflow: hidden; }
 
+/* The notice of a failed save is at the foot of the window, where it would cover a toast. */
+.above-notice { margin-bottom: 4.5rem; }
+
 .page { max-width: 72rem; margin-inline: auto; padding: 0 clamp(1rem, 3vw, 2rem) 4rem; }
 
 .masthead {

@@ -45,6 +45,22 @@ test "a tab whose photo couldn't be saved takes up another's strokes, and says w
   }
 }
 
+test "the notice of the failed save doesn't cover the news that her changes were dropped" {
+  set_time_limit(60s)
+  tab = open_studio()
+  tab.set_storage_full(true)
+  draw_line(tab, near, 20.0)
+  tab.set_storage_full(false)
+  tab.store(:unsent, "eagle-lion-sketches", "\{}")
+  wait(1s)
+  for width in [320, 390, 844] {
+    tab.resize(width, 800)
+    toast = tab.bounding_box(css(".toast"))
+    expect toast.y + toast.height
+      < tab.bounding_box(css("[role=alert]", showing: "couldn't be saved")).y - 8.0
+  }
+}
+
 test "a stroke that couldn't be saved doesn't cost her the photo that another tab saves" {
   set_time_limit(120s)
   (tab, other) = (open_studio(), open_studio())

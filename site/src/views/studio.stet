@@ -52,7 +52,7 @@ pub view Studio(on.measure) {
     <Tuner on.measure={on.measure()}/>
     <div class="handover"><Handover/></div>
   </section>
-  <toasts.ToastList/>
+  <toasts.ToastList class="above-notice"/>
   <tooltips.Tooltips/>
 }
 
