@@ -1,9 +1,11 @@
 import test_tabs { becomes_true, css, open_tab, role, wait }
 import ./creatures/creatures
-import ./looking {
-  animal_in_blur, blend_with, brightness, draw_on, expect_to_show, open_after_run, open_page,
-  save_run, start_glimpses,
-}
+import ./helpers/blends { blend_with }
+import ./helpers/looking { animal_in_blur, brightness, expect_to_show }
+import ./helpers/opening { open_page }
+import ./helpers/pads { draw_on }
+import ./helpers/playing { start_glimpses }
+import ./helpers/saves { open_after_run, save_run }
 import ./picture/blend { on_middle_tone }
 import ./rules/animals { Pair }
 

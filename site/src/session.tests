@@ -1,8 +1,8 @@
 import test_tabs { css, open_blank_tab, wait }
-import ./looking {
-  Seen, blend_with, expect_to_show, left_answer, look_at_glimpse, play, save_run, start_glimpses,
-  watch_glimpse,
-}
+import ./helpers/blends { blend_with }
+import ./helpers/looking { expect_to_show }
+import ./helpers/playing { Seen, left_answer, look_at_glimpse, play, start_glimpses, watch_glimpse }
+import ./helpers/saves { save_run }
 
 with test_tabs
 

@@ -1,14 +1,16 @@
 import test_tabs { BrowserTab, css, role, wait }
 import ../creatures/creatures
-import ../looking {
-  drag_pin, expect_tidy_columns, lack, blend_to_flip, brightness, downloaded_blend,
-  downloaded_pixels, draw_on, expect_pins, expect_to_show, open_studio, pins_switch, put_creature,
-  choose_file, red_at,
-}
+import ../helpers/blends { blend_to_flip }
+import ../helpers/columns { expect_tidy_columns }
+import ../helpers/looking { brightness, expect_to_show, red_at }
+import ../helpers/opening { open_studio }
+import ../helpers/outcome { downloaded_blend, downloaded_pixels, lack }
+import ../helpers/pads { choose_file, draw_on, put_creature }
+import ../helpers/photos { png_of, sideways_jpeg }
+import ../helpers/pinning { drag_pin, expect_pins, pins_switch }
 import ../picture/ink
 import ../picture/measuring { expect_dark_spot }
 import ../studio/sketch { Sketch, Sketches }
-import ./photos { png_of, sideways_jpeg }
 
 with test_tabs
 

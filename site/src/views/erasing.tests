@@ -2,10 +2,11 @@
 import crc
 import random
 import test_tabs { BrowserTab, role }
-import ../looking {
-  choose_file, downloaded_pixels, draw_on, open_studio, put_creature, red_at, reopen_studio,
-}
-import ./photos { gray_png }
+import ../helpers/looking { red_at }
+import ../helpers/opening { open_studio, reopen_studio }
+import ../helpers/outcome { downloaded_pixels }
+import ../helpers/pads { choose_file, draw_on, put_creature }
+import ../helpers/photos { gray_png }
 
 with test_tabs
 

@@ -1,14 +1,17 @@
 import crc
 import test_tabs { BrowserTab, css, role, wait }
 import ../creatures/creatures
-import ../looking {
-  blend_to_flip, choose_file, drag_pin, downloaded_blend, downloaded_pixels, draw_on, expect_pins,
-  expect_tidy_columns, expect_to_show, open_page, open_studio, put_creature, red_at,
-}
+import ../helpers/blends { blend_to_flip }
+import ../helpers/columns { expect_tidy_columns }
+import ../helpers/looking { expect_to_show, red_at }
+import ../helpers/opening { open_page, open_studio }
+import ../helpers/outcome { downloaded_blend, downloaded_pixels }
+import ../helpers/pads { choose_file, draw_on, put_creature }
+import ../helpers/photos { png_of, sideways_jpeg }
+import ../helpers/pinning { drag_pin, expect_pins }
 import ../picture/ink
 import ../picture/measuring { dark_spot_near, expect_dark_spot }
 import ../picture/plane { Plane }
-import ./photos { png_of, sideways_jpeg }
 import ../studio/sketch { Side, Sketch, Sketches }
 
 with test_tabs

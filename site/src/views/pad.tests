@@ -1,6 +1,9 @@
 import json
 import test_tabs { BrowserTab, role, wait }
-import ../looking { brightness, draw_on, open_page, pins_switch }
+import ../helpers/looking { brightness }
+import ../helpers/opening { open_page }
+import ../helpers/pads { draw_on }
+import ../helpers/pinning { pins_switch }
 import ../studio/sketch { Sketch, Sketches, Spot, Stroke }
 
 with test_tabs

@@ -1,7 +1,8 @@
 import test_tabs { BrowserTab, css, role, wait }
-import ../looking {
-  downloaded_blend, drag_pin, draw_on, expect_pins, lack, open_page, pin_head, pins_switch,
-}
+import ../helpers/opening { open_page }
+import ../helpers/outcome { downloaded_blend, lack }
+import ../helpers/pads { draw_on }
+import ../helpers/pinning { drag_pin, expect_pins, pin_head, pins_switch }
 import ../picture/measuring { dark_spot_near, expect_dark_spot }
 
 with test_tabs

@@ -1,14 +1,17 @@
 import crc
 import json { Json }
 import test_tabs { BrowserTab, css, role, wait }
-import ../looking {
-  animal_in_blur, blend_at, blend_to_flip, blend_with, brightness, downloaded_pixels, draw_on,
-  expect_to_show, open_page, pins_switch, play_run,
-}
+import ../helpers/blends { blend_at, blend_to_flip, blend_with }
+import ../helpers/looking { animal_in_blur, brightness, expect_to_show }
+import ../helpers/opening { open_page }
+import ../helpers/outcome { downloaded_pixels }
+import ../helpers/pads { draw_on }
+import ../helpers/pinning { pins_switch }
+import ../helpers/playing { play_run }
+import ../helpers/png
 import ../picture/ink
 import ../studio/example
 import ../studio/sketch { Stroke }
-import ./png
 
 with test_tabs
 

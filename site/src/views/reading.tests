@@ -1,12 +1,13 @@
 // What she does to the pads while a photo is being read.
 import random
 import test_tabs { BrowserTab, css, role, wait }
-import ../looking {
-  choose_file, draw_on, pin_head, pins_switch, open_studio, put_creature, red_at, saved_sketches,
-  start_reading,
-}
+import ../helpers/looking { red_at }
+import ../helpers/opening { open_studio }
+import ../helpers/pads { choose_file, draw_on, put_creature, start_reading }
+import ../helpers/photos { gray_png, png_of, sideways_jpeg }
+import ../helpers/pinning { pin_head, pins_switch }
+import ../helpers/saves { saved_sketches }
 import ../studio/sketch { Side, Sketch, Sketches }
-import ./photos { gray_png, png_of, sideways_jpeg }
 
 with test_tabs
 

@@ -1,6 +1,9 @@
 import json
 import test_tabs { css, role, wait }
-import ../looking { blend_with, expect_to_show, open_after_run, open_page }
+import ../helpers/blends { blend_with }
+import ../helpers/looking { expect_to_show }
+import ../helpers/opening { open_page }
+import ../helpers/saves { open_after_run }
 import ../rules/run { Run }
 
 with test_tabs

@@ -1,10 +1,11 @@
 // What becomes of her pads when storage is full.
 import random
 import test_tabs { BrowserTab, css, role, wait }
-import ../looking {
-  choose_file, draw_on, open_studio, put_creature, red_at, reopen_studio, saved_sketches,
-}
-import ./photos { gray_png, sideways_jpeg }
+import ../helpers/looking { red_at }
+import ../helpers/opening { open_studio, reopen_studio }
+import ../helpers/pads { choose_file, draw_on, put_creature }
+import ../helpers/photos { gray_png, sideways_jpeg }
+import ../helpers/saves { saved_sketches }
 
 with test_tabs
 

@@ -1,10 +1,12 @@
 import test_tabs { BoundingBox, BrowserTab, css, open_blank_tab, role, wait }
-import ../looking {
-  blend_at, blend_to_flip, brightness, draw_on, expect_to_show, open_after_run, open_page, save_run,
-}
+import ../helpers/blends { blend_at, blend_to_flip }
+import ../helpers/looking { brightness, expect_to_show }
+import ../helpers/opening { open_page }
+import ../helpers/pads { draw_on }
+import ../helpers/saves { open_after_run, save_run }
+import ../picture/plane { Plane }
 import ../studio/example
 import ../studio/sketch { Sketches }
-import ../picture/plane { Plane }
 
 with test_tabs
 

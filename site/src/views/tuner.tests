@@ -1,7 +1,9 @@
 import test_tabs { BrowserTab, css, open_blank_tab, wait }
-import ../looking {
-  blend_to_flip, expect_to_show, open_after_run, open_page, play_run, save_run, saved_run,
-}
+import ../helpers/blends { blend_to_flip }
+import ../helpers/looking { expect_to_show }
+import ../helpers/opening { open_page }
+import ../helpers/playing { play_run }
+import ../helpers/saves { open_after_run, save_run, saved_run }
 import ../studio/example
 
 with test_tabs

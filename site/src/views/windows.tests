@@ -1,9 +1,12 @@
 // What she has to see is really in the window, whatever the window's shape.
 import test_tabs { BoundingBox, BrowserTab, css, role, wait }
 import ../creatures/creatures
-import ../looking {
-  blend_with, expect_tidy_columns, expect_to_show, left_answer, open_after_run, open_page,
-}
+import ../helpers/blends { blend_with }
+import ../helpers/columns { expect_tidy_columns }
+import ../helpers/looking { expect_to_show }
+import ../helpers/opening { open_page }
+import ../helpers/playing { left_answer }
+import ../helpers/saves { open_after_run }
 
 with test_tabs
 

@@ -1,0 +1,32 @@
+// Draws on the pads, and puts backings on them.
+import test_tabs { BrowserTab, css, role, wait }
+import ../rules/animals { Animal }
+import ../studio/sketch { Side }
+
+// Drags across a pad, through places that are given in shares of its side.
+pub fn draw_on(tab: BrowserTab, pad: Str, places: [(F64, F64)]) {
+  side = tab.bounding_box(pad).width
+  for i, (x, y) in places {
+    tab.point_at(pad, x * side, y * side)
+    if i == 0 { tab.pointer_down() }
+  }
+
+  tab.pointer_up()
+}
+
+pub fn put_creature(tab: BrowserTab, side: Side, animal: Animal) {
+  tab.click("Creature for the {side.name} picture")
+  tab.click(role(:menuitem, animal.title))
+  wait(400ms)
+}
+
+// The file is being read until the test next waits.
+pub fn start_reading(tab: BrowserTab, side: Side, name: Str, contents: [u8]) {
+  tab.add_file(name, if name.ends_with(".png") { "image/png" } else { "image/jpeg" }, contents)
+  tab.type(css(".sheet:nth-child({Int(side) + 1}) input[type=file]"), name)
+}
+
+pub fn choose_file(tab: BrowserTab, side: Side, name: Str, contents: [u8]) {
+  start_reading(tab, side, name, contents)
+  wait(500ms)
+}

@@ -1,0 +1,32 @@
+// Reads what the page has saved, and plants saves for it to find.
+import json
+import test_tabs { BrowserTab, open_tab, wait }
+import ../rules/run { Run, sizes }
+import ../studio/sketch { Sketches }
+
+pub fn saved_sketches(tab: BrowserTab) -> Sketches {
+  json.decode<Sketches>(tab.stored(:unsent, "eagle-lion-sketches") else "\{}")
+}
+
+// The saved text of a run in which this many of the six answers at each size were coarse.
+pub fn saved_run(coarse_counts: [Int]) -> Text {
+  var run = Run(1)
+  while run.current() is some(trial) {
+    step = sizes.find(trial.size) else panic("no such size")
+    run.name(if Int(trial.fine) < coarse_counts[step] { trial.coarse() } else { trial.fine })
+  }
+
+  json.fill(`{"run": ?}`, run)
+}
+
+pub fn save_run(tab: BrowserTab, coarse_counts: [Int]) {
+  tab.store(:unsent, "eagle-lion-run", saved_run(coarse_counts))
+}
+
+pub fn open_after_run(coarse_counts: [Int]) -> BrowserTab {
+  tab = open_tab("/")
+  save_run(tab, coarse_counts)
+  tab.reload()
+  wait(200ms)
+  tab
+}
