@@ -72,7 +72,7 @@ test "the briefing shows each animal under its own name" {
 test "the method shows each animal and the layer that's taken from it" {
   tab = open_page()
   corner = ["The eagle", "The eagle’s lines", "The lion’s blur", "The lion"].map(name => {
-    brightness(tab, role(:img, name), 0.03, 0.03)
+    brightness(tab, role(:img, name), 3.0, 3.0)
   })
 
   // The eagle's background is dark, and its lines alone lie on the middle tone, whose red is 149.
@@ -150,7 +150,7 @@ test "all that she makes is kept where a crash can't take it" {
   }
 
   tab.click("Make one of your own")
-  draw_on(tab, role(:img, "The near picture"), [(0.5, 0.5)])
+  draw_on(tab, role(:img, "The near picture"), [(50.0, 50.0)])
   expect tab.stored_keys(:unsent).sorted() == ["eagle-lion-run", "eagle-lion-sketches"]
   expect tab.stored_keys(:local).is_empty() and tab.stored_keys(:session).is_empty()
 }
@@ -170,11 +170,11 @@ test "what an older version of the page saved is still there, until she changes 
   (near, far) = (role(:img, "The near picture"), role(:img, "The far picture"))
   tab.click("Make one of your own")
   tab.click("Swap")
-  expect brightness(tab, near, 0.2, 0.2) > 200 and brightness(tab, far, 0.2, 0.2) < 50
+  expect brightness(tab, near, 20.0, 20.0) > 200 and brightness(tab, far, 20.0, 20.0) < 50
   tab.click("Clear the far picture")
   tab.reload()
   tab.click("Draw your own")
-  expect brightness(tab, near, 0.2, 0.2) > 200 and brightness(tab, far, 0.2, 0.2) > 200
+  expect brightness(tab, near, 20.0, 20.0) > 200 and brightness(tab, far, 20.0, 20.0) > 200
 }
 
 test "random clicks and keys break nothing" {

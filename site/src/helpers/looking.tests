@@ -1,19 +1,24 @@
-// Reads a canvas as a person would, from its pixels alone.
+// Reads a canvas as a person would, from its pixels alone. In all these helpers, a place is across
+// and down, in hundredths of a canvas's side.
 import test_tabs { BrowserTab }
 import ../picture/ink
 import ../picture/plane { Plane }
 import ../rules/animals { Animal, Pair }
 
-// The red of one pixel, at a place given in hundredths of the pad.
-pub fn red_at(tab: BrowserTab, pad: Str, across: F64, down: F64) -> Int {
-  side = tab.bounding_box(pad).width
-  tab.color_at(pad, across * side / 100.0, down * side / 100.0).r
+pub fn red_at(tab: BrowserTab, canvas: Str, across: F64, down: F64) -> Int {
+  side = tab.bounding_box(canvas).width
+  tab.color_at(canvas, across * side / 100.0, down * side / 100.0).r
 }
 
-// The mean red of a short upright run of pixels, at a place given in shares of the canvas's side.
-pub fn brightness(tab: BrowserTab, canvas: Str, x: F64, y: F64) -> Int {
+pub fn is_inked(tab: BrowserTab, pad: Str, across: F64, down: F64) -> Bool {
+  red_at(tab, pad, across, down) < 50
+}
+
+// The mean red of five pixels, from a place downward.
+pub fn brightness(tab: BrowserTab, canvas: Str, across: F64, down: F64) -> Int {
   side = tab.bounding_box(canvas).width
-  [0.0, 1.0, 2.0, 3.0, 4.0].sum(down => tab.color_at(canvas, x * side, y * side + down).r) / 5
+  (x, y) = (across * side / 100.0, down * side / 100.0)
+  [0.0, 1.0, 2.0, 3.0, 4.0].sum(lower => tab.color_at(canvas, x, y + lower).r) / 5
 }
 
 // Which of a pair is in a blend's blur. Of each pair, one has a pale background and one a dark one.
@@ -24,7 +29,7 @@ pub fn animal_in_blur(tab: BrowserTab, canvas: Str, pair: Pair) -> Animal {
     :woolf => :wolf
   }
 
-  if brightness(tab, canvas, 0.03, 0.03) > 160 { pale } else { pale.partner() }
+  if brightness(tab, canvas, 3.0, 3.0) > 160 { pale } else { pale.partner() }
 }
 
 // Expects a canvas to be `side` of the screen's pixels wide, and to hold this very picture, which

@@ -3,11 +3,11 @@ import test_tabs { BrowserTab, css, role, wait }
 import ../rules/animals { Animal }
 import ../studio/sketch { Side }
 
-// Drags across a pad, through places that are given in shares of its side.
+// Drags across a pad, through places that are given in hundredths of its side.
 pub fn draw_on(tab: BrowserTab, pad: Str, places: [(F64, F64)]) {
   side = tab.bounding_box(pad).width
   for i, (x, y) in places {
-    tab.point_at(pad, x * side, y * side)
+    tab.point_at(pad, x * side / 100.0, y * side / 100.0)
     if i == 0 { tab.pointer_down() }
   }
 

@@ -27,7 +27,7 @@ fn expect_creature(tab: BrowserTab, pad: Str, animal: Animal) {
   portrait = creatures.portrait(animal, 200).blurred(2.0)
   for i in 0..4 {
     tone = portrait.at(6 + 60 * i, 3)
-    expect (F64(brightness(tab, pad, 0.03 + 0.3 * F64(i), 0.01)) - 14.0 - 241.0 * tone).abs() < 20.0
+    expect (F64(brightness(tab, pad, 3.0 + 30.0 * F64(i), 1.0)) - 14.0 - 241.0 * tone).abs() < 20.0
   }
 }
 
@@ -68,9 +68,9 @@ test "she draws and erases over a creature, and the switch is free once it's cle
   set_time_limit(60s)
   tab = open_studio()
   put_creature(tab, :far, :ram)
-  draw_on(tab, far, [(0.1, 0.1)])
+  draw_on(tab, far, [(10.0, 10.0)])
   tab.click("Eraser for the far picture")
-  draw_on(tab, far, [(0.9, 0.1)])
+  draw_on(tab, far, [(90.0, 10.0)])
   expect red_at(tab, far, 10.0, 10.0) == 14 and red_at(tab, far, 90.0, 10.0) == 255
   tab.click("Clear the far picture")
   expect red_at(tab, far, 10.0, 10.0) == 255 and red_at(tab, far, 40.0, 44.3) == 255
@@ -185,10 +185,10 @@ test "the example isn't offered while it could fill neither pad" {
   expect tab.is_visible("Try an example")
 
   // Ink fills a pad too, until it's erased.
-  draw_on(tab, far, [(0.5, 0.7)])
+  draw_on(tab, far, [(50.0, 70.0)])
   expect not tab.is_visible("Try an example")
   tab.click("Eraser for the far picture")
-  draw_on(tab, far, [(0.5, 0.7)])
+  draw_on(tab, far, [(50.0, 70.0)])
   expect tab.is_visible("Try an example")
 }
 
@@ -216,7 +216,7 @@ fn expect_photo_on_far_pad(tab: BrowserTab) {
 test "a photo goes with its stroke and its pins through a swap, a reload and Undo" {
   set_time_limit(180s)
   tab = open_with_discs()
-  draw_on(tab, near, [(0.3, 0.8), (0.7, 0.8)])
+  draw_on(tab, near, [(30.0, 80.0), (70.0, 80.0)])
   tab.click("Swap")
   before = downloaded_pixels(tab)
   tab.reload()

@@ -19,7 +19,7 @@ const paper = 255
 
 fn draw_with(tab: BrowserTab, tool: Str, places: [(F64, F64)]) {
   tab.click("{tool} for the near picture")
-  draw_on(tab, near, places.map(((x, y)) => (x / 100.0, y / 100.0)))
+  draw_on(tab, near, places)
 }
 
 // The reds in and around the bar that the eraser leaves across a creature's eyes.

@@ -3,7 +3,7 @@ import test_tabs { BrowserTab, css, role, wait }
 import ../creatures/creatures
 import ../helpers/blends { blend_to_flip }
 import ../helpers/columns { expect_tidy_columns }
-import ../helpers/looking { expect_to_show, red_at }
+import ../helpers/looking { expect_to_show, is_inked, red_at }
 import ../helpers/opening { open_page, open_studio }
 import ../helpers/outcome { downloaded_blend, downloaded_pixels }
 import ../helpers/pads { choose_file, draw_on, put_creature }
@@ -62,10 +62,6 @@ fn downloaded_lines(tab: BrowserTab) -> Plane {
   lines
 }
 
-fn inked(tab: BrowserTab, pad: Str, places: [(F64, F64)]) -> List<Bool> {
-  places.map(((x, y)) => red_at(tab, pad, x, y) < 50)
-}
-
 // The pad's red at sixty scattered pixels of its canvas, or at those across from them.
 fn samples(tab: BrowserTab, pad: Str, is_across: Bool = false) -> List<Int> {
   List.filled_by(60, i => {
@@ -76,8 +72,11 @@ fn samples(tab: BrowserTab, pad: Str, is_across: Bool = false) -> List<Int> {
 
 fn expect_l(tab: BrowserTab, is_mirrored: Bool) {
   (upright, foot, gone) = if is_mirrored { (70.0, 35.0, 30.0) } else { (30.0, 65.0, 70.0) }
-  on_pad = inked(tab, near, [(20.0, 21.0), (35.0, 80.0), (80.0, 21.0), (65.0, 80.0)])
-  expect on_pad == [not is_mirrored, not is_mirrored, is_mirrored, is_mirrored]
+  for (x, y) in [(20.0, 21.0), (35.0, 80.0)] {
+    expect is_inked(tab, near, x, y) != is_mirrored
+    expect is_inked(tab, near, 100.0 - x, y) == is_mirrored
+  }
+
   lines = downloaded_lines(tab)
   (across, _) = dark_spot_near(lines, (upright, 50.0), -0.05) else panic("there's no upright")
   expect across.is_near(upright, 1.0) and dark_spot_near(lines, (gone, 50.0), -0.05) is none
@@ -87,7 +86,7 @@ fn expect_l(tab: BrowserTab, is_mirrored: Bool) {
 test "a mirrored L faces the other way on its pad and in the blend, as one step for Undo" {
   set_time_limit(120s)
   tab = open_studio()
-  draw_on(tab, near, [(0.2, 0.2), (0.2, 0.8), (0.5, 0.8)])
+  draw_on(tab, near, [(20.0, 20.0), (20.0, 80.0), (50.0, 80.0)])
   tab.click("Try an example")
   expect_l(tab, false)
   skull = samples(tab, far)
@@ -105,7 +104,7 @@ test "mirroring a picture that's the same both ways is still a step for Undo" {
   tab.press_in("Draw the near picture by keyboard", "space")
   tab.click(mirror_near)
   tab.click("Undo")
-  expect red_at(tab, near, 50.0, 50.0) < 50
+  expect is_inked(tab, near, 50.0, 50.0)
   tab.click("Undo")
   expect red_at(tab, near, 50.0, 50.0) == 255 and tab.is_disabled("Undo")
 }
@@ -122,7 +121,7 @@ fn choose_disc(tab: BrowserTab, side: Side) {
 fn expect_on_pad(tab: BrowserTab, pad: Str, places: [(F64, F64)]) {
   wait(500ms)
   for (x, y) in places {
-    expect inked(tab, pad, [(x, y), (100.0 - x, y)]) == [true, false]
+    expect is_inked(tab, pad, x, y) and not is_inked(tab, pad, 100.0 - x, y)
   }
 }
 
@@ -143,7 +142,7 @@ test "a photo is mirrored together with its strokes, and a new stroke is where s
   expect_on_pad_and_in_blend(tab, [(25.0, 40.0)])
   tab.click(mirror_near)
   expect_on_pad_and_in_blend(tab, [(75.0, 40.0)])
-  draw_on(tab, near, [(0.3, 0.7)])
+  draw_on(tab, near, [(30.0, 70.0)])
   expect_on_pad_and_in_blend(tab, [(75.0, 40.0), (30.0, 70.0)])
   tab.click(mirror_near)
   expect_on_pad_and_in_blend(tab, [(25.0, 40.0), (70.0, 70.0)])
@@ -181,7 +180,7 @@ test "twenty presses on each pad leave what's saved, and the download, as they w
     sideways_jpeg(1600, 1208, (x, y) => (x * x + y * y * x) % 251),
   )
   put_creature(tab, :far, :wolf)
-  for pad in [near, far] { draw_on(tab, pad, [(0.13, 0.71), (0.5, 0.9)]) }
+  for pad in [near, far] { draw_on(tab, pad, [(13.0, 71.0), (50.0, 90.0)]) }
   drag_pin(tab, :near, :first, (31.3, 52.7))
   (pixels, saved) = (downloaded_pixels(tab), tab.stored(:unsent, "eagle-lion-sketches"))
   for press in 0..20 {
@@ -198,7 +197,7 @@ test "a mirrored photo outlasts a swap and a reload, and comes the right way rou
   choose_disc(tab, :near)
   put_creature(tab, :far, :lion)
   tab.click(mirror_near)
-  draw_on(tab, near, [(0.3, 0.7)])
+  draw_on(tab, near, [(30.0, 70.0)])
   tab.click("Swap")
   tab.reload()
   tab.click("Draw your own")

@@ -1,6 +1,6 @@
 import json
 import test_tabs { BrowserTab, role, wait }
-import ../helpers/looking { brightness }
+import ../helpers/looking { is_inked }
 import ../helpers/opening { open_page }
 import ../helpers/pads { draw_on }
 import ../helpers/pinning { pins_switch }
@@ -18,34 +18,38 @@ fn open_studio() -> BrowserTab {
   tab
 }
 
-fn is_inked(tab: BrowserTab, pad: Str, x: F64, y: F64) -> Bool { brightness(tab, pad, x, y) < 50 }
+// A pen's mark wouldn't reach so far above and below its middle.
+fn expect_brush_mark(tab: BrowserTab, pad: Str, across: F64, down: F64) {
+  for offset in [-2.0, 0.0, 2.0] { expect is_inked(tab, pad, across, down + offset) }
+}
 
 test "ink goes where the pointer went, on that pad alone, and outlasts a reload" {
   tab = open_studio()
-  draw_on(tab, near, [(0.1, 0.2), (0.7, 0.2), (0.7, 0.9)])
+  draw_on(tab, near, [(10.0, 20.0), (70.0, 20.0), (70.0, 90.0)])
   tab.reload()
   tab.click("Draw your own")
-  expect is_inked(tab, near, 0.4, 0.2) and is_inked(tab, near, 0.7, 0.8)
-  expect not is_inked(tab, near, 0.2, 0.4) and not is_inked(tab, far, 0.4, 0.2)
+  expect is_inked(tab, near, 40.0, 20.0) and is_inked(tab, near, 70.0, 80.0)
+  expect not is_inked(tab, near, 20.0, 40.0) and not is_inked(tab, far, 40.0, 20.0)
+  expect_brush_mark(tab, near, 40.0, 20.0)
 }
 
 test "erasing, swapping and clearing can each be undone" {
   tab = open_studio()
-  draw_on(tab, near, [(0.1, 0.5), (0.9, 0.5)])
+  draw_on(tab, near, [(10.0, 50.0), (90.0, 50.0)])
   tab.click("Eraser for the near picture")
-  draw_on(tab, near, [(0.5, 0.5)])
+  draw_on(tab, near, [(50.0, 50.0)])
   tab.click("Swap")
-  expect is_inked(tab, far, 0.2, 0.5) and not is_inked(tab, far, 0.5, 0.5)
+  expect is_inked(tab, far, 20.0, 50.0) and not is_inked(tab, far, 50.0, 50.0)
   tab.click("Clear the far picture")
-  expect not is_inked(tab, far, 0.2, 0.5)
+  expect not is_inked(tab, far, 20.0, 50.0)
   tab.click("Undo")
   tab.click("Undo")
   tab.press("ctrl+z")
-  expect is_inked(tab, near, 0.5, 0.5)
+  expect is_inked(tab, near, 50.0, 50.0)
   tab.click("Redo")
-  expect is_inked(tab, near, 0.2, 0.5) and not is_inked(tab, near, 0.5, 0.5)
+  expect is_inked(tab, near, 20.0, 50.0) and not is_inked(tab, near, 50.0, 50.0)
   tab.press("ctrl+shift+z")
-  expect is_inked(tab, far, 0.2, 0.5) and not is_inked(tab, near, 0.2, 0.5)
+  expect is_inked(tab, far, 20.0, 50.0) and not is_inked(tab, near, 20.0, 50.0)
 }
 
 test "a second finger draws nothing, and an interrupted stroke is kept" {
@@ -57,18 +61,19 @@ test "a second finger draws nothing, and an interrupted stroke is kept" {
   tab.finger_up(finger: 2)
   tab.finger_move(near, 0.9 * side, 0.2 * side)
   tab.cancel_touch()
-  expect is_inked(tab, near, 0.5, 0.2) and not is_inked(tab, near, 0.5, 0.8)
+  expect_brush_mark(tab, near, 50.0, 20.0)
+  expect not is_inked(tab, near, 50.0, 80.0)
   tab.click("Undo")
-  expect not is_inked(tab, near, 0.5, 0.2) and tab.is_disabled("Undo")
+  expect not is_inked(tab, near, 50.0, 20.0) and tab.is_disabled("Undo")
 }
 
 test "two tabs add to the same sketches, and neither can undo the other's stroke" {
   set_time_limit(60s)
   tab = open_studio()
   other = open_studio()
-  draw_on(tab, near, [(0.5, 0.5)])
-  draw_on(other, far, [(0.5, 0.5)])
-  expect is_inked(tab, far, 0.5, 0.5) and is_inked(other, near, 0.5, 0.5)
+  draw_on(tab, near, [(50.0, 50.0)])
+  draw_on(other, far, [(50.0, 50.0)])
+  expect is_inked(tab, far, 50.0, 50.0) and is_inked(other, near, 50.0, 50.0)
   expect tab.is_disabled("Undo") and other.is_enabled("Undo")
 }
 
@@ -76,9 +81,9 @@ test "two tabs add to the same sketches, and neither can undo the other's stroke
 test "nothing that's done in one tab erases a stroke that it hasn't heard of" {
   set_time_limit(120s)
   tab = open_studio()
-  draw_on(tab, near, [(0.5, 0.5)])
+  draw_on(tab, near, [(50.0, 50.0)])
   tab.set_storage_full(each(false, true))
-  for y in [0.2, 0.8] { draw_on(tab, near, [(0.5, y)]) }
+  for y in [20.0, 80.0] { draw_on(tab, near, [(50.0, y)]) }
   tab.click("Undo")
   tab.set_storage_full(false)
   corner = Sketch { strokes: [Stroke { tool: :brush, spots: [Spot { x: -90.0, y: -90.0 }] }] }
@@ -93,28 +98,29 @@ test "nothing that's done in one tab erases a stroke that it hasn't heard of" {
     "Mirror the near picture",
     "Try an example",
   )
-  if step == "draw" { draw_on(tab, near, [(0.8, 0.8)]) } else { tab.click(step) }
+  if step == "draw" { draw_on(tab, near, [(80.0, 80.0)]) } else { tab.click(step) }
 
   // Nor may it be lost by undoing that step.
   tab.press("ctrl+z")
   tab.press("ctrl+z")
   tab.reload()
   tab.click("Draw your own")
-  expect is_inked(tab, far, 0.05, 0.05)
+  expect is_inked(tab, far, 5.0, 5.0)
 }
 
 test "with storage full she's told, and her strokes add up until there's room to save them" {
   tab = open_studio()
-  draw_on(tab, near, [(0.2, 0.2)])
+  draw_on(tab, near, [(20.0, 20.0)])
   tab.set_storage_full(true)
-  for x in [0.4, 0.6, 0.8] { draw_on(tab, near, [(x, 0.2)]) }
+  for x in [40.0, 60.0, 80.0] { draw_on(tab, near, [(x, 20.0)]) }
   tab.click("Undo")
   expect tab.is_visible("Your changes couldn't be saved on this device.")
   tab.set_storage_full(false)
-  draw_on(tab, far, [(0.5, 0.5)])
+  draw_on(tab, far, [(50.0, 50.0)])
   tab.reload()
   tab.click("Draw your own")
-  expect [0.2, 0.4, 0.6, 0.8].map(x => is_inked(tab, near, x, 0.2)) == [true, true, true, false]
+  expect [20.0, 40.0, 60.0, 80.0].map(x => is_inked(tab, near, x, 20.0))
+    == [true, true, true, false]
 }
 
 fn press_all(tab: BrowserTab, keys: [(Str, Int)]) {
@@ -130,22 +136,24 @@ test "both pictures can be drawn with the keys alone" {
   // Each pad comes after the tools above it. The pen starts in its middle, and moves by fortieths.
   tab.focus(pins_switch)
   press_all(tab, [("tab", 3), ("left", 12), ("up", 8), ("space", 1), ("right", 16), ("down", 16)])
-  expect is_inked(tab, near, 0.2, 0.3) and not is_inked(tab, near, 0.4, 0.5)
+  expect_brush_mark(tab, near, 20.0, 30.0)
+  expect not is_inked(tab, near, 40.0, 50.0)
   press_all(tab, [("enter", 1), ("right", 8), ("enter", 1)])
-  expect is_inked(tab, near, 0.4, 0.5) and is_inked(tab, near, 0.7, 0.7)
+  expect is_inked(tab, near, 40.0, 50.0)
+  expect_brush_mark(tab, near, 70.0, 70.0)
   tab.press("ctrl+z")
-  expect is_inked(tab, near, 0.4, 0.5) and not is_inked(tab, near, 0.7, 0.7)
+  expect is_inked(tab, near, 40.0, 50.0) and not is_inked(tab, near, 70.0, 70.0)
 
   // It stops at the edge, and Shift moves it by a fifth as much.
   press_all(tab, [("tab", 7), ("up", 30), ("shift+down", 20), ("enter", 1)])
-  expect is_inked(tab, far, 0.5, 0.1) and not is_inked(tab, far, 0.5, 0.3)
+  expect is_inked(tab, far, 50.0, 10.0) and not is_inked(tab, far, 50.0, 30.0)
   wait(300ms)
   expect tab.is_enabled("Download")
 }
 
 test "after a stroke with the mouse, the keys leave no mark" {
   tab = open_studio()
-  draw_on(tab, near, [(0.1, 0.1)])
+  draw_on(tab, near, [(10.0, 10.0)])
   press_all(tab, [("space", 1), ("enter", 1)])
-  expect not is_inked(tab, near, 0.5, 0.5)
+  expect not is_inked(tab, near, 50.0, 50.0)
 }

@@ -1,4 +1,5 @@
 import test_tabs { BrowserTab, css, role, wait }
+import ../helpers/looking { is_inked }
 import ../helpers/opening { open_page }
 import ../helpers/outcome { downloaded_blend, lack }
 import ../helpers/pads { draw_on }
@@ -27,14 +28,14 @@ test "pinned dots meet in the blend, and a stray one moves none of them" {
   set_time_limit(120s)
   tab = open_with_pins()
   tab.click("Brush for the near picture")
-  for place in [(0.3, 0.3), (0.7, 0.3), (0.5, 0.7)] { draw_on(tab, near, [place]) }
-  for place in [(0.5, 0.4), (0.5, 0.6), (0.3, 0.4)] { draw_on(tab, far, [place]) }
+  for place in [(30.0, 30.0), (70.0, 30.0), (50.0, 70.0)] { draw_on(tab, near, [place]) }
+  for place in [(50.0, 40.0), (50.0, 60.0), (30.0, 40.0)] { draw_on(tab, far, [place]) }
   drag_pin(tab, :near, :first, (30.0, 30.0))
   drag_pin(tab, :near, :second, (70.0, 30.0))
   drag_pin(tab, :far, :first, (50.0, 40.0))
   drag_pin(tab, :far, :second, (50.0, 60.0))
   for has_stray in [false, true] {
-    if has_stray { draw_on(tab, near, [(0.9, 0.9)]) }
+    if has_stray { draw_on(tab, near, [(90.0, 90.0)]) }
     blend = downloaded_blend(tab)
     soft = blend.blurred(15.0)
     var sharp = copy blend
@@ -71,9 +72,8 @@ test "a dragged pin stops short of the other and at the edge, as one step that l
   // A click on a head only gives it the focus.
   tab.click(pin_head(:near, :first))
   expect has_no_strokes(tab)
-  draw_on(tab, near, [(0.4, 0.44)])
-  side = tab.bounding_box(near).width
-  expect tab.color_at(near, 0.4 * side, 0.44 * side).r < 50
+  draw_on(tab, near, [(40.0, 44.0)])
+  expect is_inked(tab, near, 40.0, 44.0)
   expect_pins(tab, :near, (40.0, 44.0), (100.0, 44.0))
   for _ in 0..2 { tab.click("Undo") }
   expect_pins(tab, :near, (40.0, 44.0), (60.0, 44.0))
@@ -143,7 +143,7 @@ test "a picture that's cropped away gives no blend, and its pad is named" {
   set_time_limit(60s)
   tab = open_with_pins()
   expect lack(tab) == "The near pad and the far pad have nothing to show in the blend."
-  draw_on(tab, near, [(0.95, 0.95)])
+  draw_on(tab, near, [(95.0, 95.0)])
   expect lack(tab) == "The far pad has nothing to show in the blend."
   tab.click("Try an example")
   wait(300ms)

@@ -47,7 +47,7 @@ test "her own blend is shown with the distance that it's really tuned for" {
   )
 
   // The skull's cheekbone is darker than the corner.
-  expect brightness(tab, poster, 0.2, 0.52) < brightness(tab, poster, 0.03, 0.03) - 15
+  expect brightness(tab, poster, 20.0, 52.0) < brightness(tab, poster, 3.0, 3.0) - 15
   expect_to_show(tab, poster, blend_at(example.sketches(), 36.0), 900)
 }
 
@@ -144,7 +144,7 @@ test "sketches from before pins give the same download, but a small circle's lin
 
   tab.click("Clear the near picture")
   angles = List.filled_by(33, i => F64(i) / 5.0)
-  circle = angles.map(it => (0.5 + 0.075 * it.cos(), 0.5 + 0.075 * it.sin()))
+  circle = angles.map(it => (50.0 + 7.5 * it.cos(), 50.0 + 7.5 * it.sin()))
   draw_on(tab, role(:img, "The near picture"), circle)
 
   // The circle's left side crosses the middle row here, and its line has a pale rim on each side.

@@ -26,7 +26,7 @@ fn open_while_reading() -> BrowserTab {
   tab = open_studio()
   put_creature(tab, :near, :ram)
   choose_file(tab, :far, "gray.png", gray_png())
-  draw_on(tab, far, [(0.5, 0.8)])
+  draw_on(tab, far, [(50.0, 80.0)])
   start_reading(tab, :near, "large.jpg", sideways_jpeg(8064, 6048, (x, _) => if x < 4032 {
     0
   } else {
@@ -130,7 +130,7 @@ fn act_on(tab: BrowserTab, side: Side, act: Act) {
     }
     :pen | :eraser => {
       tab.click("{if act == :pen { "Pen" } else { "Eraser" }} for the {side.name} picture")
-      draw_on(tab, role(:img, "The {side.name} picture"), [(0.2, 0.8)])
+      draw_on(tab, role(:img, "The {side.name} picture"), [(20.0, 80.0)])
     }
     :clear => click_if_enabled(tab, "Clear the {side.name} picture")
     :mirror => click_if_enabled(tab, "Mirror the {side.name} picture")
@@ -181,7 +181,7 @@ test "what she does while a photo is being read is called unsaved, until it's sa
   tab = open_studio()
   start_reading(tab, :near, "gray.png", gray_png())
   expect not tab.is_visible("The pads aren’t saved.")
-  draw_on(tab, near, [(0.5, 0.8)])
+  draw_on(tab, near, [(50.0, 80.0)])
   expect red_at(tab, near, 50.0, 80.0) < 25 and tab.is_visible("The pads aren’t saved.")
   expect has_png_and_stroke(tab, near) and not tab.is_visible("The pads aren’t saved.")
 }
@@ -191,7 +191,7 @@ test "a photo that's being read and another tab's stroke are both kept" {
   (tab, other) = (open_studio(), open_studio())
   start_reading(tab, :near, "gray.png", gray_png())
   tab.click("Swap")
-  draw_on(other, near, [(0.5, 0.8)])
+  draw_on(other, near, [(50.0, 80.0)])
   for it in [tab, other] {
     expect has_png_and_stroke(it, far) and it.count(css(".toast")) == 0
   }

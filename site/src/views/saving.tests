@@ -1,7 +1,7 @@
 // What becomes of her pads when storage is full.
 import random
 import test_tabs { BrowserTab, css, role, wait }
-import ../helpers/looking { red_at }
+import ../helpers/looking { is_inked, red_at }
 import ../helpers/opening { open_studio, reopen_studio }
 import ../helpers/pads { choose_file, draw_on, put_creature }
 import ../helpers/photos { gray_png, sideways_jpeg }
@@ -15,10 +15,8 @@ const unsaved = css("p", text: "The pads aren’t saved.")
 const dropped = "Another tab saved the pads, so your unsaved changes here were dropped."
 
 fn draw_line(tab: BrowserTab, pad: Str, down: F64) {
-  draw_on(tab, pad, [(0.4, down / 100.0), (0.6, down / 100.0)])
+  draw_on(tab, pad, [(40.0, down), (60.0, down)])
 }
-
-fn has_line(tab: BrowserTab, pad: Str, down: F64) -> Bool { red_at(tab, pad, 50.0, down) < 50 }
 
 test "a tab whose photo couldn't be saved takes up another's strokes, and says what it dropped" {
   set_time_limit(120s)
@@ -33,14 +31,15 @@ test "a tab whose photo couldn't be saved takes up another's strokes, and says w
 
   // She may not come back to the first tab for a while.
   wait(1m)
-  expect [20.0, 50.0, 80.0].all(down => has_line(tab, far, down))
+  expect [20.0, 50.0, 80.0].all(down => is_inked(tab, far, 50.0, down))
   expect red_at(tab, near, 10.0, 50.0) == 255 and tab.is_disabled("Undo")
   expect tab.count(css(".toast"), showing: dropped) == 1 and not other.is_visible(dropped)
 
   draw_line(tab, near, 30.0)
   for it in [tab, other] {
     for _ in 0..2 {
-      expect has_line(it, near, 30.0) and [20.0, 50.0, 80.0].all(down => has_line(it, far, down))
+      expect is_inked(it, near, 50.0, 30.0)
+        and [20.0, 50.0, 80.0].all(down => is_inked(it, far, 50.0, down))
       reopen_studio(it)
     }
   }
@@ -73,7 +72,9 @@ test "a stroke that couldn't be saved doesn't cost her the photo that another ta
   draw_line(tab, near, 70.0)
   reopen_studio(tab)
   expect red_at(tab, far, 25.0, 65.0) < 25 and red_at(tab, far, 75.0, 65.0) == 135
-  expect has_line(tab, far, 80.0) and has_line(tab, near, 70.0) and not has_line(tab, near, 20.0)
+  expect is_inked(tab, far, 50.0, 80.0)
+    and is_inked(tab, near, 50.0, 70.0)
+    and not is_inked(tab, near, 50.0, 20.0)
 }
 
 fn says_unsaved(tab: BrowserTab) -> Bool { tab.is_visible(unsaved) }
@@ -107,7 +108,7 @@ test "she's told for as long as the pads aren't saved, and they stay where they 
   draw_line(tab, near, 80.0)
   expect not says_unsaved(tab) and places_of_pads(tab) == places
   reopen_studio(tab)
-  expect [20.0, 30.0, 50.0, 60.0, 70.0, 80.0].all(down => has_line(tab, near, down))
+  expect [20.0, 30.0, 50.0, 60.0, 70.0, 80.0].all(down => is_inked(tab, near, 50.0, down))
   expect red_at(tab, near, 25.0, 65.0) < 25 and red_at(tab, near, 75.0, 65.0) == 135
 }
 
@@ -154,7 +155,7 @@ fn Model.make(edit self, move: Move) -> Bool {
 
 fn make(tab: BrowserTab, move: Move) {
   match move {
-    :dot(across) => draw_on(tab, near, [(F64(across) / 100.0, 0.5)])
+    :dot(across) => draw_on(tab, near, [(F64(across), 50.0)])
     :clear => tab.click("Clear the near picture")
     :undo => tab.click("Undo")
     :redo => tab.click("Redo")
@@ -162,11 +163,12 @@ fn make(tab: BrowserTab, move: Move) {
 }
 
 fn expect_as_modeled(tab: BrowserTab, model: Model) {
-  expect dot_places.map(it => has_dot(tab, it)) == dot_places.map(it => model.shown.has(it))
+  for across in dot_places {
+    expect is_inked(tab, near, F64(across), 50.0) == model.shown.has(across)
+  }
+
   expect tab.is_disabled("Undo") == model.earlier.is_empty()
 }
-
-fn has_dot(tab: BrowserTab, across: Int) -> Bool { red_at(tab, near, F64(across), 50.0) < 50 }
 
 fn saved_dots(tab: BrowserTab) -> List<Int> {
   saved_sketches(tab).near.strokes.map(it => (50.5 + it.spots[0].x / 2.0).to_int_clamped(0, 100))

@@ -1,6 +1,6 @@
 import test_tabs { BoundingBox, BrowserTab, css, open_blank_tab, role, wait }
 import ../helpers/blends { blend_at, blend_to_flip }
-import ../helpers/looking { brightness, expect_to_show }
+import ../helpers/looking { brightness, expect_to_show, red_at }
 import ../helpers/opening { open_page }
 import ../helpers/pads { draw_on }
 import ../helpers/saves { open_after_run, save_run }
@@ -18,8 +18,8 @@ const blend = role(:img, "Your blend")
 // bottom right. Once they're aligned, they make a cross.
 fn draw_a_cross(tab: BrowserTab) {
   tab.click("Draw your own")
-  draw_on(tab, near, [(0.1, 0.1), (0.5, 0.1)])
-  draw_on(tab, far, [(0.8, 0.5), (0.8, 0.9)])
+  draw_on(tab, near, [(10.0, 10.0), (50.0, 10.0)])
+  draw_on(tab, far, [(80.0, 50.0), (80.0, 90.0)])
   wait(300ms)
 }
 
@@ -28,13 +28,13 @@ test "two sketches are centered and brought to one size, one as lines and one as
   draw_a_cross(tab)
   expect tab.texts(css(".sheet:has(canvas[aria-label='The near picture']) h3")) == ["Seen up close"]
   expect tab.texts(css(".sheet:has(canvas[aria-label='The far picture']) h3")) == ["Seen from afar"]
-  background = brightness(tab, blend, 0.25, 0.25)
+  background = brightness(tab, blend, 25.0, 25.0)
 
   // The bar is dark all through. The line has a dark edge and a pale one, which cancel from afar.
-  for y in [0.2, 0.8] { expect brightness(tab, blend, 0.5, y) < background - 30 }
-  side = tab.bounding_box(blend).width
-  for x in [0.15, 0.85] {
-    reds = List.filled_by(20, i => tab.color_at(blend, x * side, side / 2.0 + F64(i - 10)).r)
+  for y in [20.0, 80.0] { expect brightness(tab, blend, 50.0, y) < background - 30 }
+  pixel = 100.0 / tab.bounding_box(blend).width
+  for x in [15.0, 85.0] {
+    reds = List.filled_by(20, i => red_at(tab, blend, x, 50.0 + F64(i - 10) * pixel))
     expect reds.any(it => it < background - 40) and reds.any(it => it > background + 40)
     expect (reds.sum() / 20 - background).abs() < 10
   }
@@ -43,15 +43,15 @@ test "two sketches are centered and brought to one size, one as lines and one as
 test "there's no blend until both pads have ink, nor once one has been erased" {
   tab = open_page()
   tab.click("Draw your own")
-  draw_on(tab, near, [(0.5, 0.5)])
+  draw_on(tab, near, [(50.0, 50.0)])
   wait(300ms)
   expect not tab.is_visible(blend)
     and tab.is_visible("Draw on both pads, and your blend appears here.")
-  draw_on(tab, far, [(0.5, 0.5)])
+  draw_on(tab, far, [(50.0, 50.0)])
   wait(300ms)
   expect tab.is_visible(blend)
   tab.click("Eraser for the near picture")
-  draw_on(tab, near, [(0.5, 0.5)])
+  draw_on(tab, near, [(50.0, 50.0)])
   wait(300ms)
   expect not tab.is_visible(blend)
 }
@@ -60,25 +60,25 @@ test "the example makes a blend, and Undo takes back what it added" {
   tab = open_page()
   tab.click("Draw your own")
   tab.click("Brush for the near picture")
-  draw_on(tab, near, [(0.05, 0.05)])
+  draw_on(tab, near, [(5.0, 5.0)])
   tab.click("Try an example")
   wait(300ms)
 
   // This is the skull's eye.
-  expect tab.is_visible(blend) and brightness(tab, far, 0.37, 0.45) < 50
+  expect tab.is_visible(blend) and brightness(tab, far, 37.0, 45.0) < 50
   tab.click("Undo")
-  expect brightness(tab, near, 0.05, 0.05) < 50 and brightness(tab, far, 0.37, 0.45) > 200
+  expect brightness(tab, near, 5.0, 5.0) < 50 and brightness(tab, far, 37.0, 45.0) > 200
 }
 
 test "trying the example leaves the picture that she has drawn" {
   tab = open_page()
   tab.click("Draw your own")
   tab.click("Brush for the near picture")
-  draw_on(tab, near, [(0.05, 0.05)])
+  draw_on(tab, near, [(5.0, 5.0)])
   tab.click("Try an example")
   tab.reload()
   tab.click("Draw your own")
-  expect brightness(tab, near, 0.05, 0.05) < 50
+  expect brightness(tab, near, 5.0, 5.0) < 50
 }
 
 test "a blend that's to flip farther off is blurred more" {
@@ -86,10 +86,10 @@ test "a blend that's to flip farther off is blurred more" {
   draw_a_cross(tab)
   tab.type("Flipping distance", "2")
   wait(300ms)
-  expect brightness(tab, blend, 0.2, 0.25) - brightness(tab, blend, 0.59, 0.25) < 4
+  expect brightness(tab, blend, 20.0, 25.0) - brightness(tab, blend, 59.0, 25.0) < 4
   tab.type("Flipping distance", "7")
   wait(300ms)
-  expect brightness(tab, blend, 0.2, 0.25) - brightness(tab, blend, 0.59, 0.25) > 8
+  expect brightness(tab, blend, 20.0, 25.0) - brightness(tab, blend, 59.0, 25.0) > 8
 }
 
 test "the tuning goes by her flip, and says when a distance can't be had" {
@@ -165,7 +165,7 @@ const notice = css(".bench [role=status]")
 
 fn draw_two_dots(tab: BrowserTab) {
   tab.click("Draw your own")
-  for place in [(0.2, 0.2), (0.8, 0.8)] { draw_on(tab, near, [place]) }
+  for place in [(20.0, 20.0), (80.0, 80.0)] { draw_on(tab, near, [place]) }
 }
 
 fn expect_notice(tab: BrowserTab, pad: Str) {
@@ -201,7 +201,7 @@ test "a pale blend gets a notice that names the pad with too little on it" {
   expect not tab.has_text(css(".bench"), "too little")
   tab.click("Pen for the far picture")
   angles = List.filled_by(33, i => F64(i) / 5.0)
-  draw_on(tab, far, angles.map(it => (0.5 + 0.35 * it.cos(), 0.5 + 0.35 * it.sin())))
+  draw_on(tab, far, angles.map(it => (50.0 + 35.0 * it.cos(), 50.0 + 35.0 * it.sin())))
   tab.click("Swap")
   wait(300ms)
   expect_no_notice(tab)
@@ -228,7 +228,7 @@ test "the notice moves nothing and covers nothing, at any width" {
     tab.resize(width, 800)
     tab.click("Brush for the near picture")
     wait(300ms)
-    draw_on(tab, near, [(0.2, 0.2), (0.8, 0.2), (0.8, 0.8), (0.2, 0.8), (0.2, 0.2)])
+    draw_on(tab, near, [(20.0, 20.0), (80.0, 20.0), (80.0, 80.0), (20.0, 80.0), (20.0, 20.0)])
     wait(300ms)
     expect_no_notice(tab)
     tab.press("ctrl+z")
