@@ -2,10 +2,10 @@ import test_tabs { becomes_true, css, open_tab, role, wait }
 import ./creatures/creatures
 import ./helpers/blends { blend_with }
 import ./helpers/looking { animal_in_blur, brightness, expect_to_show }
-import ./helpers/opening { open_page }
-import ./helpers/pads { draw_on }
+import ./helpers/opening { open_page, reopen_studio }
+import ./helpers/pads { draw_on, far, near }
 import ./helpers/playing { start_glimpses }
-import ./helpers/saves { open_after_run, save_run }
+import ./helpers/saves { open_after_run, run_key, save_run, sketches_key }
 import ./picture/blend { on_middle_tone }
 import ./rules/animals { Pair }
 
@@ -35,10 +35,10 @@ test "the gallery shows the blend that it names, and each small copy is the very
   tab = open_page()
   for pair in Pair.all {
     tab.click(pair.title)
-    for (near, far) in [(pair.first, pair.second), (pair.second, pair.first)] {
-      expect tab.is_visible("{near.title} near, {far.name} far.")
-      expect tab.has_text(css(".lead"), "draw {near.noun}. Its blur paints {far.noun}.")
-      picture = blend_with(near)
+    for (fine, coarse) in [(pair.first, pair.second), (pair.second, pair.first)] {
+      expect tab.is_visible("{fine.title} near, {coarse.name} far.")
+      expect tab.has_text(css(".lead"), "draw {fine.noun}. Its blur paints {coarse.noun}.")
+      picture = blend_with(fine)
       expect_to_show(tab, css(".wall canvas"), picture, 480)
       for i, width in [180, 110, 68, 42] {
         expect_to_show(tab, css(".copies canvas:nth-child({i + 1})"), picture, width)
@@ -150,30 +150,28 @@ test "all that she makes is kept where a crash can't take it" {
   }
 
   tab.click("Make one of your own")
-  draw_on(tab, role(:img, "The near picture"), [(50.0, 50.0)])
-  expect tab.stored_keys(:unsent).sorted() == ["eagle-lion-run", "eagle-lion-sketches"]
+  draw_on(tab, near, [(50.0, 50.0)])
+  expect tab.stored_keys(:unsent).sorted() == [run_key, sketches_key]
   expect tab.stored_keys(:local).is_empty() and tab.stored_keys(:session).is_empty()
 }
 
 test "what an older version of the page saved is still there, until she changes it" {
   tab = open_after_run([6, 6, 0, 0, 0, 0])
-  tab.store(:local, "eagle-lion-run", tab.stored(:unsent, "eagle-lion-run"))
-  tab.store(:unsent, "eagle-lion-run", none)
+  tab.store(:local, run_key, tab.stored(:unsent, run_key))
+  tab.store(:unsent, run_key, none)
   dot = `{"tool": "brush", "spots": [{"x": -60, "y": -60}]}`
-  tab.store(:local, "eagle-lion-sketches", `{"near": {"strokes": [` + dot + `]}}`)
+  tab.store(:local, sketches_key, `{"near": {"strokes": [` + dot + `]}}`)
   tab.reload()
   tab.click("Find your flip")
   expect tab.is_visible("You flip at about 73 pixels.")
   save_run(tab, [6, 6, 6, 0, 0, 0])
   expect tab.is_visible("You flip at about 112 pixels.")
 
-  (near, far) = (role(:img, "The near picture"), role(:img, "The far picture"))
   tab.click("Make one of your own")
   tab.click("Swap")
   expect brightness(tab, near, 20.0, 20.0) > 200 and brightness(tab, far, 20.0, 20.0) < 50
   tab.click("Clear the far picture")
-  tab.reload()
-  tab.click("Draw your own")
+  reopen_studio(tab)
   expect brightness(tab, near, 20.0, 20.0) > 200 and brightness(tab, far, 20.0, 20.0) > 200
 }
 

@@ -175,8 +175,7 @@ test "reloading ends a run, and nothing of it is kept" {
   expect tab.is_visible("Glimpse 2 of 36")
   tab.reload()
   tab.click("Find your flip")
-  expect tab.is_visible("Where does your eye flip?")
-    and tab.stored(:unsent, "eagle-lion-run") is none
+  expect tab.is_visible("Where does your eye flip?") and tab.stored(:unsent, saves.run_key) is none
 }
 
 test "a run that's finished in another tab doesn't break into this one" {

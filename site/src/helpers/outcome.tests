@@ -4,6 +4,8 @@ import ../picture/measuring { tones_of }
 import ../picture/plane { Plane }
 import ./png
 
+pub const blend_notice = css(".bench [role=status]")
+
 pub fn downloaded_pixels(tab: BrowserTab) -> List<u8> {
   wait(300ms)
   tab.click("Download")
@@ -17,6 +19,6 @@ pub fn downloaded_blend(tab: BrowserTab) -> Plane { tones_of(downloaded_pixels(t
 pub fn lack(tab: BrowserTab) -> Text {
   wait(300ms)
   expect tab.is_disabled("Download") and not tab.is_visible(role(:img, "Your blend"))
-  expect tab.texts(css(".waiting p")) == tab.texts(css(".bench [role=status]"))
+  expect tab.texts(css(".waiting p")) == tab.texts(blend_notice)
   tab.texts(css(".waiting p")).join("")
 }

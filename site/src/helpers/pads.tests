@@ -3,6 +3,13 @@ import test_tabs { BrowserTab, css, role, wait }
 import ../rules/animals { Animal }
 import ../studio/sketch { Side }
 
+pub const near = role(:img, "The near picture")
+pub const far = role(:img, "The far picture")
+
+pub fn pad_on(side: Side) -> Text {
+  if side == :near { near } else { far }
+}
+
 // Drags across a pad, through places that are given in hundredths of its side.
 pub fn draw_on(tab: BrowserTab, pad: Str, places: [(F64, F64)]) {
   side = tab.bounding_box(pad).width

@@ -99,9 +99,10 @@ pub fn png_of(width: Int, height: Int, color_at: fn(Int, Int) -> u32) -> List<u8
   file
 }
 
-// It's middle gray, with a black disc that lies at (25, 65) on a pad.
-pub fn gray_png() -> List<u8> {
+// It's middle gray, with a black disc that lies at (25, disc_down) on a pad.
+pub fn gray_png(disc_down: Int = 65) -> List<u8> {
+  row = 8 * disc_down - 100
   png_of(800, 600, (x, y) => {
-    if (x - 200) * (x - 200) + (y - 420) * (y - 420) < 100 { 0x000000FF } else { 0x808080FF }
+    if (x - 200) * (x - 200) + (y - row) * (y - row) < 100 { 0x000000FF } else { 0x808080FF }
   })
 }

@@ -2,6 +2,7 @@
 import test_tabs { BrowserTab, css, role }
 import ../studio/pins { Pin }
 import ../studio/sketch { Side }
+import ./pads { pad_on }
 
 pub const pins_switch = role(:switch, "Line up by pins")
 
@@ -11,7 +12,7 @@ pub fn pin_head(side: Side, pin: Pin) -> Text {
 
 // Where the ring at a pin's point is on the screen, across and down, in hundredths of its pad.
 fn pin_place(tab: BrowserTab, side: Side, pin: Pin) -> (F64, F64) {
-  pad = tab.bounding_box(role(:img, "The {side.name} picture"))
+  pad = tab.bounding_box(pad_on(side))
   ring = tab.bounding_boxes(css("#pins-{side.name} circle"))[Int(pin)]
   (x, y) = (ring.x + ring.width / 2.0 - pad.x, ring.y + ring.height / 2.0 - pad.y)
   (100.0 * x / pad.width, 100.0 * y / pad.height)
@@ -27,7 +28,7 @@ pub fn expect_pins(tab: BrowserTab, side: Side, first: (F64, F64), second: (F64,
 // Drags a pin by its head, in two moves, as far as should bring its point to `goal`.
 pub fn drag_pin(tab: BrowserTab, side: Side, pin: Pin, goal: (F64, F64)) {
   tab.hover(pin_head(side, pin))
-  canvas = role(:img, "The {side.name} picture")
+  canvas = pad_on(side)
   (pad, head) = (tab.bounding_box(canvas), tab.bounding_box(pin_head(side, pin)))
   (x, y) = pin_place(tab, side, pin)
   tab.pointer_down()

@@ -4,8 +4,15 @@ import test_tabs { BrowserTab, open_tab, wait }
 import ../rules/run { Run, sizes }
 import ../studio/sketch { Sketches }
 
+// These aren't taken from the page, so that renaming one there fails a test.
+pub const sketches_key = "eagle-lion-sketches"
+pub const run_key = "eagle-lion-run"
+pub const flip_key = "eagle-lion-flip"
+pub const width_key = "eagle-lion-width"
+pub const distance_key = "eagle-lion-distance"
+
 pub fn saved_sketches(tab: BrowserTab) -> Sketches {
-  json.decode<Sketches>(tab.stored(:unsent, "eagle-lion-sketches") else "\{}")
+  json.decode<Sketches>(tab.stored(:unsent, sketches_key) else "\{}")
 }
 
 // The saved text of a run in which this many of the six answers at each size were coarse.
@@ -20,7 +27,7 @@ pub fn saved_run(coarse_counts: [Int]) -> Text {
 }
 
 pub fn save_run(tab: BrowserTab, coarse_counts: [Int]) {
-  tab.store(:unsent, "eagle-lion-run", saved_run(coarse_counts))
+  tab.store(:unsent, run_key, saved_run(coarse_counts))
 }
 
 pub fn open_after_run(coarse_counts: [Int]) -> BrowserTab {

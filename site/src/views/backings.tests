@@ -3,20 +3,17 @@ import ../creatures/creatures
 import ../helpers/blends { blend_to_flip }
 import ../helpers/columns { expect_tidy_columns }
 import ../helpers/looking { brightness, expect_to_show, red_at }
-import ../helpers/opening { open_studio }
-import ../helpers/outcome { downloaded_blend, downloaded_pixels, lack }
-import ../helpers/pads { choose_file, draw_on, put_creature }
+import ../helpers/opening { open_studio, reopen_studio }
+import ../helpers/outcome { blend_notice, downloaded_blend, downloaded_pixels, lack }
+import ../helpers/pads { choose_file, draw_on, far, near, put_creature }
 import ../helpers/photos { png_of, sideways_jpeg }
 import ../helpers/pinning { drag_pin, expect_pins, pins_switch }
+import ../helpers/saves { sketches_key }
 import ../picture/ink
 import ../picture/measuring { expect_dark_spot }
 import ../studio/sketch { Sketch, Sketches }
 
 with test_tabs
-
-const near = role(:img, "The near picture")
-const far = role(:img, "The far picture")
-const notice = css(".bench [role=status]")
 
 fn expect_pins_at_start(tab: BrowserTab, side: Side) {
   expect_pins(tab, side, (40.0, 44.0), (60.0, 44.0))
@@ -48,7 +45,7 @@ test "a creature turns pins on at its pupils, and the example and another creatu
   tab.click("Clear the far picture")
   put_creature(tab, :far, :lion)
   expect_creature(tab, far, :lion)
-  expect tab.texts(notice).all(it => it.is_empty())
+  expect tab.texts(blend_notice).all(it => it.is_empty())
 
   // The griffin is made here with no pins in it, from just the two creatures.
   griffin = blend_to_flip(
@@ -138,13 +135,12 @@ test "a file that can't be read gets a notice, and changes nothing" {
   set_time_limit(60s)
   tab = open_studio()
   put_creature(tab, :far, :lion)
-  saved = tab.stored(:unsent, "eagle-lion-sketches")
+  saved = tab.stored(:unsent, sketches_key)
   tab.add_file("cat.jpg", "image/jpeg", each(concat(["A cat."]), [], ring()[..40]))
   tab.drop_files(near, ["cat.jpg"])
   wait(500ms)
   expect tab.has_text(css(".toast"), "“cat.jpg” couldn’t be read. Choose a JPEG or a PNG.")
-  expect tab.stored(:unsent, "eagle-lion-sketches") == saved
-    and red_at(tab, near, 50.0, 50.0) == 255
+  expect tab.stored(:unsent, sketches_key) == saved and red_at(tab, near, 50.0, 50.0) == 255
   tab.click("Undo")
   expect tab.is_disabled("Undo") and not tab.is_checked(pins_switch)
 }
@@ -219,8 +215,7 @@ test "a photo goes with its stroke and its pins through a swap, a reload and Und
   draw_on(tab, near, [(30.0, 80.0), (70.0, 80.0)])
   tab.click("Swap")
   before = downloaded_pixels(tab)
-  tab.reload()
-  tab.click("Draw your own")
+  reopen_studio(tab)
   expect_photo_on_far_pad(tab)
   expect_creature(tab, near, :lion)
   expect downloaded_pixels(tab) == before
@@ -261,10 +256,10 @@ test "nothing that's done in one tab takes away a photo that it hasn't heard of"
   set_time_limit(120s)
   tab = open_studio()
   choose_file(tab, :far, "ring.png", ring())
-  theirs = tab.stored(:unsent, "eagle-lion-sketches")
+  theirs = tab.stored(:unsent, sketches_key)
   tab.click("Clear the far picture")
   wait(300ms)
-  tab.store(:unsent, "eagle-lion-sketches", theirs, is_heard: false)
+  tab.store(:unsent, sketches_key, theirs, is_heard: false)
   match each(0..4) {
     0 => tab.click(pins_switch)
     1 => tab.click("Try an example")
@@ -284,9 +279,7 @@ test "with no room for a photo she's told, and what was saved before is intact" 
   choose_file(tab, :near, "flat.png", png_of(9, 9, (_, _) => 0x808080FF))
   expect tab.is_visible("Your changes couldn't be saved on this device.")
   expect red_at(tab, near, 50.0, 50.0) == 135
-  tab.reload()
-  tab.click("Draw your own")
-  wait(500ms)
+  reopen_studio(tab)
   expect has_ring(tab, near)
 }
 
@@ -295,11 +288,7 @@ test "a saved photo that's damaged costs her nothing else" {
   tab = open_studio()
   damaged = `{"backing": {"photo": {"jpeg": "AAAA"}}}`
   lion = `{"backing": {"creature": "lion"}}`
-  tab.store(
-    :unsent,
-    "eagle-lion-sketches",
-    "\{\"near\": {damaged}, \"far\": {lion}, \"is_pinned\": true}",
-  )
+  tab.store(:unsent, sketches_key, "\{\"near\": {damaged}, \"far\": {lion}, \"is_pinned\": true}")
   wait(500ms)
   expect lack(tab) == "The near pad has nothing to show in the blend."
   expect_creature(tab, far, :lion)

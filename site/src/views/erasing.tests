@@ -1,16 +1,15 @@
 // What the eraser does to a backing that's there, and to one that comes later.
 import crc
 import random
-import test_tabs { BrowserTab, role }
+import test_tabs { BrowserTab }
 import ../helpers/looking { red_at }
 import ../helpers/opening { open_studio, reopen_studio }
 import ../helpers/outcome { downloaded_pixels }
-import ../helpers/pads { choose_file, draw_on, put_creature }
+import ../helpers/pads { choose_file, draw_on, near, put_creature }
 import ../helpers/photos { gray_png }
+import ../helpers/saves { sketches_key }
 
 with test_tabs
-
-const near = role(:img, "The near picture")
 
 // The pad's reds.
 const ink = 14
@@ -97,7 +96,7 @@ const saved_with_bar = """
 test "an eagle that an older page saved with a white bar keeps it, until it's chosen again" {
   set_time_limit(120s)
   tab = open_studio()
-  tab.store(:unsent, "eagle-lion-sketches", saved_with_bar)
+  tab.store(:unsent, sketches_key, saved_with_bar)
   reopen_studio(tab)
   expect [40.0, 50.0, 60.0].all(across => red_at(tab, near, across, 44.3) == paper)
 

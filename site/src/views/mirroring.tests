@@ -4,11 +4,12 @@ import ../creatures/creatures
 import ../helpers/blends { blend_to_flip }
 import ../helpers/columns { expect_tidy_columns }
 import ../helpers/looking { expect_to_show, is_inked, red_at }
-import ../helpers/opening { open_page, open_studio }
+import ../helpers/opening { open_page, open_studio, reopen_studio }
 import ../helpers/outcome { downloaded_blend, downloaded_pixels }
-import ../helpers/pads { choose_file, draw_on, put_creature }
-import ../helpers/photos { png_of, sideways_jpeg }
+import ../helpers/pads { choose_file, draw_on, far, near, put_creature }
+import ../helpers/photos { gray_png, sideways_jpeg }
 import ../helpers/pinning { drag_pin, expect_pins }
+import ../helpers/saves { sketches_key }
 import ../picture/ink
 import ../picture/measuring { dark_spot_near, expect_dark_spot }
 import ../picture/plane { Plane }
@@ -16,8 +17,6 @@ import ../studio/sketch { Side, Sketch, Sketches }
 
 with test_tabs
 
-const near = role(:img, "The near picture")
-const far = role(:img, "The far picture")
 const mirror_near = "Mirror the near picture"
 const mirror_far = "Mirror the far picture"
 
@@ -26,10 +25,8 @@ const saved_before_mirror: Str = embed "saved_before_mirror.json"
 
 fn open_old_work() -> BrowserTab {
   tab = open_page()
-  tab.store(:unsent, "eagle-lion-sketches", saved_before_mirror)
-  tab.reload()
-  tab.click("Draw your own")
-  wait(500ms)
+  tab.store(:unsent, sketches_key, saved_before_mirror)
+  reopen_studio(tab)
   tab
 }
 
@@ -109,14 +106,6 @@ test "mirroring a picture that's the same both ways is still a step for Undo" {
   expect red_at(tab, near, 50.0, 50.0) == 255 and tab.is_disabled("Undo")
 }
 
-fn choose_disc(tab: BrowserTab, side: Side) {
-  file = png_of(800, 600, (x, y) => {
-    if (x - 200) * (x - 200) + (y - 220) * (y - 220) < 100 { 0x000000FF } else { 0x808080FF }
-  })
-
-  choose_file(tab, side, "disc.png", file)
-}
-
 // Expects a dark spot on the pad at each place, and none across from it.
 fn expect_on_pad(tab: BrowserTab, pad: Str, places: [(F64, F64)]) {
   wait(500ms)
@@ -137,7 +126,7 @@ fn expect_on_pad_and_in_blend(tab: BrowserTab, places: [(F64, F64)]) {
 test "a photo is mirrored together with its strokes, and a new stroke is where she draws it" {
   set_time_limit(120s)
   tab = open_studio()
-  choose_disc(tab, :near)
+  choose_file(tab, :near, "gray.png", gray_png(disc_down: 40))
   put_creature(tab, :far, :lion)
   expect_on_pad_and_in_blend(tab, [(25.0, 40.0)])
   tab.click(mirror_near)
@@ -182,28 +171,27 @@ test "twenty presses on each pad leave what's saved, and the download, as they w
   put_creature(tab, :far, :wolf)
   for pad in [near, far] { draw_on(tab, pad, [(13.0, 71.0), (50.0, 90.0)]) }
   drag_pin(tab, :near, :first, (31.3, 52.7))
-  (pixels, saved) = (downloaded_pixels(tab), tab.stored(:unsent, "eagle-lion-sketches"))
+  (pixels, saved) = (downloaded_pixels(tab), tab.stored(:unsent, sketches_key))
   for press in 0..20 {
     for button in [mirror_near, mirror_far] { tab.click(button) }
     if press == 0 { expect downloaded_pixels(tab) != pixels }
   }
 
-  expect downloaded_pixels(tab) == pixels and tab.stored(:unsent, "eagle-lion-sketches") == saved
+  expect downloaded_pixels(tab) == pixels and tab.stored(:unsent, sketches_key) == saved
 }
 
 test "a mirrored photo outlasts a swap and a reload, and comes the right way round if chosen again" {
   set_time_limit(120s)
   tab = open_studio()
-  choose_disc(tab, :near)
+  choose_file(tab, :near, "gray.png", gray_png(disc_down: 40))
   put_creature(tab, :far, :lion)
   tab.click(mirror_near)
   draw_on(tab, near, [(30.0, 70.0)])
   tab.click("Swap")
-  tab.reload()
-  tab.click("Draw your own")
+  reopen_studio(tab)
   other = open_studio()
   for it in [tab, other] { expect_on_pad(it, far, [(75.0, 40.0), (30.0, 70.0)]) }
-  choose_disc(tab, :far)
+  choose_file(tab, :far, "gray.png", gray_png(disc_down: 40))
   for it in [tab, other] { expect_on_pad(it, far, [(25.0, 40.0), (30.0, 70.0)]) }
   tab.click("Undo")
   expect_on_pad(tab, far, [(75.0, 40.0), (30.0, 70.0)])

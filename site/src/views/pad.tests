@@ -1,19 +1,16 @@
 import json
-import test_tabs { BrowserTab, role, wait }
+import test_tabs { BrowserTab, wait }
 import ../helpers/looking { is_inked }
-import ../helpers/opening { open_page }
-import ../helpers/pads { draw_on }
+import ../helpers/opening { open_studio, reopen_studio }
+import ../helpers/pads { draw_on, far, near }
 import ../helpers/pinning { pins_switch }
+import ../helpers/saves { sketches_key }
 import ../studio/sketch { Sketch, Sketches, Spot, Stroke }
 
 with test_tabs
 
-const near = role(:img, "The near picture")
-const far = role(:img, "The far picture")
-
-fn open_studio() -> BrowserTab {
-  tab = open_page()
-  tab.click("Draw your own")
+fn open_with_brush() -> BrowserTab {
+  tab = open_studio()
   tab.click("Brush for the near picture")
   tab
 }
@@ -24,17 +21,16 @@ fn expect_brush_mark(tab: BrowserTab, pad: Str, across: F64, down: F64) {
 }
 
 test "ink goes where the pointer went, on that pad alone, and outlasts a reload" {
-  tab = open_studio()
+  tab = open_with_brush()
   draw_on(tab, near, [(10.0, 20.0), (70.0, 20.0), (70.0, 90.0)])
-  tab.reload()
-  tab.click("Draw your own")
+  reopen_studio(tab)
   expect is_inked(tab, near, 40.0, 20.0) and is_inked(tab, near, 70.0, 80.0)
   expect not is_inked(tab, near, 20.0, 40.0) and not is_inked(tab, far, 40.0, 20.0)
   expect_brush_mark(tab, near, 40.0, 20.0)
 }
 
 test "erasing, swapping and clearing can each be undone" {
-  tab = open_studio()
+  tab = open_with_brush()
   draw_on(tab, near, [(10.0, 50.0), (90.0, 50.0)])
   tab.click("Eraser for the near picture")
   draw_on(tab, near, [(50.0, 50.0)])
@@ -53,7 +49,7 @@ test "erasing, swapping and clearing can each be undone" {
 }
 
 test "a second finger draws nothing, and an interrupted stroke is kept" {
-  tab = open_studio()
+  tab = open_with_brush()
   side = tab.bounding_box(near).width
   tab.finger_down(near, 0.1 * side, 0.2 * side)
   tab.finger_down(near, 0.1 * side, 0.8 * side, finger: 2)
@@ -69,8 +65,8 @@ test "a second finger draws nothing, and an interrupted stroke is kept" {
 
 test "two tabs add to the same sketches, and neither can undo the other's stroke" {
   set_time_limit(60s)
-  tab = open_studio()
-  other = open_studio()
+  tab = open_with_brush()
+  other = open_with_brush()
   draw_on(tab, near, [(50.0, 50.0)])
   draw_on(other, far, [(50.0, 50.0)])
   expect is_inked(tab, far, 50.0, 50.0) and is_inked(other, near, 50.0, 50.0)
@@ -80,7 +76,7 @@ test "two tabs add to the same sketches, and neither can undo the other's stroke
 // A tab that's asleep may not be told of another's saves.
 test "nothing that's done in one tab erases a stroke that it hasn't heard of" {
   set_time_limit(120s)
-  tab = open_studio()
+  tab = open_with_brush()
   draw_on(tab, near, [(50.0, 50.0)])
   tab.set_storage_full(each(false, true))
   for y in [20.0, 80.0] { draw_on(tab, near, [(50.0, y)]) }
@@ -88,7 +84,7 @@ test "nothing that's done in one tab erases a stroke that it hasn't heard of" {
   tab.set_storage_full(false)
   corner = Sketch { strokes: [Stroke { tool: :brush, spots: [Spot { x: -90.0, y: -90.0 }] }] }
   theirs = json.encode(Sketches { far: corner })
-  tab.store(:unsent, "eagle-lion-sketches", theirs, is_heard: false)
+  tab.store(:unsent, sketches_key, theirs, is_heard: false)
   step = each(
     "draw",
     "Undo",
@@ -103,13 +99,12 @@ test "nothing that's done in one tab erases a stroke that it hasn't heard of" {
   // Nor may it be lost by undoing that step.
   tab.press("ctrl+z")
   tab.press("ctrl+z")
-  tab.reload()
-  tab.click("Draw your own")
+  reopen_studio(tab)
   expect is_inked(tab, far, 5.0, 5.0)
 }
 
 test "with storage full she's told, and her strokes add up until there's room to save them" {
-  tab = open_studio()
+  tab = open_with_brush()
   draw_on(tab, near, [(20.0, 20.0)])
   tab.set_storage_full(true)
   for x in [40.0, 60.0, 80.0] { draw_on(tab, near, [(x, 20.0)]) }
@@ -117,8 +112,7 @@ test "with storage full she's told, and her strokes add up until there's room to
   expect tab.is_visible("Your changes couldn't be saved on this device.")
   tab.set_storage_full(false)
   draw_on(tab, far, [(50.0, 50.0)])
-  tab.reload()
-  tab.click("Draw your own")
+  reopen_studio(tab)
   expect [20.0, 40.0, 60.0, 80.0].map(x => is_inked(tab, near, x, 20.0))
     == [true, true, true, false]
 }
@@ -131,7 +125,7 @@ fn press_all(tab: BrowserTab, keys: [(Str, Int)]) {
 
 test "both pictures can be drawn with the keys alone" {
   set_time_limit(60s)
-  tab = open_studio()
+  tab = open_with_brush()
 
   // Each pad comes after the tools above it. The pen starts in its middle, and moves by fortieths.
   tab.focus(pins_switch)
@@ -152,7 +146,7 @@ test "both pictures can be drawn with the keys alone" {
 }
 
 test "after a stroke with the mouse, the keys leave no mark" {
-  tab = open_studio()
+  tab = open_with_brush()
   draw_on(tab, near, [(10.0, 10.0)])
   press_all(tab, [("space", 1), ("enter", 1)])
   expect not is_inked(tab, near, 50.0, 50.0)

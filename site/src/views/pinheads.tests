@@ -1,26 +1,23 @@
-import test_tabs { BrowserTab, css, role, wait }
+import test_tabs { BrowserTab, css, wait }
 import ../helpers/looking { is_inked }
-import ../helpers/opening { open_page }
+import ../helpers/opening { open_studio, reopen_studio }
 import ../helpers/outcome { downloaded_blend, lack }
-import ../helpers/pads { draw_on }
+import ../helpers/pads { draw_on, far, near }
 import ../helpers/pinning { drag_pin, expect_pins, pin_head, pins_switch }
+import ../helpers/saves { sketches_key }
 import ../picture/measuring { dark_spot_near, expect_dark_spot }
 
 with test_tabs
 
-const near = role(:img, "The near picture")
-const far = role(:img, "The far picture")
-
 fn open_with_pins() -> BrowserTab {
-  tab = open_page()
-  tab.click("Draw your own")
+  tab = open_studio()
   expect not tab.is_checked(pins_switch) and not tab.is_visible(pin_head(:near, :first))
   tab.click(pins_switch)
   tab
 }
 
 fn has_no_strokes(tab: BrowserTab) -> Bool {
-  saved = tab.stored(:unsent, "eagle-lion-sketches") else panic("nothing is saved")
+  saved = tab.stored(:unsent, sketches_key) else panic("nothing is saved")
   not saved.contains("tool")
 }
 
@@ -121,8 +118,7 @@ test "the switch is a step for Undo, moves nothing, and keeps the pins' places" 
   tab.click("Undo")
   expect tab.is_checked(pins_switch)
   tab.click("Redo")
-  tab.reload()
-  tab.click("Draw your own")
+  reopen_studio(tab)
   tab.click(pins_switch)
   expect_pins(tab, :near, (10.0, 80.0), (60.0, 44.0))
 }

@@ -3,12 +3,13 @@ import json { Json }
 import test_tabs { BrowserTab, css, role, wait }
 import ../helpers/blends { blend_at, blend_to_flip, blend_with }
 import ../helpers/looking { animal_in_blur, brightness, expect_to_show }
-import ../helpers/opening { open_page }
+import ../helpers/opening { open_page, open_studio, reopen_studio }
 import ../helpers/outcome { downloaded_pixels }
-import ../helpers/pads { draw_on }
+import ../helpers/pads { draw_on, near }
 import ../helpers/pinning { pins_switch }
 import ../helpers/playing { play_run }
 import ../helpers/png
+import ../helpers/saves { sketches_key }
 import ../picture/ink
 import ../studio/example
 import ../studio/sketch { Stroke }
@@ -18,8 +19,7 @@ with test_tabs
 const poster = role(:img, "The blend, at full size")
 
 fn open_example() -> BrowserTab {
-  tab = open_page()
-  tab.click("Draw your own")
+  tab = open_studio()
   expect tab.is_disabled("Show a friend") and tab.is_disabled("Download")
   tab.click("Try an example")
   wait(300ms)
@@ -132,11 +132,10 @@ OldSketch is Json
 test "sketches from before pins give the same download, but a small circle's line stays thin" {
   set_time_limit(60s)
   tab = open_page()
-  near = OldSketch { strokes: example.sketches().near.strokes }
-  far = OldSketch { strokes: example.sketches().far.strokes }
-  tab.store(:unsent, "eagle-lion-sketches", json.fill(`{"near": ?, "far": ?}`, near, far))
-  tab.reload()
-  tab.click("Draw your own")
+  sun = OldSketch { strokes: example.sketches().near.strokes }
+  skull = OldSketch { strokes: example.sketches().far.strokes }
+  tab.store(:unsent, sketches_key, json.fill(`{"near": ?, "far": ?}`, sun, skull))
+  reopen_studio(tab)
   expect not tab.is_checked(pins_switch)
 
   // The page of that time gave this checksum.
@@ -145,7 +144,7 @@ test "sketches from before pins give the same download, but a small circle's lin
   tab.click("Clear the near picture")
   angles = List.filled_by(33, i => F64(i) / 5.0)
   circle = angles.map(it => (50.0 + 7.5 * it.cos(), 50.0 + 7.5 * it.sin()))
-  draw_on(tab, role(:img, "The near picture"), circle)
+  draw_on(tab, near, circle)
 
   // The circle's left side crosses the middle row here, and its line has a pale rim on each side.
   pixels = downloaded_pixels(tab)

@@ -3,16 +3,13 @@ import random
 import test_tabs { BrowserTab, css, role, wait }
 import ../helpers/looking { red_at }
 import ../helpers/opening { open_studio }
-import ../helpers/pads { choose_file, draw_on, put_creature, start_reading }
+import ../helpers/pads { choose_file, draw_on, far, near, pad_on, put_creature, start_reading }
 import ../helpers/photos { gray_png, png_of, sideways_jpeg }
 import ../helpers/pinning { pin_head, pins_switch }
 import ../helpers/saves { saved_sketches }
 import ../studio/sketch { Side, Sketch, Sketches }
 
 with test_tabs
-
-const near = role(:img, "The near picture")
-const far = role(:img, "The far picture")
 
 fn pads_being_read(tab: BrowserTab) -> List<Side> {
   Side.all.filter(side => {
@@ -130,7 +127,7 @@ fn act_on(tab: BrowserTab, side: Side, act: Act) {
     }
     :pen | :eraser => {
       tab.click("{if act == :pen { "Pen" } else { "Eraser" }} for the {side.name} picture")
-      draw_on(tab, role(:img, "The {side.name} picture"), [(20.0, 80.0)])
+      draw_on(tab, pad_on(side), [(20.0, 80.0)])
     }
     :clear => click_if_enabled(tab, "Clear the {side.name} picture")
     :mirror => click_if_enabled(tab, "Mirror the {side.name} picture")

@@ -3,7 +3,7 @@ import test_tabs { css, role, wait }
 import ../helpers/blends { blend_with }
 import ../helpers/looking { expect_to_show }
 import ../helpers/opening { open_page }
-import ../helpers/saves { open_after_run }
+import ../helpers/saves { open_after_run, run_key }
 import ../rules/run { Run }
 
 with test_tabs
@@ -67,8 +67,8 @@ test "giving up on a second run keeps the first one's result" {
 
 test "a saved run that's been tampered with isn't reported" {
   tab = open_after_run([6, 6, 0, 0, 0, 0])
-  saved = tab.stored(:unsent, "eagle-lion-run") else panic("nothing is saved")
-  tab.store(:unsent, "eagle-lion-run", saved.replace("eagle", "lion"))
+  saved = tab.stored(:unsent, run_key) else panic("nothing is saved")
+  tab.store(:unsent, run_key, saved.replace("eagle", "lion"))
   tab.reload()
   tab.click("Find your flip")
   expect tab.is_visible("Where does your eye flip?")
@@ -81,7 +81,7 @@ test "a saved run that's a glimpse short isn't reported, however clear its flip"
   }
 
   tab = open_page()
-  tab.store(:unsent, "eagle-lion-run", json.fill(`{"run": ?}`, run))
+  tab.store(:unsent, run_key, json.fill(`{"run": ?}`, run))
   tab.click("Find your flip")
   expect tab.is_visible("Where does your eye flip?")
 }

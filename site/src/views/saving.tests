@@ -1,16 +1,14 @@
 // What becomes of her pads when storage is full.
 import random
-import test_tabs { BrowserTab, css, role, wait }
+import test_tabs { BrowserTab, css, wait }
 import ../helpers/looking { is_inked, red_at }
 import ../helpers/opening { open_studio, reopen_studio }
-import ../helpers/pads { choose_file, draw_on, put_creature }
+import ../helpers/pads { choose_file, draw_on, far, near, put_creature }
 import ../helpers/photos { gray_png, sideways_jpeg }
-import ../helpers/saves { saved_sketches }
+import ../helpers/saves { saved_sketches, sketches_key }
 
 with test_tabs
 
-const near = role(:img, "The near picture")
-const far = role(:img, "The far picture")
 const unsaved = css("p", text: "The pads aren’t saved.")
 const dropped = "Another tab saved the pads, so your unsaved changes here were dropped."
 
@@ -51,7 +49,7 @@ test "the notice of the failed save doesn't cover the news that her changes were
   tab.set_storage_full(true)
   draw_line(tab, near, 20.0)
   tab.set_storage_full(false)
-  tab.store(:unsent, "eagle-lion-sketches", "\{}")
+  tab.store(:unsent, sketches_key, "\{}")
   wait(1s)
   for width in [320, 390, 844] {
     tab.resize(width, 800)

@@ -1,8 +1,9 @@
 import test_tabs { BoundingBox, BrowserTab, css, open_blank_tab, role, wait }
 import ../helpers/blends { blend_at, blend_to_flip }
 import ../helpers/looking { brightness, expect_to_show, red_at }
-import ../helpers/opening { open_page }
-import ../helpers/pads { draw_on }
+import ../helpers/opening { open_studio, reopen_studio }
+import ../helpers/outcome { blend_notice }
+import ../helpers/pads { draw_on, far, near }
 import ../helpers/saves { open_after_run, save_run }
 import ../picture/plane { Plane }
 import ../studio/example
@@ -10,21 +11,18 @@ import ../studio/sketch { Sketches }
 
 with test_tabs
 
-const near = role(:img, "The near picture")
-const far = role(:img, "The far picture")
 const blend = role(:img, "Your blend")
 
 // A small level line in the near picture's top left, and a small upright bar in the far one's
 // bottom right. Once they're aligned, they make a cross.
 fn draw_a_cross(tab: BrowserTab) {
-  tab.click("Draw your own")
   draw_on(tab, near, [(10.0, 10.0), (50.0, 10.0)])
   draw_on(tab, far, [(80.0, 50.0), (80.0, 90.0)])
   wait(300ms)
 }
 
 test "two sketches are centered and brought to one size, one as lines and one as blur" {
-  tab = open_page()
+  tab = open_studio()
   draw_a_cross(tab)
   expect tab.texts(css(".sheet:has(canvas[aria-label='The near picture']) h3")) == ["Seen up close"]
   expect tab.texts(css(".sheet:has(canvas[aria-label='The far picture']) h3")) == ["Seen from afar"]
@@ -41,8 +39,7 @@ test "two sketches are centered and brought to one size, one as lines and one as
 }
 
 test "there's no blend until both pads have ink, nor once one has been erased" {
-  tab = open_page()
-  tab.click("Draw your own")
+  tab = open_studio()
   draw_on(tab, near, [(50.0, 50.0)])
   wait(300ms)
   expect not tab.is_visible(blend)
@@ -57,8 +54,7 @@ test "there's no blend until both pads have ink, nor once one has been erased" {
 }
 
 test "the example makes a blend, and Undo takes back what it added" {
-  tab = open_page()
-  tab.click("Draw your own")
+  tab = open_studio()
   tab.click("Brush for the near picture")
   draw_on(tab, near, [(5.0, 5.0)])
   tab.click("Try an example")
@@ -71,18 +67,16 @@ test "the example makes a blend, and Undo takes back what it added" {
 }
 
 test "trying the example leaves the picture that she has drawn" {
-  tab = open_page()
-  tab.click("Draw your own")
+  tab = open_studio()
   tab.click("Brush for the near picture")
   draw_on(tab, near, [(5.0, 5.0)])
   tab.click("Try an example")
-  tab.reload()
-  tab.click("Draw your own")
+  reopen_studio(tab)
   expect brightness(tab, near, 5.0, 5.0) < 50
 }
 
 test "a blend that's to flip farther off is blurred more" {
-  tab = open_page()
+  tab = open_studio()
   draw_a_cross(tab)
   tab.type("Flipping distance", "2")
   wait(300ms)
@@ -127,8 +121,7 @@ fn expect_promise(tab: BrowserTab, meters: Str, picture: Plane) {
 test "her blend is the one that flips where the page says, through every kind of change" {
   set_time_limit(60s)
   sketches = example.sketches()
-  tab = open_page()
-  tab.click("Draw your own")
+  tab = open_studio()
   tab.click("Try an example")
   expect_promise(tab, "3.0", blend_to_flip(sketches, 110.0, 18.0, 3.0))
   tab.type("Flipping distance", "4.5")
@@ -161,29 +154,26 @@ test "on a phone, her blend starts out tuned for a small picture, nearer by" {
   expect_promise(tab, "1.5", blend_to_flip(example.sketches(), 110.0, 7.0, 1.5))
 }
 
-const notice = css(".bench [role=status]")
-
 fn draw_two_dots(tab: BrowserTab) {
-  tab.click("Draw your own")
   for place in [(20.0, 20.0), (80.0, 80.0)] { draw_on(tab, near, [place]) }
 }
 
 fn expect_notice(tab: BrowserTab, pad: Str) {
-  expect tab.texts(notice)
+  expect tab.texts(blend_notice)
     == ["Your blend is pale because the {pad} pad has too little on it. Draw more there."]
 }
 
 fn expect_no_notice(tab: BrowserTab) {
-  expect tab.is_visible(blend) and tab.texts(notice).all(it => it.is_empty())
+  expect tab.is_visible(blend) and tab.texts(blend_notice).all(it => it.is_empty())
 }
 
 test "a pale blend gets a notice that names the pad with too little on it" {
   set_time_limit(60s)
-  tab = open_page()
+  tab = open_studio()
   draw_two_dots(tab)
 
   // A screen reader has to know of it before it has anything to say.
-  expect tab.count(notice) == 1
+  expect tab.count(blend_notice) == 1
   tab.click("Try an example")
   wait(300ms)
   expect_notice(tab, "near")
@@ -208,8 +198,7 @@ test "a pale blend gets a notice that names the pad with too little on it" {
 }
 
 test "the example's own two pictures get no notice" {
-  tab = open_page()
-  tab.click("Draw your own")
+  tab = open_studio()
   tab.click("Try an example")
   wait(300ms)
   expect_no_notice(tab)
@@ -221,7 +210,7 @@ fn layout(tab: BrowserTab) -> List<BoundingBox> {
 
 test "the notice moves nothing and covers nothing, at any width" {
   set_time_limit(120s)
-  tab = open_page()
+  tab = open_studio()
   draw_two_dots(tab)
   tab.click("Try an example")
   for width in [320, 545, 830, 896, 1280] {
@@ -236,6 +225,6 @@ test "the notice moves nothing and covers nothing, at any width" {
     wait(300ms)
     expect_notice(tab, "near")
     expect layout(tab) == before
-    expect not before[1..].any(it => it.overlaps(tab.bounding_box(notice)))
+    expect not before[1..].any(it => it.overlaps(tab.bounding_box(blend_notice)))
   }
 }

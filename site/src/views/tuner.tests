@@ -1,9 +1,11 @@
 import test_tabs { BrowserTab, css, open_blank_tab, wait }
 import ../helpers/blends { blend_to_flip }
 import ../helpers/looking { expect_to_show }
-import ../helpers/opening { open_page }
+import ../helpers/opening { open_page, open_studio, reopen_studio }
 import ../helpers/playing { play_run }
-import ../helpers/saves { open_after_run, save_run, saved_run }
+import ../helpers/saves {
+  distance_key, flip_key, open_after_run, run_key, save_run, saved_run, sketches_key, width_key,
+}
 import ../studio/example
 
 with test_tabs
@@ -80,8 +82,8 @@ test "her flip outlasts runs that find none, until another run finds one" {
   expect_no_farther_than(tab, "4.2")
 
   // The 73 is gone for good, even if the result that replaced it is damaged.
-  tab.store(:local, "eagle-lion-run", saved_run(run_of_73))
-  tab.store(:unsent, "eagle-lion-run", "damaged")
+  tab.store(:local, run_key, saved_run(run_of_73))
+  tab.store(:unsent, run_key, "damaged")
   tab.reload()
   expect basis(tab) == by_earlier(112)
 }
@@ -89,7 +91,7 @@ test "her flip outlasts runs that find none, until another run finds one" {
 test "a flip that an older page saved is kept too, and is checked when it's loaded" {
   set_time_limit(120s)
   tab = open_page()
-  tab.store(each(:unsent, :local), "eagle-lion-run", saved_run(run_of_73))
+  tab.store(each(:unsent, :local), run_key, saved_run(run_of_73))
   tab.reload()
   play_run(tab, lines_only)
   tab.reload()
@@ -98,8 +100,8 @@ test "a flip that an older page saved is kept too, and is checked when it's load
   wait(300ms)
   expect_to_show(tab, css(".wall canvas"), blend_to_flip(example.sketches(), 73.0, 18.0, 3.0), 480)
 
-  kept = tab.stored(:unsent, "eagle-lion-flip") else panic("nothing is kept")
-  tab.store(:unsent, "eagle-lion-flip", kept.replace("eagle", "lion"))
+  kept = tab.stored(:unsent, flip_key) else panic("nothing is kept")
+  tab.store(:unsent, flip_key, kept.replace("eagle", "lion"))
   tab.reload()
   expect_lines_result(tab)
   expect basis(tab) == guess
@@ -108,12 +110,12 @@ test "a flip that an older page saved is kept too, and is checked when it's load
 test "a kept run counts only if it's whole and finds a size" {
   set_time_limit(60s)
   tab = open_after_run([3, 3, 3, 3, 3, 3])
-  tab.store(:unsent, "eagle-lion-flip", saved_run(run_of_73))
+  tab.store(:unsent, flip_key, saved_run(run_of_73))
   expect basis(tab) == by_earlier(73)
 
   // The text ends with the run's last reading.
   a_glimpse_short = saved_run(run_of_73).cut_last(',').0 + `]}}`
-  tab.store(:unsent, "eagle-lion-flip", each(a_glimpse_short, saved_run(run_of_lines), "73"))
+  tab.store(:unsent, flip_key, each(a_glimpse_short, saved_run(run_of_lines), "73"))
   tab.reload()
   expect basis(tab) == guess
 }
@@ -123,8 +125,8 @@ test "a run with no flip keeps the one that another tab found, even unheard" {
   set_time_limit(120s)
   tab = open_page()
   save_run(tab, run_of_lines)
-  tab.store(:unsent, "eagle-lion-flip", saved_run(run_of_73))
-  key = each("eagle-lion-run", "eagle-lion-flip")
+  tab.store(:unsent, flip_key, saved_run(run_of_73))
+  key = each(run_key, flip_key)
   tab.store(:unsent, key, saved_run(run_of_112), is_heard: false)
   play_run(tab, lines_only)
   tab.reload()
@@ -163,7 +165,7 @@ test "a run that couldn't be saved never replaces the flip that another tab find
 // Storage that's nearly full may have had room for just one of the other tab's two saves.
 test "whichever of its saves worked, another tab's flip outlasts an unsaved one, even unheard" {
   set_time_limit(180s)
-  (key, is_heard) = (each("eagle-lion-run", "eagle-lion-flip"), each(true, false))
+  (key, is_heard) = (each(run_key, flip_key), each(true, false))
   tab = open_page()
   tab.set_storage_full(true)
   play_run(tab, flip_at_73)
@@ -246,8 +248,7 @@ fn open_in_window(width: Int, height: Int) -> BrowserTab {
 
 fn reload_in_window(tab: BrowserTab, width: Int, height: Int) {
   tab.resize(width, height)
-  tab.reload()
-  tab.click("Draw your own")
+  reopen_studio(tab)
 }
 
 test "once she has set the distance, turning her phone doesn't change the width" {
@@ -279,8 +280,8 @@ type Past = nothing | saved_by_older_page | saved_unheard | damaged | moved_whil
 test "whatever the other slider's past, moving one keeps both as she saw them, and what was saved" {
   set_time_limit(120s)
   (moved, other, other_key) = each(
-    ("Picture width", "Flipping distance", "eagle-lion-distance"),
-    ("Flipping distance", "Picture width", "eagle-lion-width"),
+    ("Picture width", "Flipping distance", distance_key),
+    ("Flipping distance", "Picture width", width_key),
   )
 
   past = each(Past.all)
@@ -309,20 +310,20 @@ test "a slider whose saved value is damaged or out of range has its default, and
   tab = open_after_run(run_of_73)
   tab.click("Draw your own")
   tab.click("Try an example")
-  sketches = tab.stored(:unsent, "eagle-lion-sketches")
+  sketches = tab.stored(:unsent, sketches_key)
   for (key, text, expected) in [
-    ("eagle-lion-width", "600", ("18", "8")),
-    ("eagle-lion-width", "4", ("18", "8")),
-    ("eagle-lion-width", "wide", ("18", "8")),
-    ("eagle-lion-distance", "8.1", ("10", "3")),
-    ("eagle-lion-distance", "0", ("10", "3")),
-    ("eagle-lion-distance", "null", ("10", "3")),
+    (width_key, "600", ("18", "8")),
+    (width_key, "4", ("18", "8")),
+    (width_key, "wide", ("18", "8")),
+    (distance_key, "8.1", ("10", "3")),
+    (distance_key, "0", ("10", "3")),
+    (distance_key, "null", ("10", "3")),
   ] {
     set_sliders(tab, "10", "8")
     tab.store(:unsent, key, text)
     tab.reload()
     expect sliders(tab) == expected and basis(tab) == by_latest(73)
-    expect tab.stored(:unsent, "eagle-lion-sketches") == sketches
+    expect tab.stored(:unsent, sketches_key) == sketches
   }
 
   wait(300ms)
@@ -341,9 +342,7 @@ test "moving a slider isn't a step for Undo" {
 
 test "two tabs each move a slider, and neither undoes the other's" {
   set_time_limit(60s)
-  (tab, other) = (open_page(), open_page())
-  tab.click("Draw your own")
-  other.click("Draw your own")
+  (tab, other) = (open_studio(), open_studio())
   tab.type("Picture width", "30")
   other.type("Flipping distance", "5")
   expect sliders(tab) == ("30", "5") and sliders(other) == ("30", "5")

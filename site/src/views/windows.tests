@@ -4,7 +4,7 @@ import ../creatures/creatures
 import ../helpers/blends { blend_with }
 import ../helpers/columns { expect_tidy_columns }
 import ../helpers/looking { expect_to_show }
-import ../helpers/opening { open_page }
+import ../helpers/opening { open_studio }
 import ../helpers/playing { left_answer }
 import ../helpers/saves { open_after_run }
 
@@ -105,8 +105,7 @@ test "when she zooms, every picture is printed again in the pixels that it now h
 
 test "each pad's controls stay inside its column" {
   set_time_limit(120s)
-  tab = open_page()
-  tab.click("Draw your own")
+  tab = open_studio()
   tab.click("Try an example")
   wait(300ms)
   for width in [320, 538, 545, 830, 896, 1280] {
