@@ -1,6 +1,7 @@
 // Reads a canvas as a person would, from its pixels alone. In all these helpers, a place is across
 // and down, in hundredths of a canvas's side.
 import test_tabs { BrowserTab }
+import ../creatures/creatures
 import ../picture/ink
 import ../picture/plane { Plane }
 import ../rules/animals { Animal, Pair }
@@ -43,5 +44,19 @@ pub fn expect_to_show(tab: BrowserTab, canvas: Str, picture: Plane, side: Int) {
     shown = tab.color_at(canvas, (F64(x) + 0.5) * scale, (F64(y) + 0.5) * scale)
     at = 4 * (y * side + x)
     expect (shown.r, shown.g, shown.b) == (Int(bytes[at]), Int(bytes[at + 1]), Int(bytes[at + 2]))
+  }
+}
+
+// Whether the pad shows `ring_png`, on paper.
+pub fn has_ring(tab: BrowserTab, pad: Str) -> Bool {
+  [5.0, 22.5, 50.0, 77.5].map(x => red_at(tab, pad, x, 50.0)) == [255, 14, 255, 14]
+}
+
+// Compares four places along the top of the pad with the creature's portrait.
+pub fn expect_creature(tab: BrowserTab, pad: Str, animal: Animal) {
+  portrait = creatures.portrait(animal, 200).blurred(2.0)
+  for i in 0..4 {
+    tone = portrait.at(6 + 60 * i, 3)
+    expect (F64(brightness(tab, pad, 3.0 + 30.0 * F64(i), 1.0)) - 14.0 - 241.0 * tone).abs() < 20.0
   }
 }

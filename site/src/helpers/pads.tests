@@ -21,6 +21,11 @@ pub fn draw_on(tab: BrowserTab, pad: Str, places: [(F64, F64)]) {
   tab.pointer_up()
 }
 
+// A level line across the middle fifth of a pad.
+pub fn draw_line(tab: BrowserTab, pad: Str, down: F64) {
+  draw_on(tab, pad, [(40.0, down), (60.0, down)])
+}
+
 pub fn put_creature(tab: BrowserTab, side: Side, animal: Animal) {
   tab.click("Creature for the {side.name} picture")
   tab.click(role(:menuitem, animal.title))

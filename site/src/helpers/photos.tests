@@ -106,3 +106,10 @@ pub fn gray_png(disc_down: Int = 65) -> List<u8> {
     if (x - 200) * (x - 200) + (y - row) * (y - row) < 100 { 0x000000FF } else { 0x808080FF }
   })
 }
+
+// A black ring on a transparent ground.
+pub fn ring_png() -> List<u8> {
+  png_of(200, 160, (x, y) => {
+    if 50 * 50 < (x - 100) * (x - 100) + (y - 80) * (y - 80) < 60 * 60 { 0x000000FF } else { 0 }
+  })
+}

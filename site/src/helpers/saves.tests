@@ -1,6 +1,6 @@
-// Reads what the page has saved, and plants saves for it to find.
+// Reads what the page has and hasn't saved, and plants saves for it to find.
 import json
-import test_tabs { BrowserTab, open_tab, wait }
+import test_tabs { BrowserTab, css, open_tab, wait }
 import ../rules/run { Run, sizes }
 import ../studio/sketch { Sketches }
 
@@ -10,6 +10,10 @@ pub const run_key = "eagle-lion-run"
 pub const flip_key = "eagle-lion-flip"
 pub const width_key = "eagle-lion-width"
 pub const distance_key = "eagle-lion-distance"
+
+pub const unsaved_words = css("p", text: "The pads aren’t saved.")
+
+pub fn says_unsaved(tab: BrowserTab) -> Bool { tab.is_visible(unsaved_words) }
 
 pub fn saved_sketches(tab: BrowserTab) -> Sketches {
   json.decode<Sketches>(tab.stored(:unsent, sketches_key) else "\{}")

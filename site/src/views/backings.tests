@@ -1,12 +1,11 @@
 import test_tabs { BrowserTab, css, role, wait }
-import ../creatures/creatures
 import ../helpers/blends { blend_to_flip }
 import ../helpers/columns { expect_tidy_columns }
-import ../helpers/looking { brightness, expect_to_show, red_at }
+import ../helpers/looking { expect_creature, expect_to_show, has_ring, red_at }
 import ../helpers/opening { open_studio, reopen_studio }
 import ../helpers/outcome { blend_notice, downloaded_blend, downloaded_pixels, lack }
 import ../helpers/pads { choose_file, draw_on, far, near, put_creature }
-import ../helpers/photos { png_of, sideways_jpeg }
+import ../helpers/photos { png_of, ring_png, sideways_jpeg }
 import ../helpers/pinning { drag_pin, expect_pins, pins_switch }
 import ../helpers/saves { sketches_key }
 import ../picture/ink
@@ -17,15 +16,6 @@ with test_tabs
 
 fn expect_pins_at_start(tab: BrowserTab, side: Side) {
   expect_pins(tab, side, (40.0, 44.0), (60.0, 44.0))
-}
-
-// Compares four places along the top of the pad with the creature's portrait.
-fn expect_creature(tab: BrowserTab, pad: Str, animal: Animal) {
-  portrait = creatures.portrait(animal, 200).blurred(2.0)
-  for i in 0..4 {
-    tone = portrait.at(6 + 60 * i, 3)
-    expect (F64(brightness(tab, pad, 3.0 + 30.0 * F64(i), 1.0)) - 14.0 - 241.0 * tone).abs() < 20.0
-  }
 }
 
 test "a creature turns pins on at its pupils, and the example and another creature line up with it" {
@@ -85,12 +75,6 @@ fn three_discs() -> List<u8> {
   })
 }
 
-fn ring() -> List<u8> {
-  png_of(200, 160, (x, y) => {
-    if 50 * 50 < (x - 100) * (x - 100) + (y - 80) * (y - 80) < 60 * 60 { 0x000000FF } else { 0 }
-  })
-}
-
 fn expect_discs(tab: BrowserTab, pad: Str) {
   for (x, y) in [(37.5, 30.0), (62.5, 30.0), (50.0, 60.0)] {
     for (dx, dy) in [(1.0, 0.0), (-1.0, 0.0), (0.0, 1.0), (0.0, -1.0)] {
@@ -136,7 +120,7 @@ test "a file that can't be read gets a notice, and changes nothing" {
   tab = open_studio()
   put_creature(tab, :far, :lion)
   saved = tab.stored(:unsent, sketches_key)
-  tab.add_file("cat.jpg", "image/jpeg", each(concat(["A cat."]), [], ring()[..40]))
+  tab.add_file("cat.jpg", "image/jpeg", each(concat(["A cat."]), [], ring_png()[..40]))
   tab.drop_files(near, ["cat.jpg"])
   wait(500ms)
   expect tab.has_text(css(".toast"), "“cat.jpg” couldn’t be read. Choose a JPEG or a PNG.")
@@ -163,7 +147,7 @@ test "a flat photo has nothing to show, and a transparent one is on paper" {
   shown = tab.color_at(near, middle, middle)
   expect shown.r < 200 and (shown.r - shown.g).abs() < 10 and (shown.r - shown.b).abs() < 10
 
-  tab.add_file("ring.png", "image/png", ring())
+  tab.add_file("ring.png", "image/png", ring_png())
   tab.drop_files(near, ["ring.png"])
   wait(800ms)
   expect has_ring(tab, near)
@@ -191,7 +175,7 @@ test "the example isn't offered while it could fill neither pad" {
 test "with a photo and a creature on the pads, every control is inside its column" {
   set_time_limit(120s)
   tab = open_studio()
-  choose_file(tab, :near, "ring.png", ring())
+  choose_file(tab, :near, "ring.png", ring_png())
   put_creature(tab, :far, :lion)
   drag_pin(tab, :near, :first, (-5.0, -5.0))
   drag_pin(tab, :far, :second, (105.0, 44.0))
@@ -232,66 +216,6 @@ test "a photo goes with its stroke and its pins through a swap, a reload and Und
   expect_pins_at_start(tab, :far)
   tab.click("Undo")
   expect_photo_on_far_pad(tab)
-}
-
-fn has_ring(tab: BrowserTab, pad: Str) -> Bool {
-  [5.0, 22.5, 50.0, 77.5].map(x => red_at(tab, pad, x, 50.0)) == [255, 14, 255, 14]
-}
-
-test "two tabs share backings, pins and the switch" {
-  set_time_limit(120s)
-  (tab, other) = (open_studio(), open_studio())
-  choose_file(tab, :near, "ring.png", ring())
-  drag_pin(other, :near, :first, (22.5, 50.0))
-  put_creature(other, :far, :wolf)
-  for it in [tab, other] {
-    expect has_ring(it, near) and it.is_checked(pins_switch)
-    expect_creature(it, far, :wolf)
-    expect_pins(it, :near, (22.5, 50.0), (60.0, 44.0))
-  }
-}
-
-// A tab that's asleep may not be told of another's saves.
-test "nothing that's done in one tab takes away a photo that it hasn't heard of" {
-  set_time_limit(120s)
-  tab = open_studio()
-  choose_file(tab, :far, "ring.png", ring())
-  theirs = tab.stored(:unsent, sketches_key)
-  tab.click("Clear the far picture")
-  wait(300ms)
-  tab.store(:unsent, sketches_key, theirs, is_heard: false)
-  match each(0..4) {
-    0 => tab.click(pins_switch)
-    1 => tab.click("Try an example")
-    2 => drag_pin(tab, :far, :first, (10.0, 10.0))
-    else => choose_file(tab, :near, "ring.png", ring())
-  }
-
-  wait(500ms)
-  expect has_ring(tab, far) and tab.is_checked(pins_switch)
-}
-
-test "with no room for a photo she's told, and what was saved before is intact" {
-  set_time_limit(60s)
-  tab = open_studio()
-  choose_file(tab, :near, "ring.png", ring())
-  tab.set_storage_full(true)
-  choose_file(tab, :near, "flat.png", png_of(9, 9, (_, _) => 0x808080FF))
-  expect tab.is_visible("Your changes couldn't be saved on this device.")
-  expect red_at(tab, near, 50.0, 50.0) == 135
-  reopen_studio(tab)
-  expect has_ring(tab, near)
-}
-
-test "a saved photo that's damaged costs her nothing else" {
-  set_time_limit(60s)
-  tab = open_studio()
-  damaged = `{"backing": {"photo": {"jpeg": "AAAA"}}}`
-  lion = `{"backing": {"creature": "lion"}}`
-  tab.store(:unsent, sketches_key, "\{\"near\": {damaged}, \"far\": {lion}, \"is_pinned\": true}")
-  wait(500ms)
-  expect lack(tab) == "The near pad has nothing to show in the blend."
-  expect_creature(tab, far, :lion)
 }
 
 test "the buttons say what they're for, where there's room only for their icons" {

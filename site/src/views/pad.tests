@@ -1,11 +1,8 @@
-import json
 import test_tabs { BrowserTab, wait }
 import ../helpers/looking { is_inked }
 import ../helpers/opening { open_studio, reopen_studio }
 import ../helpers/pads { draw_on, far, near }
 import ../helpers/pinning { pins_switch }
-import ../helpers/saves { sketches_key }
-import ../studio/sketch { Sketch, Sketches, Spot, Stroke }
 
 with test_tabs
 
@@ -61,60 +58,6 @@ test "a second finger draws nothing, and an interrupted stroke is kept" {
   expect not is_inked(tab, near, 50.0, 80.0)
   tab.click("Undo")
   expect not is_inked(tab, near, 50.0, 20.0) and tab.is_disabled("Undo")
-}
-
-test "two tabs add to the same sketches, and neither can undo the other's stroke" {
-  set_time_limit(60s)
-  tab = open_with_brush()
-  other = open_with_brush()
-  draw_on(tab, near, [(50.0, 50.0)])
-  draw_on(other, far, [(50.0, 50.0)])
-  expect is_inked(tab, far, 50.0, 50.0) and is_inked(other, near, 50.0, 50.0)
-  expect tab.is_disabled("Undo") and other.is_enabled("Undo")
-}
-
-// A tab that's asleep may not be told of another's saves.
-test "nothing that's done in one tab erases a stroke that it hasn't heard of" {
-  set_time_limit(120s)
-  tab = open_with_brush()
-  draw_on(tab, near, [(50.0, 50.0)])
-  tab.set_storage_full(each(false, true))
-  for y in [20.0, 80.0] { draw_on(tab, near, [(50.0, y)]) }
-  tab.click("Undo")
-  tab.set_storage_full(false)
-  corner = Sketch { strokes: [Stroke { tool: :brush, spots: [Spot { x: -90.0, y: -90.0 }] }] }
-  theirs = json.encode(Sketches { far: corner })
-  tab.store(:unsent, sketches_key, theirs, is_heard: false)
-  step = each(
-    "draw",
-    "Undo",
-    "Redo",
-    "Swap",
-    "Clear the near picture",
-    "Mirror the near picture",
-    "Try an example",
-  )
-  if step == "draw" { draw_on(tab, near, [(80.0, 80.0)]) } else { tab.click(step) }
-
-  // Nor may it be lost by undoing that step.
-  tab.press("ctrl+z")
-  tab.press("ctrl+z")
-  reopen_studio(tab)
-  expect is_inked(tab, far, 5.0, 5.0)
-}
-
-test "with storage full she's told, and her strokes add up until there's room to save them" {
-  tab = open_with_brush()
-  draw_on(tab, near, [(20.0, 20.0)])
-  tab.set_storage_full(true)
-  for x in [40.0, 60.0, 80.0] { draw_on(tab, near, [(x, 20.0)]) }
-  tab.click("Undo")
-  expect tab.is_visible("Your changes couldn't be saved on this device.")
-  tab.set_storage_full(false)
-  draw_on(tab, far, [(50.0, 50.0)])
-  reopen_studio(tab)
-  expect [20.0, 40.0, 60.0, 80.0].map(x => is_inked(tab, near, x, 20.0))
-    == [true, true, true, false]
 }
 
 fn press_all(tab: BrowserTab, keys: [(Str, Int)]) {

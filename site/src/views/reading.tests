@@ -6,7 +6,7 @@ import ../helpers/opening { open_studio }
 import ../helpers/pads { choose_file, draw_on, far, near, pad_on, put_creature, start_reading }
 import ../helpers/photos { gray_png, png_of, sideways_jpeg }
 import ../helpers/pinning { pin_head, pins_switch }
-import ../helpers/saves { saved_sketches }
+import ../helpers/saves { saved_sketches, says_unsaved }
 import ../studio/sketch { Side, Sketch, Sketches }
 
 with test_tabs
@@ -177,10 +177,10 @@ test "what she does while a photo is being read is called unsaved, until it's sa
   set_time_limit(60s)
   tab = open_studio()
   start_reading(tab, :near, "gray.png", gray_png())
-  expect not tab.is_visible("The pads aren’t saved.")
+  expect not says_unsaved(tab)
   draw_on(tab, near, [(50.0, 80.0)])
-  expect red_at(tab, near, 50.0, 80.0) < 25 and tab.is_visible("The pads aren’t saved.")
-  expect has_png_and_stroke(tab, near) and not tab.is_visible("The pads aren’t saved.")
+  expect red_at(tab, near, 50.0, 80.0) < 25 and says_unsaved(tab)
+  expect has_png_and_stroke(tab, near) and not says_unsaved(tab)
 }
 
 test "a photo that's being read and another tab's stroke are both kept" {

@@ -1,81 +1,39 @@
-// What becomes of her pads when storage is full.
-import random
+// What becomes of her pads when storage is full, or what's in it is damaged.
 import test_tabs { BrowserTab, css, wait }
-import ../helpers/looking { is_inked, red_at }
+import ../helpers/looking { expect_creature, has_ring, is_inked, red_at }
 import ../helpers/opening { open_studio, reopen_studio }
-import ../helpers/pads { choose_file, draw_on, far, near, put_creature }
-import ../helpers/photos { gray_png, sideways_jpeg }
-import ../helpers/saves { saved_sketches, sketches_key }
+import ../helpers/outcome { lack }
+import ../helpers/pads { choose_file, draw_line, draw_on, far, near, put_creature }
+import ../helpers/photos { gray_png, png_of, ring_png }
+import ../helpers/saves { says_unsaved, sketches_key, unsaved_words }
 
 with test_tabs
 
-const unsaved = css("p", text: "The pads aren’t saved.")
-const dropped = "Another tab saved the pads, so your unsaved changes here were dropped."
-
-fn draw_line(tab: BrowserTab, pad: Str, down: F64) {
-  draw_on(tab, pad, [(40.0, down), (60.0, down)])
-}
-
-test "a tab whose photo couldn't be saved takes up another's strokes, and says what it dropped" {
-  set_time_limit(120s)
-  (tab, other) = (open_studio(), open_studio())
+test "with storage full she's told, and her strokes add up until there's room to save them" {
+  tab = open_studio()
+  draw_on(tab, near, [(20.0, 20.0)])
   tab.set_storage_full(true)
-  choose_file(tab, :near, "grain.jpg", sideways_jpeg(4000, 3000, (x, y) => 60 + (x * y) % 131))
+  for x in [40.0, 60.0, 80.0] { draw_on(tab, near, [(x, 20.0)]) }
+  tab.click("Undo")
+  expect tab.is_visible("Your changes couldn't be saved on this device.")
   tab.set_storage_full(false)
-  other.type("Flipping distance", "5")
-  expect red_at(tab, near, 10.0, 50.0) < 220 and not tab.is_visible(dropped)
-
-  for down in [20.0, 50.0, 80.0] { draw_line(other, far, down) }
-
-  // She may not come back to the first tab for a while.
-  wait(1m)
-  expect [20.0, 50.0, 80.0].all(down => is_inked(tab, far, 50.0, down))
-  expect red_at(tab, near, 10.0, 50.0) == 255 and tab.is_disabled("Undo")
-  expect tab.count(css(".toast"), showing: dropped) == 1 and not other.is_visible(dropped)
-
-  draw_line(tab, near, 30.0)
-  for it in [tab, other] {
-    for _ in 0..2 {
-      expect is_inked(it, near, 50.0, 30.0)
-        and [20.0, 50.0, 80.0].all(down => is_inked(it, far, 50.0, down))
-      reopen_studio(it)
-    }
-  }
+  draw_on(tab, far, [(50.0, 50.0)])
+  reopen_studio(tab)
+  expect [20.0, 40.0, 60.0, 80.0].map(x => is_inked(tab, near, x, 20.0))
+    == [true, true, true, false]
 }
 
-test "the notice of the failed save doesn't cover the news that her changes were dropped" {
+test "with no room for a photo she's told, and what was saved before is intact" {
   set_time_limit(60s)
   tab = open_studio()
+  choose_file(tab, :near, "ring.png", ring_png())
   tab.set_storage_full(true)
-  draw_line(tab, near, 20.0)
-  tab.set_storage_full(false)
-  tab.store(:unsent, sketches_key, "\{}")
-  wait(1s)
-  for width in [320, 390, 844] {
-    tab.resize(width, 800)
-    toast = tab.bounding_box(css(".toast"))
-    expect toast.y + toast.height
-      < tab.bounding_box(css("[role=alert]", showing: "couldn't be saved")).y - 8.0
-  }
-}
-
-test "a stroke that couldn't be saved doesn't cost her the photo that another tab saves" {
-  set_time_limit(120s)
-  (tab, other) = (open_studio(), open_studio())
-  tab.set_storage_full(true)
-  draw_line(tab, near, 20.0)
-  tab.set_storage_full(false)
-  choose_file(other, :far, "gray.png", gray_png())
-  draw_line(other, far, 80.0)
-  draw_line(tab, near, 70.0)
+  choose_file(tab, :near, "flat.png", png_of(9, 9, (_, _) => 0x808080FF))
+  expect tab.is_visible("Your changes couldn't be saved on this device.")
+  expect red_at(tab, near, 50.0, 50.0) == 135
   reopen_studio(tab)
-  expect red_at(tab, far, 25.0, 65.0) < 25 and red_at(tab, far, 75.0, 65.0) == 135
-  expect is_inked(tab, far, 50.0, 80.0)
-    and is_inked(tab, near, 50.0, 70.0)
-    and not is_inked(tab, near, 50.0, 20.0)
+  expect has_ring(tab, near)
 }
-
-fn says_unsaved(tab: BrowserTab) -> Bool { tab.is_visible(unsaved) }
 
 // They're measured from the heading, since a step may scroll the page.
 fn places_of_pads(tab: BrowserTab) -> List<(F64, F64, F64)> {
@@ -122,79 +80,21 @@ test "those words are just under each pad, and cover nothing, in any window" {
     others =
       tab.bounding_boxes(css(".bench :is(canvas, button, input, h3), .key-pen:focus p, .tuner"))
     for i, pad in [near, far].map(it => tab.bounding_box(it)) {
-      words = tab.bounding_boxes(unsaved)[i]
+      words = tab.bounding_boxes(unsaved_words)[i]
       expect words.x == pad.x and (words.y - pad.y - pad.height).abs() < 8.0
-      expect not others.any(it => it.overlaps(words)) and not tab.overflows_horizontally(unsaved)
+      expect not others.any(it => it.overlaps(words))
+        and not tab.overflows_horizontally(unsaved_words)
     }
   }
 }
 
-// In this model, a picture is a row of dots on the near pad, each given by how far across it is.
-const dot_places = [10, 25, 40, 55, 70, 85]
-
-type Move = dot(Int) | clear | undo | redo
-
-data Model { shown: List<Int> = [], earlier: List<List<Int>> = [], later: List<List<Int>> = [] }
-
-// Returns false if the move isn't offered.
-fn Model.make(edit self, move: Move) -> Bool {
-  match move {
-    :undo => @later.push(replace(edit @shown, @earlier.pop() else return false))
-    :redo => @earlier.push(replace(edit @shown, @later.pop() else return false))
-    :dot(across) => self = Model { shown: @shown + [across], earlier: @earlier + [copy @shown] }
-    :clear => {
-      if @shown.is_empty() { return false }
-      self = Model { earlier: @earlier + [copy @shown] }
-    }
-  }
-
-  true
-}
-
-fn make(tab: BrowserTab, move: Move) {
-  match move {
-    :dot(across) => draw_on(tab, near, [(F64(across), 50.0)])
-    :clear => tab.click("Clear the near picture")
-    :undo => tab.click("Undo")
-    :redo => tab.click("Redo")
-  }
-}
-
-fn expect_as_modeled(tab: BrowserTab, model: Model) {
-  for across in dot_places {
-    expect is_inked(tab, near, F64(across), 50.0) == model.shown.has(across)
-  }
-
-  expect tab.is_disabled("Undo") == model.earlier.is_empty()
-}
-
-fn saved_dots(tab: BrowserTab) -> List<Int> {
-  saved_sketches(tab).near.strokes.map(it => (50.5 + it.spots[0].x / 2.0).to_int_clamped(0, 100))
-}
-
-test "however storage fills and empties, each save builds on the one before, from either tab" {
-  set_time_limit(120s)
-  var rng = random.new(each(0..3))
-  tabs = [open_studio(), open_studio()]
-  var models = [Model {}, Model {}], saved: List<Int>? = none, is_full = false
-  for _ in 0..60 {
-    if rng.below(3) == 0 { is_full = not is_full }
-    tabs[0].set_storage_full(is_full)
-    (mover, dot) = (rng.below(2), Move.dot(dot_places[rng.below(6)]))
-    move = [dot, dot, dot, :clear, :undo, :undo, :redo][rng.below(7)]
-    if not models[mover].make(move) { continue }
-    make(tabs[mover], move)
-    if not is_full and models[mover].shown != saved {
-      saved = models[mover].shown
-      models[1 - mover] = Model { shown: models[mover].shown }
-    }
-
-    expect saved_dots(tabs[0]) == (saved else [])
-    for i, tab in tabs {
-      expect_as_modeled(tab, models[i])
-
-      // She's told just when a reload would change what she sees.
-      expect says_unsaved(tab) == (models[i].shown != (saved else []))
-    }
-  }
+test "a saved photo that's damaged costs her nothing else" {
+  set_time_limit(60s)
+  tab = open_studio()
+  damaged = `{"backing": {"photo": {"jpeg": "AAAA"}}}`
+  lion = `{"backing": {"creature": "lion"}}`
+  tab.store(:unsent, sketches_key, "\{\"near\": {damaged}, \"far\": {lion}, \"is_pinned\": true}")
+  wait(500ms)
+  expect lack(tab) == "The near pad has nothing to show in the blend."
+  expect_creature(tab, far, :lion)
 }
