@@ -24,3 +24,11 @@ pub fn blend_at(sketches: Sketches, cutoff: F64) -> Plane {
 fn creature_under(drawn: Sketch) -> Frozen<Gray>? {
   if drawn.backing is some(:creature(animal)) { Frozen.of(press.backing_of(animal)) } else { none }
 }
+
+pub fn eagle_and_lion() -> Sketches {
+  Sketches {
+    near: Sketch { backing: :creature(:eagle) },
+    far: Sketch { backing: :creature(:lion) },
+    is_pinned: true,
+  }
+}

@@ -42,3 +42,8 @@ pub fn choose_file(tab: BrowserTab, side: Side, name: Str, contents: [u8]) {
   start_reading(tab, side, name, contents)
   wait(500ms)
 }
+
+pub fn put_eagle_and_lion(tab: BrowserTab) {
+  put_creature(tab, :near, :eagle)
+  put_creature(tab, :far, :lion)
+}

@@ -1,16 +1,15 @@
 import test_tabs { BrowserTab, css, role, wait }
-import ../helpers/blends { blend_to_flip }
+import ../helpers/blends { blend_to_flip, eagle_and_lion }
 import ../helpers/columns { expect_tidy_columns }
-import ../helpers/looking { expect_creature, expect_to_show, has_ring, red_at }
+import ../helpers/looking { expect_creature, expect_to_show, has_ring, is_inked, red_at }
 import ../helpers/opening { open_studio, reopen_studio }
 import ../helpers/outcome { blend_notice, downloaded_blend, downloaded_pixels, lack }
 import ../helpers/pads { choose_file, draw_on, far, near, put_creature }
-import ../helpers/photos { png_of, ring_png, sideways_jpeg }
+import ../helpers/photos { gray_png, png_of, ring_png, sideways_jpeg }
 import ../helpers/pinning { drag_pin, expect_pins, pins_switch }
 import ../helpers/saves { sketches_key }
 import ../picture/ink
 import ../picture/measuring { expect_dark_spot }
-import ../studio/sketch { Sketch, Sketches }
 
 with test_tabs
 
@@ -38,18 +37,11 @@ test "a creature turns pins on at its pupils, and the example and another creatu
   expect tab.texts(blend_notice).all(it => it.is_empty())
 
   // The griffin is made here with no pins in it, from just the two creatures.
-  griffin = blend_to_flip(
-    Sketches { near: backed_by(:eagle), far: backed_by(:lion), is_pinned: true },
-    110.0,
-    18.0,
-    3.0,
-  )
+  griffin = blend_to_flip(eagle_and_lion(), 110.0, 18.0, 3.0)
   expect downloaded_pixels(tab) == ink.print(griffin)
   tab.click("Show a friend")
   expect_to_show(tab, role(:img, "The blend, at full size"), griffin, 900)
 }
-
-fn backed_by(animal: Animal) -> Sketch { Sketch { backing: :creature(animal) } }
 
 test "she draws and erases over a creature, and the switch is free once it's cleared" {
   set_time_limit(60s)
@@ -127,6 +119,27 @@ test "a file that can't be read gets a notice, and changes nothing" {
   expect tab.stored(:unsent, sketches_key) == saved and red_at(tab, near, 50.0, 50.0) == 255
   tab.click("Undo")
   expect tab.is_disabled("Undo") and not tab.is_checked(pins_switch)
+}
+
+test "of several files that are dropped together, only the first is tried" {
+  set_time_limit(60s)
+  tab = open_studio()
+  svg = `<svg xmlns="http://www.w3.org/2000/svg" width="9" height="9"><circle r="9"/></svg>`
+  tab.add_file("a.svg", "image/svg+xml", svg)
+  tab.add_file("gray.png", "image/png", gray_png())
+  tab.add_file("black.png", "image/png", png_of(9, 9, (_, _) => 0x000000FF))
+  for (first, notices) in [("gray.png", 0), ("a.svg", 1)] {
+    tab.drop_files(near, [first, "black.png"])
+    wait(500ms)
+    expect tab.count(css(".toast")) == notices
+    expect red_at(tab, near, 50.0, 50.0) == 135 and is_inked(tab, near, 25.0, 65.0)
+    expect red_at(tab, far, 50.0, 50.0) == 255 and tab.is_disabled("Clear the far picture")
+  }
+
+  expect tab.has_text(css(".toast"), "“a.svg” couldn’t be read.")
+  tab.click("Undo")
+  expect red_at(tab, near, 50.0, 50.0) == 255 and tab.is_disabled("Clear the near picture")
+  expect tab.is_disabled("Undo")
 }
 
 test "a flat photo has nothing to show, and a transparent one is on paper" {

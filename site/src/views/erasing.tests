@@ -5,9 +5,10 @@ import test_tabs { BrowserTab }
 import ../helpers/looking { red_at }
 import ../helpers/opening { open_studio, reopen_studio }
 import ../helpers/outcome { downloaded_pixels }
-import ../helpers/pads { choose_file, draw_on, near, put_creature }
+import ../helpers/pads { choose_file, draw_on, far, near, put_creature, put_eagle_and_lion }
 import ../helpers/photos { gray_png }
 import ../helpers/saves { sketches_key }
+import ../helpers/sliding { set_sliders }
 
 with test_tabs
 
@@ -36,6 +37,29 @@ test "an eagle on a pad whose line was erased is the same as on an untouched pad
   for tool in ["Pen", "Eraser"] { draw_with(tab, tool, [(30.0, 44.0), (70.0, 44.0)]) }
   put_creature(tab, :near, :eagle)
   expect eye_samples(tab) == on_pad and downloaded_pixels(tab) == download
+}
+
+test "old erasing on the far pad leaves its layer whole, through Mirror, Swap and a reload" {
+  set_time_limit(120s)
+  (tab, untouched) = (open_studio(), open_studio(browser: "other"))
+  for tool in ["Brush", "Eraser"] {
+    tab.click("{tool} for the far picture")
+    draw_on(tab, far, [(30.0, 44.0), (70.0, 44.0)])
+  }
+
+  for it in [tab, untouched] {
+    put_eagle_and_lion(it)
+    set_sliders(it, "20", "4")
+  }
+
+  whole = downloaded_pixels(untouched)
+  expect downloaded_pixels(tab) == whole
+  for step in ["Mirror the far picture", "Swap", "Mirror the near picture", "Swap"] {
+    tab.click(step)
+  }
+
+  reopen_studio(tab)
+  expect downloaded_pixels(tab) == whole
 }
 
 fn line_and_dots(tab: BrowserTab) -> List<Int> {

@@ -1,7 +1,7 @@
-import test_tabs { BrowserTab, wait }
+import test_tabs { BrowserTab, css, wait }
 import ../helpers/looking { is_inked }
 import ../helpers/opening { open_studio, reopen_studio }
-import ../helpers/pads { draw_on, far, near }
+import ../helpers/pads { draw_line, draw_on, far, near }
 import ../helpers/pinning { pins_switch }
 
 with test_tabs
@@ -43,6 +43,52 @@ test "erasing, swapping and clearing can each be undone" {
   expect is_inked(tab, near, 20.0, 50.0) and not is_inked(tab, near, 50.0, 50.0)
   tab.press("ctrl+shift+z")
   expect is_inked(tab, far, 20.0, 50.0) and not is_inked(tab, near, 20.0, 50.0)
+}
+
+// Presses a button until it's disabled, and returns how many times that took.
+fn exhaust(tab: BrowserTab, button: Str) -> Int {
+  var presses = 0
+  while tab.is_enabled(button) {
+    tab.click(button)
+    presses += 1
+  }
+
+  presses
+}
+
+test "Undo goes back 200 steps, and Redo brings them all back" {
+  set_time_limit(300s)
+  tab = open_studio()
+  dots = List.filled_by(205, i => (8.0 + 6.0 * F64(i % 15), 8.0 + 6.0 * F64(i / 15)))
+  for dot in dots { draw_on(tab, near, [dot]) }
+  expect exhaust(tab, "Undo") == 200
+  for i, (x, y) in dots { expect is_inked(tab, near, x, y) == (i < 5) }
+  expect exhaust(tab, "Redo") == 200
+  expect dots.all(((x, y)) => is_inked(tab, near, x, y))
+}
+
+fn picked_tools(tab: BrowserTab) -> List<Text> { tab.texts(css(".tools [aria-pressed=true]")) }
+
+test "Undo and the tools wait for her in the studio, but not past a reload" {
+  set_time_limit(60s)
+  tab = open_with_brush()
+  draw_line(tab, near, 50.0)
+  tab.click("Eraser for the far picture")
+  for room in ["Look", "Find your flip"] {
+    tab.click(room)
+    tab.press("ctrl+z")
+  }
+
+  tab.click("Draw your own")
+  expect is_inked(tab, near, 50.0, 50.0) and picked_tools(tab) == ["Brush", "Eraser"]
+  tab.press("ctrl+z")
+  expect not is_inked(tab, near, 50.0, 50.0)
+  tab.click("Redo")
+  expect is_inked(tab, near, 50.0, 50.0)
+
+  reopen_studio(tab)
+  expect is_inked(tab, near, 50.0, 50.0) and tab.is_disabled("Undo")
+  expect picked_tools(tab) == ["Pen", "Brush"]
 }
 
 test "a second finger draws nothing, and an interrupted stroke is kept" {

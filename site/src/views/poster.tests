@@ -1,15 +1,16 @@
 import crc
 import json { Json }
 import test_tabs { BrowserTab, css, role, wait }
-import ../helpers/blends { blend_at, blend_to_flip, blend_with }
+import ../helpers/blends { blend_at, blend_to_flip, blend_with, eagle_and_lion }
 import ../helpers/looking { animal_in_blur, brightness, expect_to_show }
 import ../helpers/opening { open_page, open_studio, reopen_studio }
 import ../helpers/outcome { downloaded_pixels }
-import ../helpers/pads { draw_on, near }
+import ../helpers/pads { draw_on, near, put_eagle_and_lion }
 import ../helpers/pinning { pins_switch }
 import ../helpers/playing { play_run }
 import ../helpers/png
 import ../helpers/saves { sketches_key }
+import ../helpers/sliding { set_sliders }
 import ../picture/ink
 import ../studio/example
 import ../studio/sketch { Stroke }
@@ -77,6 +78,20 @@ test "a download has, in every pixel, the blend that flips where its name says" 
   expect file.name == "blend-25cm-flips-at-5.0m-guess.png"
   expect png.pixels_in(file.body) == ink.print(blend_to_flip(example.sketches(), 110.0, 25.0, 5.0))
   expect png.pixels_per_meter(file.body) == 3600
+}
+
+// README.md gives this as its example.
+test "an eagle and a lion, 20 cm wide, are handed over to flip at 4 m" {
+  set_time_limit(60s)
+  tab = open_studio()
+  put_eagle_and_lion(tab)
+  set_sliders(tab, "20", "4")
+  expect tab.is_visible("It should flip at about 4.0 m.")
+  pixels = downloaded_pixels(tab)
+  [file] = tab.downloads() else panic("there wasn't one download")
+  expect file.name == "blend-20cm-flips-at-4.0m-guess.png"
+  expect file.body.be32(16) == 900 and png.pixels_per_meter(file.body) == 4500
+  expect pixels == ink.print(blend_to_flip(eagle_and_lion(), 110.0, 20.0, 4.0))
 }
 
 test "when a distance can't be had, the poster and the download give the one that can" {

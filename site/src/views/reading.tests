@@ -3,9 +3,13 @@ import random
 import test_tabs { BrowserTab, css, role, wait }
 import ../helpers/looking { red_at }
 import ../helpers/opening { open_studio }
-import ../helpers/pads { choose_file, draw_on, far, near, pad_on, put_creature, start_reading }
+import ../helpers/outcome { downloaded_pixels }
+import ../helpers/pads {
+  choose_file, draw_on, far, near, pad_on, put_creature, put_eagle_and_lion, start_reading,
+}
 import ../helpers/photos { gray_png, png_of, sideways_jpeg }
 import ../helpers/pinning { pin_head, pins_switch }
+import ../helpers/png
 import ../helpers/saves { saved_sketches, says_unsaved }
 import ../studio/sketch { Side, Sketch, Sketches }
 
@@ -92,6 +96,21 @@ test "the pad that a photo is on says that it's being read, until it has been" {
   expect pads_being_read(tab) == [:far]
   wait(500ms)
   expect pads_being_read(tab).is_empty()
+}
+
+test "a download that's asked for while a photo is being read has that photo in it" {
+  set_time_limit(120s)
+  tab = open_studio()
+  put_eagle_and_lion(tab)
+  griffin = downloaded_pixels(tab)
+  checkers = sideways_jpeg(800, 600, (x, y) => 60 + 130 * ((x / 40 + y / 40) % 2))
+  start_reading(tab, :near, "checkers.jpg", checkers)
+  tab.click("Download")
+  expect pads_being_read(tab) == [:near]
+  wait(2s)
+  [_, hasty] = tab.downloads() else panic("there weren't two downloads")
+  patient = downloaded_pixels(tab)
+  expect png.pixels_in(hasty.body) == patient and patient != griffin
 }
 
 type Act =

@@ -98,3 +98,21 @@ test "a saved photo that's damaged costs her nothing else" {
   expect lack(tab) == "The near pad has nothing to show in the blend."
   expect_creature(tab, far, :lion)
 }
+
+test "sketches that are cut short open as empty pads, with no notice, and she can save again" {
+  set_time_limit(60s)
+  tab = open_studio()
+  tab.type("Picture width", "30")
+  tab.click("Try an example")
+  whole = tab.stored(:unsent, sketches_key) else panic("nothing is saved")
+  tab.store(:unsent, sketches_key, whole.first_bytes(500), is_heard: false)
+  reopen_studio(tab)
+  expect tab.is_disabled("Clear the near picture") and tab.is_disabled("Clear the far picture")
+  expect tab.texts(css(".toast, [role=alert]")).all(it => it.is_empty()) and not says_unsaved(tab)
+  expect tab.value("Picture width") == "30"
+
+  draw_line(tab, near, 50.0)
+  expect not says_unsaved(tab)
+  reopen_studio(tab)
+  expect is_inked(tab, near, 50.0, 50.0)
+}

@@ -6,6 +6,7 @@ import ../helpers/playing { play_run }
 import ../helpers/saves {
   distance_key, flip_key, open_after_run, run_key, save_run, saved_run, sketches_key, width_key,
 }
+import ../helpers/sliding { set_sliders, slider_values }
 import ../studio/example
 
 with test_tabs
@@ -42,17 +43,6 @@ fn expect_lines_result(tab: BrowserTab) {
   expect not tab.has_text(css(".results"), "pixels") and tab.count(css(".edge, .flip")) == 0
 }
 
-fn set_sliders(tab: BrowserTab, centimeters: Str, meters: Str) {
-  tab.click("Draw your own")
-  tab.type("Picture width", centimeters)
-  tab.type("Flipping distance", meters)
-}
-
-fn sliders(tab: BrowserTab) -> (Text, Text) {
-  tab.click("Draw your own")
-  (tab.value("Picture width"), tab.value("Flipping distance"))
-}
-
 fn expect_no_farther_than(tab: BrowserTab, meters: Str) {
   expect tab.is_visible(
     "A picture this small can’t flip farther off than {meters} m, so it’s tuned for that."
@@ -70,7 +60,7 @@ test "her flip outlasts runs that find none, until another run finds one" {
 
   for _ in 0..2 {
     expect_lines_result(tab)
-    expect basis(tab) == by_earlier(73) and sliders(tab) == ("10", "8")
+    expect basis(tab) == by_earlier(73) and slider_values(tab) == ("10", "8")
     expect_no_farther_than(tab, "6.4")
     tab.reload()
   }
@@ -194,7 +184,7 @@ test "a slider that couldn't be saved gives way to another tab's" {
   set_sliders(tab, "30", "5")
   tab.set_storage_full(false)
   set_sliders(other, "10", "2")
-  expect sliders(tab) == ("10", "2")
+  expect slider_values(tab) == ("10", "2")
 }
 
 test "the result and the tuner each say that they aren't saved just when a reload changes them" {
@@ -217,7 +207,7 @@ test "the result and the tuner each say that they aren't saved just when a reloa
 
 fn result_and_tuning(tab: BrowserTab) -> (List<Text>, ((Text, Text), Text)) {
   tab.click("Find your flip")
-  (tab.texts(css("h2")), (sliders(tab), basis(tab).replace(", from an earlier run", "")))
+  (tab.texts(css("h2")), (slider_values(tab), basis(tab).replace(", from an earlier run", "")))
 }
 
 fn warnings(tab: BrowserTab) -> (Bool, Bool) {
@@ -233,7 +223,7 @@ test "after a reload, the same sketches give the same blend" {
   set_sliders(tab, "25", "4.7")
   tab.click("Try an example")
   tab.reload()
-  expect sliders(tab) == ("25", "4.7") and tab.texts(css(".tuner b")) == ["4.7 m", "25 cm"]
+  expect slider_values(tab) == ("25", "4.7") and tab.texts(css(".tuner b")) == ["4.7 m", "25 cm"]
   wait(300ms)
   expect_to_show(tab, css(".wall canvas"), blend_to_flip(example.sketches(), 110.0, 25.0, 4.7), 480)
 }
@@ -256,7 +246,7 @@ test "once she has set the distance, turning her phone doesn't change the width"
   tab = open_in_window(390, 844)
   tab.type("Flipping distance", "1.6")
   reload_in_window(tab, 844, 390)
-  expect sliders(tab) == ("7", "1.6") and tab.is_visible("It should flip at about 1.6 m.")
+  expect slider_values(tab) == ("7", "1.6") and tab.is_visible("It should flip at about 1.6 m.")
 }
 
 test "once she has set the width, a narrow window doesn't change the distance" {
@@ -264,15 +254,15 @@ test "once she has set the width, a narrow window doesn't change the distance" {
   tab = open_in_window(1280, 800)
   tab.type("Picture width", "20")
   reload_in_window(tab, 390, 844)
-  expect sliders(tab) == ("20", "3") and tab.is_visible("It should flip at about 3.0 m.")
+  expect slider_values(tab) == ("20", "3") and tab.is_visible("It should flip at about 3.0 m.")
 }
 
 test "until she moves a slider, both have the defaults for her window" {
   set_time_limit(60s)
   tab = open_in_window(390, 844)
-  expect sliders(tab) == ("7", "1.5")
+  expect slider_values(tab) == ("7", "1.5")
   reload_in_window(tab, 844, 390)
-  expect sliders(tab) == ("18", "3")
+  expect slider_values(tab) == ("18", "3")
 }
 
 type Past = nothing | saved_by_older_page | saved_unheard | damaged | moved_while_full
@@ -300,9 +290,23 @@ test "whatever the other slider's past, moving one keeps both as she saw them, a
 
   tab.type(moved, "5")
   expect (tab.value(other) == "6") == (past is not :nothing | :damaged)
-  seen = sliders(tab)
+  seen = slider_values(tab)
   reload_in_window(tab, 844, 390)
-  expect sliders(tab) == seen and tab.value(moved) == "5"
+  expect slider_values(tab) == seen and tab.value(moved) == "5"
+}
+
+test "a slider's move that failed to save is saved with the next move of the other" {
+  set_time_limit(60s)
+  tab = open_studio()
+  tab.type("Picture width", "9")
+  tab.set_storage_full(true)
+  tab.type("Picture width", "30")
+  expect tab.is_visible(unsaved_tuning)
+  tab.set_storage_full(false)
+  tab.type("Flipping distance", "5")
+  expect not tab.is_visible(unsaved_tuning)
+  reopen_studio(tab)
+  expect tab.texts(css(".tuner b")) == ["5.0 m", "30 cm"]
 }
 
 test "a slider whose saved value is damaged or out of range has its default, and nothing else is lost" {
@@ -322,7 +326,7 @@ test "a slider whose saved value is damaged or out of range has its default, and
     set_sliders(tab, "10", "8")
     tab.store(:unsent, key, text)
     tab.reload()
-    expect sliders(tab) == expected and basis(tab) == by_latest(73)
+    expect slider_values(tab) == expected and basis(tab) == by_latest(73)
     expect tab.stored(:unsent, sketches_key) == sketches
   }
 
@@ -337,7 +341,7 @@ test "moving a slider isn't a step for Undo" {
   tab.click("Try an example")
   set_sliders(tab, "30", "5")
   tab.click("Undo")
-  expect sliders(tab) == ("30", "5") and tab.is_disabled("Clear the near picture")
+  expect slider_values(tab) == ("30", "5") and tab.is_disabled("Clear the near picture")
 }
 
 test "two tabs each move a slider, and neither undoes the other's" {
@@ -345,7 +349,7 @@ test "two tabs each move a slider, and neither undoes the other's" {
   (tab, other) = (open_studio(), open_studio())
   tab.type("Picture width", "30")
   other.type("Flipping distance", "5")
-  expect sliders(tab) == ("30", "5") and sliders(other) == ("30", "5")
+  expect slider_values(tab) == ("30", "5") and slider_values(other) == ("30", "5")
 }
 
 test "the sliders still move when storage is full" {
