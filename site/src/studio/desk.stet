@@ -16,21 +16,22 @@ live saved = shelf(@slot, storage_key, @saved_before.value, on.outside_change: g
 
 var history = work.new_history()
 
-// Her steps from the first photo that's still being read onward, and the sketches before them. She
-// sees them at once, but they're really taken, and saved, only when that photo is there.
+// Her work, as far as it has really been done. Another tab can change its sketches at any time.
+live settled = Work { sketches: Frozen.of(@saved.value), history: @history }
+
+// Her steps from the first photo that's still being read onward. She sees them at once, but they're
+// really taken, and saved, only when that photo is there.
 var waiting = List<Step>()
-var before_waiting = Frozen.of(Sketches {})
 var photos_chosen = 0
 
-live foreseen: Work? = if @waiting.is_empty() {
-  none
-} else {
-  Work { sketches: @before_waiting, history: @history }.after(@waiting)
-}
+// The sketches that she meant those steps for.
+var meant_for = Frozen.of(Sketches {})
 
-pub live sketches = @foreseen?.sketches.value else @saved.value
-pub live can_undo = @foreseen?.history.can_undo() else @history.can_undo()
-pub live can_redo = @foreseen?.history.can_redo() else @history.can_redo()
+live shown = @settled.after(@waiting)
+
+pub live sketches = @shown.sketches.value
+pub live can_undo = @shown.history.can_undo()
+pub live can_redo = @shown.history.can_redo()
 
 // The pads whose backing is a stand-in.
 pub live sides_being_read = Side.all.filter(side => {
@@ -75,14 +76,14 @@ fn add(step: Step) {
 // Takes the steps that have no photo to wait for.
 fn catch_up() {
   while @waiting.first() is some(step) and step is not :read(_, _) {
-    var done = Work { sketches: Frozen.of(@saved.value), history: @history }
+    var done = copy @settled
     if done.apply(@waiting.remove(0)) {
       @history = done.history
       @saved.set(done.sketches.value)
     }
   }
 
-  if not @waiting.is_empty() { @before_waiting = Frozen.of(@saved.value) }
+  if not @waiting.is_empty() { @meant_for = @settled.sketches }
 }
 
 fn give_way(was_unsaved: Bool) {
@@ -90,9 +91,9 @@ fn give_way(was_unsaved: Bool) {
   @history.clear()
 
   // Steps that are waiting go on top of that work, unless they'd take some of it away.
-  earlier = replace(edit @before_waiting, Frozen.of(@saved.value))
-  if was_unsaved
-      or work.taken_away_by(@waiting, earlier) != work.taken_away_by(@waiting, @before_waiting) {
+  theirs = @settled.sketches
+  hers = replace(edit @meant_for, theirs)
+  if was_unsaved or work.would_remove_unseen(@waiting, hers, theirs) {
     @waiting.clear()
 
     // She's in the other tab, so this stays until she dismisses it.

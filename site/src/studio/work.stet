@@ -46,19 +46,30 @@ pub fn Work.after(take self, steps: [Step]) -> Work {
   self
 }
 
-// The backings that the steps would replace, and the pictures that they would clear.
-pub fn taken_away_by(steps: [Step], sketches: Frozen<Sketches>) -> List<Sketch> {
-  var work = Work { sketches, history: new_history() }, taken = List<Sketch>()
+// Whether steps that she meant for the sketches that she had `seen` would clear or replace
+// something else if they were taken on the `actual` ones.
+pub fn would_remove_unseen(
+  steps: [Step],
+  seen: Frozen<Sketches>,
+  actual: Frozen<Sketches>,
+) -> Bool {
+  removed_by(steps, actual) != removed_by(steps, seen)
+}
+
+type Removal = replaced(Backing?) | cleared(Sketch)
+
+fn removed_by(steps: [Step], sketches: Frozen<Sketches>) -> List<Removal> {
+  var work = Work { sketches, history: new_history() }, removals = List<Removal>()
   for step in steps {
     match step {
       :read(side, _) | :make(:back(side, _), _) =>
-        taken.push(Sketch { backing: work.sketches.on(side).backing })
-      :make(:clear(side), _) => taken.push(work.sketches.on(side))
+        removals.push(:replaced(work.sketches.on(side).backing))
+      :make(:clear(side), _) => removals.push(:cleared(work.sketches.on(side)))
       else => {}
     }
 
     _ = work.apply(step)
   }
 
-  taken
+  removals
 }
