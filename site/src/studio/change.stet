@@ -146,8 +146,8 @@ fn put(sketches: Sketches, side: Side, sketch: Sketch) -> Sketches {
   }
 }
 
-fn unless_blank(hers: Sketch, stand_in: Sketch) -> Sketch {
-  if is_blank(hers) { stand_in } else { hers }
+fn unless_blank(hers: Sketch, replacement: Sketch) -> Sketch {
+  if is_blank(hers) { replacement } else { hers }
 }
 
 // This is asked after each stroke until there's a blend, so it looks for ink only if it has to.

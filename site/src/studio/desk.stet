@@ -3,16 +3,18 @@ import storage
 import widgets/toasts
 import ../shelf { shelf }
 import ./change { Change }
-import ./sketch { Backing, Photo, Side, Sketches }
+import ./sketch { Photo, SavedSketches, Side, Sketches }
 import ./work { Step, Work }
 
 const storage_key = "eagle-lion-sketches"
 
 // Older versions of the page saved them here.
-live saved_before = storage.slot(storage_key, Sketches {})
+live saved_before = storage.slot<SavedSketches>(storage_key, Sketches {})
 
-live slot = storage.slot(storage_key, Sketches {}, area: :unsent)
-live saved = shelf(@slot, storage_key, @saved_before.value, on.outside_change: give_way(value))
+live slot = storage.slot<SavedSketches>(storage_key, Sketches {}, area: :unsent)
+
+live saved =
+  shelf<SavedSketches>(@slot, storage_key, @saved_before.value, on.outside_change: give_way(value))
 
 var history = work.new_history()
 
@@ -33,11 +35,6 @@ pub live sketches = @shown.sketches.value
 pub live can_undo = @shown.history.can_undo()
 pub live can_redo = @shown.history.can_redo()
 
-// The pads whose backing is a stand-in.
-pub live sides_being_read = Side.all.filter(side => {
-  @waiting.any(step => step is :read(_, stand_in) and @sketches.on(side).backing == stand_in)
-})
-
 // A photo that's being read has words of its own.
 pub live is_unsaved =
   @saved.is_unsaved or (@waiting.any(step => step is not :read(_, _)) and @sketches != @saved.value)
@@ -46,19 +43,18 @@ pub fn make(change: Change, extends_step: Bool = false) { add(:make(change, exte
 pub fn step_back() { add(:undo) }
 pub fn step_forward() { add(:redo) }
 
-// Keeps a photo's place among her steps. What this returns has to be passed to `finish_reading`.
-pub fn start_reading(side: Side) -> Backing {
+// Keeps a photo's place among her steps, and returns a number for `finish_reading`.
+pub fn start_reading(side: Side) -> Int {
   @photos_chosen += 1
-  stand_in = work.stand_in(@photos_chosen)
-  add(:read(side, stand_in))
-  stand_in
+  add(:read(side, @photos_chosen))
+  @photos_chosen
 }
 
 // With no photo, it's as if she had never chosen the file.
-pub fn finish_reading(stand_in: Backing, photo: Photo?) {
+pub fn finish_reading(number: Int, photo: Photo?) {
   @saved.read_again()
   @waiting = @waiting.filter_map(step => match step {
-    :read(side, awaited) if awaited == stand_in =>
+    :read(side, awaited) if awaited == number =>
       photo.map(it => Step.make(:back(side, :photo(it)), false))
     else => step
   })

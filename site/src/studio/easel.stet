@@ -13,17 +13,15 @@ data Unpacked { backing: Backing, pixels: Frozen<Gray> }
 
 var unpacked = List<Unpacked>()
 
-live wanted = Side.all
-  .filter(side => not desk.sides_being_read.has(side))
-  .filter_map(side => desk.sketches.on(side).backing)
+live wanted = Side.all.filter_map(side => desk.sketches.on(side).backing)
 
 pub live pixels = BackingPixels {
   near: pixels_of(desk.sketches.near.backing, @unpacked),
   far: pixels_of(desk.sketches.far.backing, @unpacked),
 }
 
-pub live is_ready = desk.sides_being_read.is_empty()
-  and @wanted.all(backing => pixels_of(backing, @unpacked) is not none)
+// A photo that's being read has no pixels, so this waits for that too.
+pub live is_ready = @wanted.all(backing => pixels_of(backing, @unpacked) is not none)
 
 fn pixels_of(backing: Backing?, known: [Unpacked]) -> Frozen<Gray>? {
   known.first_where(it => it.backing == backing)?.pixels
@@ -40,6 +38,7 @@ task unpack {
       :creature(animal) =>
         await worker.run(() => press.backing_of(animal)) else press.backing_of(animal)
       :photo(it) => await photo.pixels_of(it) else bare_paper
+      :being_read(_) => continue
     }
 
     @unpacked.push(Unpacked { backing, pixels: Frozen.of(gray) })

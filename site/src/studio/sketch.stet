@@ -29,7 +29,8 @@ pub data Stroke { tool: Tool, spots: List<Spot> }
 // Every step that Undo keeps shares the one copy.
 pub data Photo { jpeg: Frozen<List<u8>> }
 
-pub type Backing = creature(Animal) | photo(Photo)
+// Photos that are being read have different numbers, since they may turn out to differ.
+pub type Backing = creature(Animal) | photo(Photo) | being_read(number: Int)
 
 // The strokes and the pins are kept where they show. The backing is kept as it came, and is shown
 // left for right if `is_mirrored`, so that a photo is never encoded again.
@@ -47,6 +48,10 @@ pub data Sketches { near: Sketch = Sketch {}, far: Sketch = Sketch {}, is_pinned
   where is_pinned or (near.backing is none and far.backing is none)
 
 pub Sketches is Json
+
+// A photo that's still being read is never saved.
+pub type SavedSketches = Sketches
+  where it.near.backing is not some(:being_read(_)) and it.far.backing is not some(:being_read(_))
 
 // What each pad's backing looks like, if it has one.
 pub data BackingPixels { near: Frozen<Gray>? = none, far: Frozen<Gray>? = none }

@@ -1,18 +1,15 @@
 // Her sketches together with what she can undo, and the steps that she takes on the two.
 import extra/undo
 import ./change { Change }
-import ./sketch { Backing, Photo, Side, Sketch, Sketches }
+import ./sketch { Backing, Side, Sketch, Sketches }
 
 // A change that `extends_step` is undone together with the one before it. To `read` is to choose a
-// photo that isn't there yet, so another backing stands in for it.
+// photo that isn't there yet.
 pub type Step =
   | make(change: Change, extends_step: Bool)
-  | read(side: Side, stand_in: Backing)
+  | read(side: Side, number: Int)
   | undo
   | redo
-
-// Stand-ins with different numbers differ, as their photos may. They're never shown or saved.
-pub fn stand_in(number: Int) -> Backing { :photo(Photo { jpeg: Frozen.of(concat(["{number}"])) }) }
 
 // The sketches are frozen, so that a copy of all this is cheap.
 pub data Work { sketches: Frozen<Sketches>, history: undo.History<Frozen<Sketches>> }
@@ -23,7 +20,7 @@ pub fn new_history() -> undo.History<Frozen<Sketches>> { undo.History.new(max_st
 pub fn Work.apply(edit self, step: Step) -> Bool {
   match step {
     :make(change, extends_step) => @make(change, extends_step)
-    :read(side, stand_in) => @make(:back(side, stand_in), false)
+    :read(side, number) => @make(:back(side, :being_read(number)), false)
     :undo => @history.undo(edit @sketches)
     :redo => @history.redo(edit @sketches)
   }

@@ -7,16 +7,16 @@ import widgets/toasts
 import ../rules/animals { Animal }
 import ../studio/desk
 import ../studio/photo
-import ../studio/sketch { Backing, Side }
+import ../studio/sketch { Side }
 
 pub fn choose_photo(side: Side, file: File) { read_photo(file, desk.start_reading(side)) }
 
-action read_photo(file: File, stand_in: Backing) {
+action read_photo(file: File, number: Int) {
   queue if running
 
   // Her later steps are waiting for this, so even a panic has to end in an answer.
   found = await tasks.isolated(() => await photo.from_file(file)) catch _ { none }
-  desk.finish_reading(stand_in, found)
+  desk.finish_reading(number, found)
   if found is none {
     message = "“{Files.name(file)}” couldn’t be read. Choose a JPEG or a PNG."
     toasts.show(message, kind: :error, duration: 10s)

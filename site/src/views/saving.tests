@@ -99,6 +99,13 @@ test "a saved photo that's damaged costs her nothing else" {
   expect_creature(tab, far, :lion)
 }
 
+test "saved sketches can't leave a pad waiting for a photo" {
+  tab = open_studio()
+  tab.store(:unsent, sketches_key, `{"near": {"backing": {"being_read": 1}}, "is_pinned": true}`)
+  reopen_studio(tab)
+  expect tab.is_disabled("Clear the near picture")
+}
+
 test "sketches that are cut short open as empty pads, with no notice, and she can save again" {
   set_time_limit(60s)
   tab = open_studio()

@@ -137,7 +137,7 @@ view Sheet(side: Side, edit tool: Tool, title: Str, hint: Str) {
     </uploads.DropZone>
     if @sketch.is_empty() { <p class="hint">{hint}</p> }
     <p class="hint" aria-live="polite">
-      if desk.sides_being_read.has(side) { <b>"Your photo is being read…"</b> }
+      if @sketch.backing is some(:being_read(_)) { <b>"Your photo is being read…"</b> }
     </p>
     // Either pad may be the only one in the window, but a screen reader need hear this only once.
     <p class="unsaved danger" aria-live={if side == :near { "polite" } else { "off" }}>
