@@ -1,6 +1,7 @@
 import site
 import widgets/shortcuts { Command }
 import widgets/tabs
+import ./logbook
 import ./rules/animals { Animal }
 import ./session
 import ./shelf
@@ -92,11 +93,11 @@ view Page() {
 view Measuring() {
   if session.playing is some(run) and run.current() is some(trial) {
     <Glimpse trial={trial} answered={run.readings.size}/>
-  } else if session.finished is some(run) and session.verdict is some(verdict) {
+  } else if logbook.latest_run is some(run) and logbook.latest_verdict is some(verdict) {
     <Results
       answers={run.answers()}
       verdict={verdict}
-      is_unsaved={session.is_result_unsaved}
+      is_unsaved={logbook.is_latest_unsaved}
       on.draw={enter(:draw)}
     />
   } else {

@@ -2,7 +2,7 @@ import test_tabs { css, open_blank_tab, wait }
 import ./helpers/blends { blend_with }
 import ./helpers/looking { expect_to_show }
 import ./helpers/playing { Seen, left_answer, look_at_glimpse, play, start_glimpses, watch_glimpse }
-import ./helpers/saves { save_run }
+import ./helpers/saves { run_key, save_run }
 
 with test_tabs
 
@@ -175,7 +175,7 @@ test "reloading ends a run, and nothing of it is kept" {
   expect tab.is_visible("Glimpse 2 of 36")
   tab.reload()
   tab.click("Find your flip")
-  expect tab.is_visible("Where does your eye flip?") and tab.stored(:unsent, saves.run_key) is none
+  expect tab.is_visible("Where does your eye flip?") and tab.stored(:unsent, run_key) is none
 }
 
 test "a run that's finished in another tab doesn't break into this one" {

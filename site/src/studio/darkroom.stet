@@ -1,9 +1,9 @@
 // The blend of the player's sketches, which is made again whenever they or its tuning change.
 import storage
 import worker
+import ../logbook
 import ../press { Attempt }
 import ../rules/tuning { Centimeters, Meters, Tuning }
-import ../session
 import ../shelf { shelf }
 import ./desk
 import ./easel
@@ -29,12 +29,10 @@ live saved_distance = shelf<Meters>(@distance_slot, distance_key, @default_dista
 pub live width = @saved_width.value
 pub live distance = @saved_distance.value
 
-pub live measured_size = session.flip_size
-pub live is_from_earlier_run = @measured_size != session.verdict?.size()
-pub live tuned = tuning.tune(@measured_size else tuning.guessed_flip_size, @width, @distance)
+pub live tuned = tuning.tune(logbook.flip_size else tuning.guessed_flip_size, @width, @distance)
 
 pub live is_tuning_unsaved =
-  @saved_width.is_unsaved or @saved_distance.is_unsaved or session.is_flip_unsaved
+  @saved_width.is_unsaved or @saved_distance.is_unsaved or logbook.is_flip_unsaved
 
 // While a new blend is being made, this is still the one before.
 var attempt = Attempt.unmade([])

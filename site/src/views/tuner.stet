@@ -1,11 +1,12 @@
 // Sets the distance at which the player's own blend should flip, and hands the blend over.
 import icons { Icon }
+import ../logbook
 import ../studio/darkroom
 import ./picture
 import ./poster { ShowButton }
 
 live meters = darkroom.tuned.meters.to_fixed(1)
-live is_guess = darkroom.measured_size is none
+live is_guess = logbook.flip_size is none
 
 pub view Tuner(on.measure) {
   <div class="card tuner">
@@ -49,9 +50,9 @@ view Forecast(on.measure) {
       }
     </p>
     <p class="basis">
-      if darkroom.measured_size is some(size) {
+      if logbook.flip_size is some(size) {
         "That’s going by your own flip, at {size} pixels"
-        if darkroom.is_from_earlier_run { ", from an earlier run" }
+        if logbook.is_flip_from_earlier_run { ", from an earlier run" }
         ". Your friend’s eyes may differ."
       } else {
         "That’s a guess, since your own flip hasn’t been found. "
