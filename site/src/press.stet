@@ -6,7 +6,8 @@ import ./picture/ink
 import ./picture/plane { Plane }
 import ./rules/animals { Animal }
 import ./studio/paleness
-import ./studio/sketch { BackingPixels, Side, Sketches }
+import ./studio/sketch { Side, Sketches }
+import ./studio/tracing { BackingPixels }
 
 const blend_side = 720
 const own_blend_side = 900
@@ -48,9 +49,9 @@ export fn blend_of(sketches: Sketches, pixels: BackingPixels, cutoff: F64) -> At
   // Her blend is divided at this cutoff, with the near sketch in its lines.
   claim before blend.separate(_, _, recipe) { identical(recipe.cutoff, cutoff) }
   claim before blend.separate(lines, blur, recipe) {
-    identical(some(lines), sketches.drawing(:near, pixels))
-      and identical(some(blur), sketches.drawing(:far, pixels))
-      and identical(recipe.anchors, sketches.meeting_place())
+    identical(some(lines), tracing.drawing_of(sketches, :near, pixels))
+      and identical(some(blur), tracing.drawing_of(sketches, :far, pixels))
+      and identical(recipe.anchors, tracing.meeting_place(sketches))
   }
 
   claim if result is :made(made) {
@@ -73,12 +74,16 @@ export fn blend_of(sketches: Sketches, pixels: BackingPixels, cutoff: F64) -> At
 }
 
 fn own_layers(sketches: Sketches, pixels: BackingPixels, cutoff: F64) -> Layers? {
-  var recipe = Recipe { anchors: sketches.meeting_place(), cutoff, side: own_blend_side }
+  var recipe = Recipe { anchors: tracing.meeting_place(sketches), cutoff, side: own_blend_side }
 
   // A bare sketch has no fur or feathers to hide the other's blur, so its layers are kept farther
   // apart.
   if sketches.near.backing is none { recipe.band_gap = 1.9 }
-  blend.separate(try sketches.drawing(:near, pixels), try sketches.drawing(:far, pixels), recipe)
+  blend.separate(
+    try tracing.drawing_of(sketches, :near, pixels),
+    try tracing.drawing_of(sketches, :far, pixels),
+    recipe,
+  )
 }
 
 // A canvas's bytes for the picture, shrunk to `side` pixels. The browser could shrink it, but may

@@ -20,20 +20,17 @@ test "a creature's blend is divided at the cutoff that the tuning assumes" {
   expect (bands.lines / bands.blur).is_near(1.4 * 1.4, 0.1)
 }
 
-fn aligned_picture(drawn: Sketch, side: Side) -> Plane {
-  drawing = drawn.drawing(side) else panic("the sketch is blank")
-  raster.render(drawing.aligned(sketch.common_anchors), 900)
+fn aligned_picture(sketches: Sketches, side: Side) -> Plane {
+  drawing = tracing.drawing_of(sketches, side, BackingPixels {}) else panic("the sketch is blank")
+  raster.render(drawing.aligned(tracing.common_anchors), 900)
 }
 
 test "her own blend is divided at the cutoff that's asked for" {
   cutoff = each(8.0, 14.0, 23.0, 36.0)
   sketches = example.sketches()
   made = blend_of(sketches, BackingPixels {}, cutoff).blend() else panic("a sketch is blank")
-  bands = bands_in(
-    made.picture.value,
-    aligned_picture(sketches.near, :near),
-    aligned_picture(sketches.far, :far),
-  )
+  bands =
+    bands_in(made.picture.value, aligned_picture(sketches, :near), aligned_picture(sketches, :far))
   expect (bands.cutoff() / cutoff).is_near(1.0, 0.05)
   expect (bands.lines / bands.blur).is_near(1.9 * 1.9, 0.2)
 }

@@ -3,7 +3,8 @@ import ../picture/backdrop { Gray }
 import ../picture/plane { Plane }
 import ../press
 import ../rules/animals { Animal }
-import ../studio/sketch { BackingPixels, Sketch, Sketches }
+import ../studio/sketch { Sketch, Sketches }
+import ../studio/tracing { BackingPixels }
 
 // The blend that has this animal in its lines. press.tests checks what's in it.
 pub fn blend_with(fine: Animal) -> Plane { press.prints_of(fine).blend.value }

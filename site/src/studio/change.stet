@@ -3,6 +3,7 @@ import ../picture/drawing { Point }
 import ./example
 import ./pins { Pin, Pins }
 import ./sketch { Backing, Side, Sketch, Sketches, Spot, Stroke }
+import ./tracing { shows_ink }
 
 pub type Change =
   | add(side: Side, stroke: Stroke)
@@ -117,7 +118,7 @@ spec fn has_picture(sketch: Sketch) -> Bool {
 
 // A sketch with no ink showing has nothing to lose.
 spec fn is_kept(sketch: Sketch, after: Sketches) -> Bool {
-  not sketch.shows_ink() or begins_with(after.near, sketch) or begins_with(after.far, sketch)
+  not shows_ink(sketch) or begins_with(after.near, sketch) or begins_with(after.far, sketch)
 }
 
 spec fn keeps_backing(earlier: Sketch, later: Sketch) -> Bool {
@@ -161,6 +162,6 @@ pub fn has_room_for_example(sketches: Sketches) -> Bool {
 // Nothing lies over the last stroke, so that alone usually settles it, however crowded the pad is.
 fn is_blank(sketch: Sketch) -> Bool {
   if sketch.backing is not none { return false }
-  if sketch.strokes.last() is some(last) and Sketch { strokes: [last] }.shows_ink() { return false }
-  not sketch.shows_ink()
+  if sketch.strokes.last() is some(last) and shows_ink(Sketch { strokes: [last] }) { return false }
+  not shows_ink(sketch)
 }

@@ -1,7 +1,8 @@
 import ../picture/backdrop { Gray }
 import ../picture/raster
 import ./pins { Pins }
-import ./sketch { BackingPixels, Tool }
+import ./sketch { Tool }
+import ./tracing { BackingPixels }
 
 fn dab(tool: Tool) -> Stroke { Stroke { tool, spots: [Spot { x: 0.0, y: 0.0 }] } }
 
@@ -39,7 +40,7 @@ test "a pad with no backing is blank just when no ink shows, whatever its last s
   dabs =
     Tool.all.flat_map(tool => [0.0, 300.0].map(x => Stroke { tool, spots: [Spot { x, y: 0.0 }] }))
   sketch = Sketch { strokes: [dabs[each(0..6)], dabs[each(0..6)]] }
-  expect is_blank(sketch) == (not sketch.shows_ink())
+  expect is_blank(sketch) == (not shows_ink(sketch))
 }
 
 test "pins go with their picture, outlast the switch, and are reset by Clear" {
@@ -131,7 +132,8 @@ fn spot_at(place: (i8, i8)) -> Spot { Spot { x: F64(place.0), y: F64(place.1) } 
 fn tones_of(near: Sketch) -> List<F64> {
   grain = Gray { width: 40, height: 40, levels: List.filled_by(1600, i => u8(i * i % 251)) }
   pixels = BackingPixels { near: near.backing.map(_ => Frozen.of(grain)) }
-  drawing = Sketches { near, is_pinned: true }.drawing(:near, pixels) else panic("it has no pins")
+  drawing = tracing.drawing_of(Sketches { near, is_pinned: true }, :near, pixels)
+    else panic("it has no pins")
   raster.render(drawing, 40).tones
 }
 

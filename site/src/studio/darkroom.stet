@@ -5,13 +5,15 @@ import ../press { Attempt }
 import ../rules/tuning { Tuning }
 import ./desk
 import ./easel
-import ./sketch { BackingPixels, Side, Sketches }
+import ./sketch { Side, Sketches }
 import ./sliders
+import ./tracing { BackingPixels }
 
 // A slider that's being dragged gets this long to settle.
 const settling_time = 120ms
 
-pub live tuned = tuning.tune(logbook.flip_size else tuning.guessed_flip_size, sliders.width, sliders.distance)
+pub live tuned =
+  tuning.tune(logbook.flip_size else tuning.guessed_flip_size, sliders.width, sliders.distance)
 
 // While a new blend is being made, this is still the one before.
 var attempt = Attempt.unmade([])

@@ -4,7 +4,8 @@ import ../picture/backdrop { Gray }
 import ../press
 import ./desk
 import ./photo
-import ./sketch { Backing, BackingPixels, Side }
+import ./sketch { Backing, Side }
+import ./tracing { BackingPixels }
 
 // This stands in for a saved photo that's damaged, so that she's told its pad has nothing to show.
 const bare_paper = Gray { width: 1, height: 1, levels: [255] }

@@ -1,7 +1,11 @@
 import math
+import ../picture/drawing { Point }
 import ../picture/measuring { dark_spot_near, expect_dark_spot }
 import ../picture/plane { Plane }
+import ../picture/raster
 import ./example
+import ./pins { Pins }
+import ./sketch { Spot, Tool }
 
 fn stroke(tool: Tool, spots: [(F64, F64)]) -> Stroke {
   Stroke { tool, spots: spots.map(((x, y)) => Spot.near(Point { x, y })) }
@@ -10,20 +14,21 @@ fn stroke(tool: Tool, spots: [(F64, F64)]) -> Stroke {
 test "a sketch is anchored by the square around its ink" {
   // The brush reaches 6 units past each end, so the ink is 12 wide and 72 tall.
   upright = Sketch { strokes: [stroke(:brush, [(40.0, -70.0), (40.0, -10.0)])] }
-  expect upright.drawing(:far)?.anchors == Anchors { left_x: 4.0, y: -40.0, gap: 72.0 }
+  expect anchored_by_ink(upright, :far)?.anchors == Anchors { left_x: 4.0, y: -40.0, gap: 72.0 }
 }
 
 test "ink that's been erased doesn't count" {
   dot = stroke(:brush, [(50.0, 50.0)])
   strokes: List<Stroke> = [stroke(:brush, [(-60.0, 0.0)]), dot, stroke(:eraser, [(-60.0, 0.0)])]
-  expect Sketch { strokes }.drawing(:far)?.anchors == Anchors { left_x: 44.0, y: 50.0, gap: 12.0 }
-  expect Sketch { strokes: [dot, stroke(:eraser, [(50.0, 50.0)])] }.drawing(:far) is none
-  expect Sketch {}.drawing(:far) is none
+  expect anchored_by_ink(Sketch { strokes }, :far)?.anchors
+    == Anchors { left_x: 44.0, y: 50.0, gap: 12.0 }
+  expect anchored_by_ink(Sketch { strokes: [dot, stroke(:eraser, [(50.0, 50.0)])] }, :far) is none
+  expect anchored_by_ink(Sketch {}, :far) is none
 }
 
 test "ink that strayed off the pad stays out of sight" {
   across = Sketch { strokes: [stroke(:brush, [(-9000.0, 0.0), (300.0, 0.0)])] }
-  drawing = across.drawing(:far) else panic("it's blank")
+  drawing = anchored_by_ink(across, :far) else panic("it's blank")
   picture = raster.render(drawing.aligned(common_anchors), 200)
   expect picture.at(22, 100) == 0.0 and picture.at(17, 100) == 1.0 and picture.at(182, 100) == 1.0
 }
@@ -36,7 +41,7 @@ fn extent(places: [Int]) -> (F64, F64) {
 }
 
 fn expect_to_fit(sketch: Sketch) {
-  drawing = sketch.drawing(:far) else return
+  drawing = anchored_by_ink(sketch, :far) else return
   tones = raster.render(drawing.aligned(common_anchors), 200).tones
   inked = List.filled_by(tones.size, i => i).filter(i => tones[i] < 0.9)
   (x, width) = extent(inked.map(i => i % 200))
@@ -70,7 +75,7 @@ test "strokes that graze the pad's edge at any slant still fit" {
 // The width of the line once the sketch is aligned, as a multiple of its width on the pad.
 fn growth(tool: Tool, side: Side, length: F64) -> F64 {
   level = Sketch { strokes: [stroke(tool, [(-length / 2.0, 0.0), (length / 2.0, 0.0)])] }
-  drawing = level.drawing(side) else panic("it's blank")
+  drawing = anchored_by_ink(level, side) else panic("it's blank")
   picture = raster.render(drawing.aligned(common_anchors), 400)
   math.sum(List.filled_by(400, y => 1.0 - picture.at(200, y))) / 2.0 / tool.width
 }
@@ -84,8 +89,8 @@ test "only a pen line on the near pad stops thickening as it's enlarged" {
 }
 
 fn lined_up(sketches: Sketches, side: Side, pixels: Int) -> Plane {
-  drawing = sketches.drawing(side, BackingPixels {}) else panic("it has no anchors")
-  raster.render(drawing.aligned(sketches.meeting_place()), pixels)
+  drawing = drawing_of(sketches, side, BackingPixels {}) else panic("it has no anchors")
+  raster.render(drawing.aligned(meeting_place(sketches)), pixels)
 }
 
 test "pins at any slant and gap bring an L to the same place, the same way round" {
@@ -141,7 +146,7 @@ test "wherever its pins are, a mirrored picture is lined up as it was, but left 
   hers = Sketch { strokes, pins: placed, backing: :creature(:owl) }
   grain = Gray { width: 31, height: 20, levels: List.filled_by(620, i => u8(i * i % 251)) }
   pictures = [hers, hers.mirrored()].map(it => {
-    drawing = it.pinned_drawing(:near, Frozen.of(grain))
+    drawing = anchored_by_pins(it, :near, Frozen.of(grain))
     raster.render(drawing.aligned(eye_line), 40)
   })
 
