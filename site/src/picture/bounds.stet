@@ -1,5 +1,5 @@
 // An upright rectangle in a picture's frame, and finding the one that holds a drawing's ink.
-import ./drawing { Anchors, Drawing, Point, frame_size }
+import ./drawing { Anchors, Drawing, Point, frame_edge, frame_size }
 import ./raster
 
 pub type Bounds { left: F64, right: F64, top: F64, bottom: F64 }
@@ -35,8 +35,8 @@ pub fn of_ink(drawing: Drawing) -> Bounds? {
   var columns = List<F64>(), rows = List<F64>()
   for i, tone in picture.tones {
     if tone < 0.5 {
-      columns.push(F64(i % picture.width) - frame_size / 2.0)
-      rows.push(F64(i / picture.width) - frame_size / 2.0)
+      columns.push(F64(i % picture.width) - frame_edge)
+      rows.push(F64(i / picture.width) - frame_edge)
     }
   }
 

@@ -3,6 +3,7 @@ import ./backdrop { Backdrop }
 
 // A picture's frame runs from -100 to 100 each way, with y pointing down.
 pub const frame_size = 200.0
+pub const frame_edge = frame_size / 2.0
 
 pub data Point { x: F64 = 0.0, y: F64 = 0.0 }
 pub Point is vector

@@ -7,6 +7,13 @@ const cream = [255.0, 247.0, 226.0]
 
 pub const pad_paper = [255.0, 252.0, 244.0]
 
+// A pad's strokes take these, so that the eraser matches the white of a backing that's printed
+// here.
+pub const ink_color = css_color(ink)
+pub const pad_paper_color = css_color(pad_paper)
+
+fn css_color(levels: [F64; 3]) -> Text { "rgb({levels[0]} {levels[1]} {levels[2]})" }
+
 // Four bytes for each pixel, which are red, green, blue and opacity.
 pub fn print(picture: Plane, paper: [F64; 3] = cream) -> List<u8> {
   var bytes = List.filled(4 * picture.tones.size, u8(255))

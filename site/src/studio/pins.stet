@@ -1,8 +1,7 @@
 // The two points of a pad that its picture is lined up by.
-import ../picture/drawing { Point, frame_size }
+import ../picture/drawing { Point, frame_edge, frame_size }
 import ./sketch { Spot }
 
-const edge = frame_size / 2.0
 const least_gap = 0.05 * frame_size
 
 pub table Pin | number: Int {
@@ -16,7 +15,7 @@ pub data Pins {
   second: Spot = Spot { x: 20.0, y: -12.0 },
 } where is_on_pad(first) and is_on_pad(second) and gap(first, second) >= least_gap
 
-fn is_on_pad(spot: Spot) -> Bool { spot.x.abs() <= edge and spot.y.abs() <= edge }
+fn is_on_pad(spot: Spot) -> Bool { spot.x.abs() <= frame_edge and spot.y.abs() <= frame_edge }
 
 fn gap(first: Spot, second: Spot) -> F64 { (second.point() - first.point()).length() }
 
@@ -33,7 +32,11 @@ pub fn Pins.mirrored(self) -> Pins {
 pub fn Pins.moved(self, pin: Pin, goal: Point) -> Pins {
   claim if pin == :first { result.second == @second } else { result.first == @first }
 
-  var too_far = Point { x: goal.x.clamp(-edge, edge), y: goal.y.clamp(-edge, edge) }
+  var too_far = Point {
+    x: goal.x.clamp(-frame_edge, frame_edge),
+    y: goal.y.clamp(-frame_edge, frame_edge),
+  }
+
   if @with_pin_at(pin, too_far) is some(arrived) { return arrived }
 
   // Each try halves the stretch in which it has to stop.

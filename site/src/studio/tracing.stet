@@ -2,7 +2,7 @@
 import ../creatures/plate { eye_line }
 import ../picture/backdrop { Gray }
 import ../picture/bounds { Bounds }
-import ../picture/drawing { Anchors, Drawing, Mark, frame_size }
+import ../picture/drawing { Anchors, Drawing, Mark, frame_edge }
 import ./sketch { Side, Sketch, Sketches, Stroke }
 
 // Only a thick line's edges are fine detail, so on the near pad it would turn into two hollow ones.
@@ -55,7 +55,7 @@ pub fn shows_ink(hers: Sketch) -> Bool { anchored_by_ink(hers, :far) is not none
 
 fn as_on_pad(hers: Sketch, side: Side) -> Drawing {
   // Ink that strayed off the pad would otherwise come into view when the sketch is aligned.
-  margin = paper_around(bounds.square(frame_size / 2.0))
+  margin = paper_around(bounds.square(frame_edge))
   marks =
     List.filled_by(hers.strokes.size, i => mark_of(hers.strokes[i], side, i < hers.older_strokes))
   Drawing { marks: marks + [margin], anchors: common_anchors, background: 1.0 }

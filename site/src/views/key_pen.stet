@@ -1,8 +1,7 @@
 // Lies over a pad, and draws on it by the keyboard. It shows only while it has the focus.
-import ../picture/drawing { Point, frame_size }
+import ../picture/drawing { Point, frame_edge, frame_size }
 import ../studio/sketch { Spot, Stroke, Tool }
-
-const edge = frame_size / 2.0
+import ./arrow_keys { arrow_step }
 
 pub view KeyPen(tool: Tool, on.stroke: Stroke, ...div) {
   var tip = Point {}
@@ -10,8 +9,8 @@ pub view KeyPen(tool: Tool, on.stroke: Stroke, ...div) {
 
   fn move(step: Point) {
     @tip = Point {
-      x: (@tip.x + step.x).clamp(-edge, edge),
-      y: (@tip.y + step.y).clamp(-edge, edge),
+      x: (@tip.x + step.x).clamp(-frame_edge, frame_edge),
+      y: (@tip.y + step.y).clamp(-frame_edge, frame_edge),
     }
   }
 
@@ -33,7 +32,7 @@ pub view KeyPen(tool: Tool, on.stroke: Stroke, ...div) {
   }
 
   <div class="key-pen" role="application" tabindex="0" on.keydown={press(event)} ...>
-    <svg viewBox="{-edge} {-edge} {frame_size} {frame_size}" aria-hidden="true">
+    <svg viewBox="{-frame_edge} {-frame_edge} {frame_size} {frame_size}" aria-hidden="true">
       if @last_mark is some(from) {
         <line x1={from.x} y1={from.y} x2={@tip.x} y2={@tip.y}/>
       }
@@ -43,17 +42,4 @@ pub view KeyPen(tool: Tool, on.stroke: Stroke, ...div) {
       "Arrows move, or creep with Shift. Space makes a dot, and Enter a line from the last mark."
     </p>
   </div>
-}
-
-// How far a key moves the pen or a pin, or none if it isn't an arrow.
-pub fn arrow_step(event: KeyEvent) -> Point? {
-  if event.ctrl or event.alt or event.meta { return none }
-  step = if event.shift { 1.0 } else { 5.0 }
-  match event.key {
-    "ArrowLeft" => Point { x: -step }
-    "ArrowRight" => Point { x: step }
-    "ArrowUp" => Point { y: -step }
-    "ArrowDown" => Point { y: step }
-    else => none
-  }
 }

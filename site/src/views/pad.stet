@@ -1,13 +1,12 @@
 // A square to draw on, with a mouse, a pen or a finger.
 import browser
 import ../picture/backdrop { Gray }
-import ../picture/drawing { Point, frame_size }
+import ../picture/drawing { Point, frame_edge, frame_size }
+import ../picture/ink { ink_color, pad_paper_color }
 import ../press
 import ../studio/sketch { Spot, Stroke, Tool }
 
 const canvas_side = 800
-const ink_color = "#0e0e16"
-const paper_color = "#fffcf4"
 
 // A stroke that's still being drawn, and the pointer that's drawing it.
 data Draft { pointer: Int, stroke: Stroke }
@@ -69,8 +68,8 @@ pub view Pad(
     // The backing goes under the ink that those have left, and the paper under that.
     pen.global_composite_operation = :destination_over
     if @printed_backing is some(it) { lay(pen, it, is_backing_mirrored) }
-    pen.fill_style = paper_color
-    pen.fill_rect(-frame_size / 2.0, -frame_size / 2.0, frame_size, frame_size)
+    pen.fill_style = pad_paper_color
+    pen.fill_rect(-frame_edge, -frame_edge, frame_size, frame_size)
 
     pen.global_composite_operation = :source_over
     for stroke in strokes[older_strokes..] { draw(pen, stroke) }
@@ -105,7 +104,7 @@ fn spot_under(event: PointerEvent) -> Spot {
 fn wipe(pen: CanvasRenderingContext2D) {
   scale = F64(canvas_side) / frame_size
   pen.set_transform(scale, 0, 0, scale, canvas_side / 2, canvas_side / 2)
-  pen.clear_rect(-frame_size / 2.0, -frame_size / 2.0, frame_size, frame_size)
+  pen.clear_rect(-frame_edge, -frame_edge, frame_size, frame_size)
   pen.line_cap = :round
   pen.line_join = :round
 }
@@ -129,7 +128,7 @@ fn lay(pen: CanvasRenderingContext2D, picture: OffscreenCanvas, is_mirrored: Boo
 
 fn draw(pen: CanvasRenderingContext2D, stroke: Stroke) {
   first = stroke.spots.first() else return
-  pen.stroke_style = if stroke.tool == :eraser { paper_color } else { ink_color }
+  pen.stroke_style = if stroke.tool == :eraser { pad_paper_color } else { ink_color }
   pen.line_width = stroke.tool.width
   pen.begin_path()
 

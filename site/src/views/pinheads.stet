@@ -2,12 +2,11 @@
 // so that she can see what's under the point, and draw there.
 import math { tau }
 import page
-import ../picture/drawing { Point, frame_size }
+import ../picture/drawing { Point, frame_edge, frame_size }
 import ../studio/pins { Pin, Pins }
 import ../studio/sketch { Side }
-import ./key_pen
+import ./arrow_keys { arrow_step }
 
-const edge = frame_size / 2.0
 const needle_length = 20.0
 const ring_radius = 3.0
 
@@ -43,7 +42,7 @@ pub view Pinheads(side: Side, pins: Pins, on.move: Move) {
   }
 
   fn press(pin: Pin, event: KeyEvent) {
-    step = key_pen.arrow_step(event) else return
+    step = arrow_step(event) else return
     event.prevent_default()
     on.move(Move { pin, goal: pins.place_of(pin) + step, is_repeat: event.repeat })
   }
@@ -55,7 +54,7 @@ pub view Pinheads(side: Side, pins: Pins, on.move: Move) {
       // The needle goes by where the pins were, so that its head stays under a dragging pointer.
       head = point + needle_of(pins, pin)
       ring = point.toward(head, ring_radius / needle_length)
-      <svg viewBox="{-edge} {-edge} {frame_size} {frame_size}" aria-hidden="true">
+      <svg viewBox="{-frame_edge} {-frame_edge} {frame_size} {frame_size}" aria-hidden="true">
         <line x1={head.x} y1={head.y} x2={ring.x} y2={ring.y}/>
         <circle cx={point.x} cy={point.y} r={ring_radius}/>
       </svg>
@@ -103,7 +102,7 @@ fn needle_of(both: Pins, pin: Pin) -> Point {
 fn heads_around(point: Point) -> List<Point> {
   angles = [0.0, -1.0, 1.0, -2.0, 2.0, -3.0, 3.0, 4.0].map(eighths => tau * eighths / 8.0)
   heads = angles.map(angle => point + Point { x: angle.sin(), y: -angle.cos() } * needle_length)
-  heads.filter(head => max(head.x.abs(), head.y.abs()) <= edge - head_radius)
+  heads.filter(head => max(head.x.abs(), head.y.abs()) <= frame_edge - head_radius)
 }
 
 fn overlap(a: Point, b: Point) -> F64 { max(2.0 * head_radius - (a - b).length(), 0.0) }
