@@ -4,7 +4,7 @@ import ../picture/backdrop { Gray }
 import ../picture/drawing { Point, frame_edge, frame_size }
 import ../picture/ink { ink_color, pad_paper_color }
 import ../press
-import ../studio/sketch { Spot, Stroke, Tool }
+import ../studio/sketch { Sketch, Spot, Stroke, Tool }
 
 const canvas_side = 800
 
@@ -12,10 +12,8 @@ const canvas_side = 800
 data Draft { pointer: Int, stroke: Stroke }
 
 pub view Pad(
-  strokes: List<Stroke>,
-  older_strokes: Size,
-  backing: Frozen<Gray>?,
-  is_backing_mirrored: Bool,
+  sketch: Sketch,
+  backing_pixels: Frozen<Gray>?,
   tool: Tool,
   on.stroke: Stroke,
   ...canvas,
@@ -45,17 +43,18 @@ pub view Pad(
   }
 
   task print_backing {
-    restart on backing
+    restart on backing_pixels
 
-    @printed_backing = backing.map(it => printed(it.value))
+    @printed_backing = backing_pixels.map(it => printed(it.value))
   }
 
+  // The pins aren't painted here, so moving one needs no repaint.
   task repaint {
-    restart on strokes, older_strokes, @printed_backing, is_backing_mirrored, @surface
+    restart on sketch.strokes, sketch.older_strokes, sketch.is_mirrored, @printed_backing, @surface
 
     pen = @surface?.get_context("2d") else return
     wipe(pen)
-    for stroke in strokes[..older_strokes] {
+    for stroke in sketch.strokes[..sketch.older_strokes] {
       pen.global_composite_operation = if stroke.tool == :eraser {
         :destination_out
       } else {
@@ -67,12 +66,12 @@ pub view Pad(
 
     // The backing goes under the ink that those have left, and the paper under that.
     pen.global_composite_operation = :destination_over
-    if @printed_backing is some(it) { lay(pen, it, is_backing_mirrored) }
+    if @printed_backing is some(it) { lay(pen, it, sketch.is_mirrored) }
     pen.fill_style = pad_paper_color
     pen.fill_rect(-frame_edge, -frame_edge, frame_size, frame_size)
 
     pen.global_composite_operation = :source_over
-    for stroke in strokes[older_strokes..] { draw(pen, stroke) }
+    for stroke in sketch.strokes[sketch.older_strokes..] { draw(pen, stroke) }
   }
 
   // Only the new stroke is drawn as the pointer moves, so a crowded pad keeps up.

@@ -12,17 +12,16 @@ hgroup .pin-hint { color: var(--fine); }
 .sheet { container-type: inline-size; position: relative; display: grid; grid-template-columns: minmax(0, 1fr); gap: 0.5rem; }
 .sheet header { display: flex; align-items: center; height: 2rem; }
 .sheet header h3 { flex: 1; min-width: 0; line-height: 1; }
-.sheet header > :global(button), .tools > button { flex: none; gap: 0.25rem; padding-inline: 0.375rem; }
-.tools { display: flex; flex-wrap: wrap; align-items: center; justify-content: space-between; }
+.sheet header > :global(button), .sheet > :global(.tools > button) { flex: none; gap: 0.25rem; padding-inline: 0.375rem; }
 
-/* This fills the gap between a pad and its tools, so that nothing moves as its words come and go. */
-.unsaved { height: 1.5rem; margin-block: -0.5rem; line-height: 1.5rem; white-space: nowrap; }
-.sheet > :global(.walk) { gap: 1.5rem; }
+/* The gap between a pad and its tools is one line high, and the words about saving fill it, so that
+   nothing moves as they come and go. */
+.sheet { --gap-under-pad: 1.5rem; }
+.unsaved { height: var(--gap-under-pad); margin-block: -0.5rem; line-height: var(--gap-under-pad); white-space: nowrap; }
 
-.sheet > :global(.paper) { position: relative; display: block; padding: 0; border: 0; }
-.sheet > :global(.paper.dropping) { outline: 3px dashed var(--fine); outline-offset: 3px; }
-.hint { position: absolute; inset: 3.5rem 1rem auto; color: #6b6455; text-align: center; pointer-events: none; }
-.hint b { padding: 0.25rem 0.5rem; border-radius: var(--radius); background: var(--ink); color: white; }
+/* The same gap under her blend keeps its controls level with the pads' tools. */
+.sheet > :global(.walk) { gap: var(--gap-under-pad); }
+
 h3 { margin: 0; font: 1.25rem var(--font-heading); }
 .waiting {
   display: grid;
@@ -35,10 +34,6 @@ h3 { margin: 0; font: 1.25rem var(--font-heading); }
   text-align: center;
 }
 .waiting button { background: var(--card); }
-
-/* A narrow column has room for the tools' names, but not for their icons too. */
-@container (width < 21.5rem) { .tools :global(svg) { display: none; } }
-@container (width < 16.5rem) { .segmented button { padding-inline: 0.5rem; } }
 
 /* This notice's room is kept for it, so that nothing moves as it comes and goes. */
 .paleness { min-height: 3lh; font-size: 0.875rem; font-weight: 600; line-height: 1.3; }

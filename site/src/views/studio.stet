@@ -1,17 +1,14 @@
 // The screen where the player draws two pictures of her own.
 import icons { Icon }
-import uploads
 import widgets/toasts
 import widgets/tooltips
 import ../studio/change
 import ../studio/darkroom
 import ../studio/desk
-import ../studio/easel
 import ../studio/sketch { Side, Sketch, Tool }
 import ./backings { BackingButtons }
-import ./key_pen { KeyPen }
-import ./pad { Pad }
-import ./pinheads { Pinheads }
+import ./paper { Paper }
+import ./tools { Tools }
 import ./tuner { Handover, Tuner }
 import ./walk { Walk }
 
@@ -92,89 +89,32 @@ view PinSwitch() {
 }
 
 view Sheet(side: Side, edit tool: Tool, title: Str, hint: Str) {
-  live sketch = desk.sketches.on(side)
-
   <div class="sheet">
     <header>
       <h3 class={if side == :near { "fine" } else { "coarse" }}>
         {title}
       </h3>
       <BackingButtons side={side}/>
-      <button
-        class="ghost small"
-        aria-label="Clear the {side.name} picture"
-        disabled={@sketch == Sketch {}}
-        on.click={desk.make(:clear(side))}
-      >
-        "Clear"
-      </button>
+      <ClearButton side={side}/>
     </header>
-    <uploads.DropZone
-      class="paper"
-      on.files={backings.choose_photo(side, value.first() else return)}
-    >
-      <Pad
-        aria-label="The {side.name} picture"
-        strokes={@sketch.strokes}
-        older_strokes={@sketch.older_strokes}
-        backing={easel.pixels.on(side)}
-        is_backing_mirrored={@sketch.is_mirrored}
-        tool={@tool}
-        on.stroke={desk.make(:add(side, value))}
-      />
-      <KeyPen
-        aria-label="Draw the {side.name} picture by keyboard"
-        tool={@tool}
-        on.stroke={desk.make(:add(side, value))}
-      />
-      if desk.sketches.is_pinned {
-        <Pinheads
-          side={side}
-          pins={@sketch.pins}
-          on.move={desk.make(:move_pin(side, value.pin, value.goal), extends_step: value.is_repeat)}
-        />
-      }
-    </uploads.DropZone>
-    if @sketch.is_empty() { <p class="hint">{hint}</p> }
-    <p class="hint" aria-live="polite">
-      if @sketch.backing is some(:being_read(_)) { <b>"Your photo is being read…"</b> }
-    </p>
+    <Paper side={side} tool={@tool} hint={hint}/>
     // Either pad may be the only one in the window, but a screen reader need hear this only once.
     <p class="unsaved danger" aria-live={if side == :near { "polite" } else { "off" }}>
       if desk.is_unsaved { "The pads aren’t saved." }
     </p>
-    <div class="tools">
-      <ToolPicker side={side} tool={edit @tool}/>
-      <button
-        class="ghost small"
-        aria-label="Mirror the {side.name} picture"
-        disabled={@sketch.is_empty()}
-        on.click={desk.make(:mirror(side))}
-      >
-        <Icon name={icons.triangles_centerline_dashed_vertical}/>
-        "Mirror"
-      </button>
-    </div>
+    <Tools side={side} tool={edit @tool}/>
   </div>
 }
 
-view ToolPicker(side: Side, edit tool: Tool) {
-  <div class="segmented" role="group" aria-label="Tools">
-    for choice in Tool.all {
-      <button
-        aria-label="{choice.title} for the {side.name} picture"
-        aria-pressed={@tool == choice}
-        on.click={@tool = choice}
-      >
-        match choice {
-          :pen => <Icon name={icons.pen}/>
-          :brush => <Icon name={icons.brush}/>
-          :eraser => <Icon name={icons.eraser}/>
-        }
-        {choice.title}
-      </button>
-    }
-  </div>
+view ClearButton(side: Side) {
+  <button
+    class="ghost small"
+    aria-label="Clear the {side.name} picture"
+    disabled={desk.sketches.on(side) == Sketch {}}
+    on.click={desk.make(:clear(side))}
+  >
+    "Clear"
+  </button>
 }
 
 view Outcome() {
