@@ -37,6 +37,9 @@ fn is_balanced(a: F64, b: F64) -> Bool { a > 0.0 and b > 0.0 and a <= 1.001 * b 
 // Which of the two layers have nothing in them.
 pub data Blank { is_fine: Bool, is_coarse: Bool }
 
+// Pairs are aligned and balanced for contrast before blending. The claims here cover the aligning,
+// and those of Layers the balance.
+//
 // Fails if either drawing leaves its layer blank, since there's then nothing to balance.
 pub fn separate(fine_drawing: Drawing, coarse_drawing: Drawing, recipe: Recipe) -> Layers {
   // A drawing becomes pixels only after it has been aligned to the anchors that both share.

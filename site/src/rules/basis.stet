@@ -22,10 +22,9 @@ pub fn size_found_by(played: Run?) -> FlipSize? {
 // The more recent of two runs that found a size, or none if neither did.
 pub fn run_to_go_by(latest: Run?, earlier: Run?) -> Run? {
   claim result is none or identical(result, latest) or identical(result, earlier)
-  claim size_found_by(result) == (size_found_by(latest) else size_found_by(earlier))
 
   // Once she has a flip, playing again never takes her back to a guess.
-  claim if size_found_by(earlier) is not none { size_found_by(result) is not none }
+  claim size_found_by(result) == (size_found_by(latest) else size_found_by(earlier))
 
   if size_found_by(latest) is not none { return latest }
   if size_found_by(earlier) is not none { earlier } else { none }

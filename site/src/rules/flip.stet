@@ -21,6 +21,9 @@ pub fn Verdict.size(self) -> FlipSize? {
 // Only a whole run is judged, because part of one may lean toward some animals or sizes.
 pub fn verdict_of(run: Run) -> Verdict? {
   claim (result is none) == (run.readings.size < run.trials.size)
+
+  // A flipping size is reported only if the player has given both answers within the tested range.
+  // The second claim has the range, and says on which side of that size she gave each.
   claim if result is some(:flips_at(_)) { run.readings.has(:fine) and run.readings.has(:coarse) }
   claim if result is some(:flips_at(size)) { is_borne_out(size, run.answers()) }
 
@@ -50,19 +53,6 @@ spec fn is_borne_out(size: Int, answers: [Answer]) -> Bool {
 const least_agreement_percent = 70
 
 fn judge(answers: [Answer]) -> Verdict {
-  // A size is reported only if both answers were given within the tested range.
-  claim if result is :flips_at(_) {
-    answers.any(it => it.reading == :fine and sizes.has(it.size))
-      and answers.any(it => it.reading == :coarse and sizes.has(it.size))
-  }
-
-  // She's never told of a flip that she didn't show: she really did see the coarse animal at a
-  // smaller size, and the fine one at a larger size.
-  claim if result is :flips_at(size) {
-    answers.any(it => it.reading == :coarse and it.size < size)
-      and answers.any(it => it.reading == :fine and it.size > size)
-  }
-
   claim if result is :flips_at(size) { is_borne_out(size, answers) }
   claim every layer: Reading {
     (result == :only(layer)) == (answers.size > 0 and answers.all(it => it.reading == layer))

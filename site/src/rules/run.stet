@@ -33,7 +33,7 @@ pub type Run { pub readonly trials: List<Trial>, pub readonly readings: List<Rea
         and @trials.count(trial => trial.coarse() == animal and trial.size == size) == 1
     }
   }
-  // So over the whole run, it's each of them equally often.
+  // So each animal serves as the fine layer and the coarse layer equally often.
   claim every animal in Animal.all {
     @trials.count(trial => trial.fine == animal) == @trials.count(trial => trial.coarse() == animal)
   }
