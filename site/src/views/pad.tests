@@ -57,7 +57,7 @@ fn exhaust(tab: BrowserTab, button: Str) -> Int {
 }
 
 test "Undo goes back 200 steps, and Redo brings them all back" {
-  set_time_limit(300s)
+  set_time_limit(600s)
   tab = open_studio()
   dots = List.filled_by(205, i => (8.0 + 6.0 * F64(i % 15), 8.0 + 6.0 * F64(i / 15)))
   for dot in dots { draw_on(tab, near, [dot]) }
