@@ -92,12 +92,12 @@ Playing again never takes her back to a guess. The result screen shows her lates
 tuner says when it goes by an earlier one. With no flip, it uses 110 pixels, and calls that a guess.
 It picks the cutoff that looks as fine, at her width and distance, as the glimpses' did at her flip.
 
-Choosing between her latest run and the one that's kept is proved, and so is that the size comes
-from one whole run with both answers. It's proved that the creatures' blends are asked for with the
-cutoff that the tuning assumes, and her own with one that a tuning picked. That lies between 8 and
-36 cycles, and only at those two limits is she given another distance than she asked for. It's only
-tested that the tuner uses her size, that the cutoff is right for the distance that's shown, and
-that the filters divide within 5% of it.
+It's proved that her latest run's size is taken if it has one, and otherwise the kept run's, and
+that the size comes from one whole run with both answers. It's also proved that the creatures'
+blends are asked for with the cutoff that the tuning assumes, and her own with one that a tuning
+picked. That lies between 8 and 36 cycles, and only at those two limits is she given another
+distance than she asked for. It's only tested that the tuner uses her size, that the cutoff is right
+for the distance that's shown, and that the filters divide within 5% of it.
 
 ### The tuner, the poster and the download agree
 
@@ -125,9 +125,9 @@ and the notice itself are only tested.
 ### A pad has at most one backing, which arrives whole
 
 A new backing replaces the old one, puts that pad's pins back at their start, and turns pins on.
-They can't go off while either pad has a backing, and stay on once it's cleared. It arrives the
-right way round, under just the ink that was showing. Earlier erasing still hides the ink that it
-hid, and only later erasing paints paper on the backing.
+They can't go off while either pad has a backing, and stay on once it's cleared. A backing arrives
+the right way round, under just the ink that was showing. Earlier erasing still hides the ink that
+it hid, and only later erasing paints paper on the backing.
 
 A photo appears centered, gray and upright, with paper where it was transparent, and is kept as a
 JPEG of 1,200 pixels on its longer side. It can be any picture that the browser reads, except an
@@ -164,10 +164,10 @@ follow its corners, and where a pin stops.
 
 ### Mirror reverses one pad's picture left for right
 
-It's proved that every stroke and both pins go straight across the pad's middle, whether pins are on
-or off, and that the pins trade numbers, so that 1 is still on the left eye. The backing is only
-marked as reversed, so a photo loses nothing. It's also proved that mirroring twice gives back
-exactly what she had, and that the other pad and the switch never change.
+It's proved that on a pad with anything on it, every stroke and both pins go straight across the
+middle, whether pins are on or off, and that the pins trade numbers, so that 1 is still on the left
+eye. The backing is only marked as reversed, so a photo loses nothing. It's also proved that
+mirroring twice gives back exactly what she had, and that the other pad and the switch never change.
 
 It's only tested that the picture then faces the right way, that what she draws afterward appears
 where she draws it, and that the example arrives the right way round. The button is disabled on a
